@@ -1,8 +1,4 @@
-pub fn march(day: Int) -> Date { Date.of(2026, 3, day) else panic("March has that day") }
-
-pub fn storm(areas: [Text], first: Int, last: Int) -> Footprint {
-  Footprint { areas: Set.of(areas), first_day: march(first), last_day: march(last) }
-}
+import ./samples { march, storm }
 
 test "a storm covers its areas from its first day through its last" {
   gale = storm(["N1", "N2"], 3, 5)

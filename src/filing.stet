@@ -1,0 +1,71 @@
+// Which event a claim belongs to.
+import sql { Row }
+import time { Date }
+import ./footprint { Footprint }
+
+pub data Event { id: Int, footprint: Footprint }
+
+pub data Filing {
+  candidates: List<Int> = [],  // The events that cover the loss.
+  event_id: Int? = none,
+  chosen_by: Int? = none,  // The account that chose the event, if there was a choice to make.
+}
+
+pub Filing is Row
+
+pub fn events_covering(events: [Event], area: Str, loss_date: Date) -> List<Int> {
+  claim every event in events {
+    result.has(event.id) or not event.footprint.covers(area, loss_date)
+  }
+
+  claim every id in result {
+    any event in events { event.id == id and event.footprint.covers(area, loss_date) }
+  }
+
+  claim result.size == events.count(event => event.footprint.covers(area, loss_date))
+
+  events.filter(event => event.footprint.covers(area, loss_date)).map(event => event.id)
+}
+
+// Returns the filing for a claim that these events now cover.
+pub fn Filing.refiled(self, candidates: [Int]) -> Filing {
+  claim result.candidates == candidates
+  claim if candidates.size == 1 { result.event_id == candidates[0] }
+  claim if result.event_id is some(id) { candidates.has(id) }
+
+  // The service never picks between events, and never credits a person with a choice among events
+  // that they weren't shown.
+  claim if candidates.size > 1 and result.event_id is not none {
+    result.event_id == @event_id
+      and result.chosen_by == @chosen_by
+      and @chosen_by is not none
+      and every id in candidates { @candidates.has(id) }
+  }
+
+  // A choice isn't lost while the same events cover the claim.
+  claim if candidates == @candidates and candidates.size > 1 and @chosen_by is not none {
+    if @event_id is some(id) and candidates.has(id) { result == self }
+  }
+
+  match candidates {
+    [only] => Filing { candidates, event_id: only }
+    _ if @choice_stands(candidates) => Filing { ..self, candidates }
+    _ => Filing { candidates }
+  }
+}
+
+fn Filing.choice_stands(self, candidates: [Int]) -> Bool {
+  chosen = @event_id else return false
+  @chosen_by is not none and candidates.has(chosen) and candidates.all(id => @candidates.has(id))
+}
+
+// Returns none if there's nothing to choose, or the event doesn't cover the claim.
+pub fn Filing.with_choice(self, event_id: Int, chosen_by: Int) -> Filing? {
+  claim (result is not none) == (@candidates.size > 1 and @candidates.has(event_id))
+  claim if result is some(chosen) {
+    chosen == Filing { candidates: @candidates, event_id, chosen_by }
+  }
+
+  if @candidates.size < 2 or not @candidates.has(event_id) { return none }
+  Filing { ..self, event_id, chosen_by }
+}

@@ -1,0 +1,38 @@
+import ./samples { march, storm }
+
+const ann = 7
+const chosen = Filing { candidates: [1, 2, 3], event_id: 2, chosen_by: ann }
+
+test "an event has to cover both the area and the date" {
+  events = [
+    Event { id: 1, footprint: storm(["N1"], 1, 3) },
+    Event { id: 2, footprint: storm(["N1", "N2"], 3, 5) },
+  ]
+  expect events_covering(events, "N1", march(3)) == [1, 2]
+  expect events_covering(events, "N2", march(3)) == [2]
+  expect events_covering(events, "N2", march(2)).is_empty()
+}
+
+test "a claim is filed under its only event, and waits if it has two" {
+  filed = Filing {}.refiled([1])
+  expect filed == Filing { candidates: [1], event_id: 1 }
+  expect filed.refiled([1, 2]) == Filing { candidates: [1, 2] }
+  expect filed.refiled([]) == Filing {}
+}
+
+test "a choice stands while the events that lost it go away" {
+  expect chosen.refiled([1, 2]) == Filing { candidates: [1, 2], event_id: 2, chosen_by: ann }
+  expect chosen.refiled([2]) == Filing { candidates: [2], event_id: 2 }
+}
+
+test "a choice lapses when its event goes, or a new one covers the claim" {
+  expect chosen.refiled([1, 3]) == Filing { candidates: [1, 3] }
+  expect chosen.refiled([2, 4]) == Filing { candidates: [2, 4] }
+  expect chosen.refiled([]) == Filing {}
+}
+
+test "a person can only choose among several events that cover the claim" {
+  expect Filing { candidates: [1, 2, 3] }.with_choice(2, ann) == chosen
+  expect chosen.with_choice(4, ann) is none
+  expect Filing { candidates: [1], event_id: 1 }.with_choice(1, ann) is none
+}
