@@ -1,0 +1,57 @@
+// A claim: what was reported, and where it stands.
+import json { Json }
+import sql { Row }
+import time { Date }
+import ./filing { Filing }
+
+// A billion dollars at most, so that a policy's totals stay exact in any reader of JSON.
+pub type Cents = Int where 0 <= it <= 100_000_000_000
+
+pub type Damage = roof | walls | windows | interior | contents | outbuildings | grounds | other
+pub Damage is Json
+pub Damage is Row
+
+pub data Loss {
+  property_id: Int,
+  area: Text,
+  loss_date: Date,
+  damage: Damage,
+  amount_cents: Cents,
+  is_withdrawn: Bool = false,
+}
+
+pub Loss is Row
+
+// What people have said of how a claim compares with earlier ones.
+pub data Review { repeat_of: Int? = none, separate_from: List<Int> = [] }
+pub Review is Row
+
+pub data Claim {
+  id: Int,  // A later report has a higher id.
+  loss: Loss,
+  filing: Filing = Filing {},
+  review: Review = Review {},
+  possible_repeat_of: List<Int> = [],
+}
+
+pub Claim is Row
+
+pub type Status = withdrawn | repeat | unmatched | waiting | flagged | counted
+pub Status is Json
+pub Status is Row
+
+// Only a claim that's `counted` adds to what's payable. The other cases say why it doesn't.
+pub fn Claim.status(self) -> Status {
+  claim (result is :counted) == (
+    @filing.event_id is not none and not @loss.is_withdrawn and @review.repeat_of is none
+      and @possible_repeat_of.is_empty()
+  )
+
+  if @loss.is_withdrawn { return :withdrawn }
+  if @review.repeat_of is not none { return :repeat }
+  if @filing.event_id is none {
+    return if @filing.candidates.is_empty() { :unmatched } else { :waiting }
+  }
+
+  if @possible_repeat_of.is_empty() { :counted } else { :flagged }
+}

@@ -1,0 +1,53 @@
+// Repeated reports of the same damage.
+import ./claim_file { Claim, Review }
+
+// Whether `later` may report the same damage as `earlier`, and nobody has said that it doesn't.
+// The date counts as well as the event, or two reports of one day's damage could be filed under
+// different events and both be paid.
+pub spec fn may_repeat(later: Claim, earlier: Claim) -> Bool {
+  earlier.id < later.id
+    and not earlier.loss.is_withdrawn
+    and earlier.loss.property_id == later.loss.property_id
+    and earlier.loss.damage == later.loss.damage
+    and (earlier.loss.loss_date == later.loss.loss_date
+      or (later.filing.event_id is not none and earlier.filing.event_id == later.filing.event_id))
+    and not later.review.separate_from.has(earlier.id)
+}
+
+// Returns the ids of the claims that `later` is flagged against.
+pub fn possible_originals(later: Claim, claims: [Claim]) -> List<Int> {
+  claim every earlier in claims {
+    if may_repeat(later, earlier) { result.has(earlier.id) }
+  }
+
+  claim every id in result {
+    any earlier in claims { earlier.id == id and may_repeat(later, earlier) }
+  }
+
+  cleared = Set.of(later.review.separate_from)
+  claims
+    .filter(
+      other => other.id < later.id and looks_alike(later, other) and not cleared.has(other.id)
+    )
+    .map(earlier => earlier.id)
+}
+
+fn looks_alike(later: Claim, earlier: Claim) -> Bool {
+  if earlier.loss.is_withdrawn { return false }
+  if earlier.loss.property_id != later.loss.property_id { return false }
+  if earlier.loss.damage != later.loss.damage { return false }
+  if earlier.loss.loss_date == later.loss.loss_date { return true }
+  later.filing.event_id is some(event_id) and earlier.filing.event_id == event_id
+}
+
+// Each verdict replaces whatever was said of that pair of claims before.
+pub fn as_repeat(review: Review, original: Int) -> Review {
+  Review { repeat_of: original, separate_from: review.separate_from.filter(id => id != original) }
+}
+
+pub fn as_separate(review: Review, others: [Int]) -> Review {
+  var changed = copy review
+  if review.repeat_of is some(original) and others.has(original) { changed.repeat_of = none }
+  for id in others { changed.separate_from.push_unique(id) }
+  changed
+}

@@ -1,0 +1,40 @@
+import ./filing { Filing }
+import ./samples { roof }
+
+fn filed(take report: Claim, event_id: Int) -> Claim {
+  Claim { ..report, filing: Filing { candidates: [event_id], event_id } }
+}
+
+test "a later report in the same event is flagged against each earlier one" {
+  claims = [filed(roof(1, 5), 9), filed(roof(2, 1), 9), filed(roof(3, 3), 9)]
+  expect claims.map(report => possible_originals(report, claims)) == [[], [1], [1, 2]]
+}
+
+test "reports in different events, or in none, are only flagged if they have the same date" {
+  expect possible_originals(filed(roof(2, 5), 9), [filed(roof(1, 1), 8)]).is_empty()
+  expect possible_originals(roof(2, 5), [roof(1, 1)]).is_empty()
+  expect possible_originals(filed(roof(2, 1), 9), [filed(roof(1, 1), 8)]) == [1]
+}
+
+test "other damage, another property and a withdrawn report aren't repeated" {
+  var first = roof(1, 1)
+  match each(0..3) {
+    0 => first.loss.damage = :windows
+    1 => first.loss.property_id = 2
+    else => first.loss.is_withdrawn = true
+  }
+
+  expect possible_originals(roof(2, 1), [first]).is_empty()
+}
+
+test "being separate from one report doesn't clear a claim of repeating another" {
+  third = Claim { ..roof(3, 1), review: as_separate(Review {}, [2]) }
+  expect possible_originals(third, [roof(1, 1), roof(2, 1)]) == [1]
+}
+
+test "a person can change their verdict" {
+  repeat = as_repeat(as_separate(Review {}, [1, 2, 2]), 1)
+  expect repeat == Review { repeat_of: 1, separate_from: [2] }
+  expect as_separate(repeat, [2]) == repeat
+  expect as_separate(repeat, [1]) == Review { separate_from: [2, 1] }
+}
