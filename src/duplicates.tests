@@ -1,9 +1,4 @@
-import ./filing { Filing }
-import ./samples { roof }
-
-fn filed(take report: Claim, event_id: Int) -> Claim {
-  Claim { ..report, filing: Filing { candidates: [event_id], event_id } }
-}
+import ./samples { filed, roof }
 
 test "a later report in the same event is flagged against each earlier one" {
   claims = [filed(roof(1, 5), 9), filed(roof(2, 1), 9), filed(roof(3, 3), 9)]

@@ -1,6 +1,7 @@
 // Values that several modules' tests use.
 import time { Date }
 import ./claim_file { Cents, Claim, Loss }
+import ./filing { Filing }
 import ./footprint { Footprint }
 
 pub fn march(day: Int) -> Date { Date.of(2026, 3, day) else panic("March has that day") }
@@ -13,4 +14,8 @@ pub fn storm(areas: [Text], first: Int, last: Int) -> Footprint {
 pub fn roof(id: Int, day: Int, amount_cents: Cents = 100) -> Claim {
   loss = Loss { property_id: 1, area: "N1", loss_date: march(day), damage: :roof, amount_cents }
   Claim { id, loss }
+}
+
+pub fn filed(take report: Claim, event_id: Int) -> Claim {
+  Claim { ..report, filing: Filing { candidates: [event_id], event_id } }
 }
