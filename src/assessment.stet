@@ -1,0 +1,68 @@
+// The whole calculation for one policy: file its claims, flag repeats, and apply the deductible.
+// Every change to a policy goes through `assess`, so its claims are the service's main promises.
+import ./claim_file { Cents, Claim }
+import ./deductible { Settlement, is_settled }
+import ./duplicates { may_repeat }
+import ./filing { Event }
+
+pub data Assessment { claims: List<Claim>, settlements: List<Settlement> }
+
+spec fn fits(report: Claim, event: Event) -> Bool {
+  event.footprint.areas.has(report.loss.area)
+    and event.footprint.first_day <= report.loss.loss_date <= event.footprint.last_day
+}
+
+spec fn is_refiled(before: Claim, after: Claim, events: [Event]) -> Bool {
+  // What people reported and said of it is kept.
+  after.id == before.id
+    and after.loss == before.loss
+    and after.review == before.review
+    // It's only filed under an event that fits.
+    and (if after.filing.event_id is some(id) {
+      any event in events { event.id == id and fits(before, event) }
+    })
+    // If just one fits, it's filed.
+    and (if events.count(event => fits(before, event)) == 1 { after.filing.event_id is not none })
+    // If several do, it waits, unless a person had chosen that event from among them all.
+    and (if events.count(event => fits(before, event)) > 1 and after.filing.event_id is not none {
+      before.filing.chosen_by is not none
+        and after.filing.event_id == before.filing.event_id
+        and every event in events {
+          if fits(before, event) { before.filing.candidates.has(event.id) }
+        }
+    })
+}
+
+// `events` has to have every current event that covers one of the claims.
+pub fn assess(policy_deductible: Cents, claims: [Claim], events: [Event]) -> Assessment {
+  claim result.claims.size == claims.size
+  claim every i in 0..claims.size { is_refiled(claims[i], result.claims[i], events) }
+  claim is_settled(result.settlements, policy_deductible, result.claims)
+
+  // The same damage isn't counted twice.
+  claim every later in result.claims, earlier in result.claims {
+    if later.status() is :counted { not may_repeat(later, earlier) }
+  }
+
+  // No claim is held as a possible repeat without a reason.
+  claim every later in result.claims {
+    if later.status() is :flagged {
+      any earlier in result.claims { may_repeat(later, earlier) }
+    }
+  }
+
+  filed = claims.map(report => refile(report, events))
+  flagged = filed.map(report => {
+    Claim { ..report, possible_repeat_of: duplicates.possible_originals(report, filed) }
+  })
+
+  settlements = deductible.settle(policy_deductible, flagged)
+  Assessment { claims: flagged, settlements }
+}
+
+fn refile(report: Claim, events: [Event]) -> Claim {
+  claim is_refiled(report, result, events)
+
+  candidates = filing.events_covering(events, report.loss.area, report.loss.loss_date)
+  Claim { ..report, filing: report.filing.refiled(candidates) }
+}
