@@ -4,7 +4,8 @@ import json { Json }
 import keys
 import sql { Row }
 import server/auth
-import server/http
+import server/http { SignedIn }
+import server/row_ids
 import server/tables
 import server/verbs
 
@@ -15,7 +16,35 @@ pub type Role = adjuster | manager | admin
 pub Role is Json
 pub Role is Row
 
+// Anyone who is signed in.
+pub check User { pub readonly id: Int, role: Role }
+
+pub User is verbs.Caller<Text> {
+  checks = ["account"]
+  never_refuses = true
+  fn admit(take by: SignedIn<Text>, _given: (), edit _tx: verbs.NoDatabase) -> User { user_of(by) }
+}
+
+// A catastrophe manager, or the admin.
+pub check Manager { pub readonly user: User }
+
+pub Manager is verbs.Caller<Text> {
+  checks = ["manager"]
+  role = Int(Role.manager)
+  never_refuses = true
+  fn admit(take by: SignedIn<Text>, _given: (), edit _tx: verbs.NoDatabase) -> Manager {
+    Manager { user: user_of(by) }
+  }
+}
+
 pub type Admin = verbs.HasRole<Text, 2>
+
+fn user_of(caller: SignedIn<Text>) -> User {
+  User {
+    id: caller.id.to_int() else panic("sign_in gives an account's id"),
+    role: Role.all[caller.role],
+  }
+}
 
 // The first migration adds this account.
 const admin_id: Str = "1"
@@ -40,7 +69,45 @@ pub fn sign_in(request: http.SignInRequest, admin_token: keys.Key) -> auth.SignI
 
 // ## Tables
 
+pub type Table<T> = sql.Writable<T, sql.Everyone>
+
 pub type Accounts {}
 Accounts is tables.Shared { name = "account" }
 
-pub fn accounts_to_manage(_: Admin) -> sql.Writable<Accounts, sql.Everyone> { Accounts.rows() }
+pub fn accounts(_: User) -> sql.Rows<Accounts> { Accounts.rows().read_only() }
+pub fn accounts_to_manage(_: Admin) -> Table<Accounts> { Accounts.rows() }
+
+pub type Policies {}
+Policies is tables.Shared { name = "policy" }
+
+// A change that replies with a row's text has to give that row's `Id`, which this line allows.
+pub Policies is row_ids.Table {
+  Key = Int
+  fn column() -> row_ids.Column { Policies.whole().ids_in("id") }
+}
+
+// An adjuster reaches the policies that they're responsible for, and a manager reaches them all.
+pub fn policies(user: User) -> Table<Policies> {
+  if user.role is :adjuster {
+    Policies.rows().where("adjuster_id = {user.id}")
+  } else {
+    Policies.rows()
+  }
+}
+
+pub type Properties {}
+
+Properties is tables.OfParent {
+  Parent = Policies
+  name = "property"
+  parent_column = "policy_id"
+}
+
+pub Properties is row_ids.Table {
+  Key = Int
+  fn column() -> row_ids.Column { Properties.whole(Policies.whole()).ids_in("id") }
+}
+
+pub fn properties(user: User) -> sql.Writable<Properties, sql.Children> {
+  Properties.under(policies(user).as_parents()).writable()
+}

@@ -42,10 +42,11 @@ pub Status is Row
 
 // Only a claim that's `counted` adds to what's payable. The other cases say why it doesn't.
 pub fn Claim.status(self) -> Status {
-  claim (result is :counted) == (
-    @filing.event_id is not none and not @loss.is_withdrawn and @review.repeat_of is none
-      and @possible_repeat_of.is_empty()
-  )
+  claim (result is :counted)
+    == (@filing.event_id is not none
+      and not @loss.is_withdrawn
+      and @review.repeat_of is none
+      and @possible_repeat_of.is_empty())
 
   if @loss.is_withdrawn { return :withdrawn }
   if @review.repeat_of is not none { return :repeat }

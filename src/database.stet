@@ -22,5 +22,27 @@ pub Migrations is db.Schema {
         insert into account (name, role) values ('admin', 'admin')
         """,
     ),
+    db.step(
+      "create_policy",
+      """
+        create table policy (
+          id bigserial primary key,
+          number text not null,
+          number_key text not null unique,
+          holder text not null,
+          deductible_cents bigint not null check (deductible_cents >= 0),
+          adjuster_id bigint not null references account);
+        create index policy_by_adjuster on policy (adjuster_id, id);
+        create table property (
+          id bigserial primary key,
+          policy_id bigint not null references policy,
+          address text not null,
+          address_key text not null,
+          area text not null,
+          unique (policy_id, address_key),
+          unique (policy_id, id));
+        create index property_by_area on property (area)
+        """,
+    ),
   ]
 }

@@ -1,7 +1,7 @@
 // Helpers for the tests that run the real server beside an empty database.
 import json
 import server/db { Schema }
-import server/scenarios { TestClient, as_user }
+import server/scenarios { Reply, TestClient, as_user }
 import server/test_db
 import ./database
 import ./main
@@ -24,3 +24,49 @@ pub fn add_person(name: Str, role: Str = "adjuster") -> Person {
   added = admin().post("/accounts", json.object().put("name", name).put("role", role).finish())
   Person { id: added.int_at("id"), client: with_token(name, added.text_at("token")) }
 }
+
+pub fn post_policy(
+  client: TestClient,
+  number: Str,
+  adjuster_id: Int,
+  deductible_cents: Int = 100_000,
+) -> Reply {
+  client.post(
+    "/policies",
+    json.object()
+      .put("number", number)
+      .put("holder", "Holder of {number}")
+      .put("deductible_cents", deductible_cents)
+      .put("adjuster_id", adjuster_id)
+      .finish(),
+  )
+}
+
+// A policy with one property, as its adjuster sees it.
+pub data Home { adjuster: TestClient, path: Text, policy_id: Int, property_id: Int }
+
+// The deductible is $1,000 unless it's given.
+pub fn add_home(
+  adjuster: Person,
+  number: Str,
+  area: Str = "N1",
+  deductible_cents: Int = 100_000,
+) -> Home {
+  policy_id = post_policy(admin(), number, adjuster.id, deductible_cents).int_at("id")
+  home = Home {
+    adjuster: adjuster.client,
+    path: "/policies/{policy_id}",
+    policy_id,
+    property_id: 0,
+  }
+
+  home.with_property("1 {number} Road", area)
+}
+
+// Adds a property to the policy, and returns the policy with that one.
+pub fn Home.with_property(self, address: Str, area: Str) -> Home {
+  body = json.object().put("address", address).put("area", area).finish()
+  Home { ..self, property_id: @adjuster.post("{@path}/properties", body).int_at("id") }
+}
+
+pub fn Home.show(self) -> Reply { @adjuster.get(@path) }

@@ -1,0 +1,92 @@
+// The routes for policies and their properties.
+import error
+import format
+import json { Json }
+import sql { Row }
+import unicode
+import server/db { Page, Tx }
+import server/http { Created }
+import server/row
+import server/row_ids { Id }
+import server/verbs { Verbs }
+import ./access { Manager, Policies, Properties, Role, User }
+import ./claim_file { Cents }
+import ./fields { Name, Paging }
+import ./footprint { Area }
+import ./locks
+
+pub fn add_routes(edit router: http.Router<Text>) {
+  router.change("POST /policies", add_policy)
+  router.query("GET /policies", list_policies)
+  router.query("GET /policies/:id", show_policy)
+  router.change("POST /policies/:id/properties", add_property)
+}
+
+const max_properties = 500
+
+data Terms is Json { number: Name, holder: Name, deductible_cents: Cents, adjuster_id: Int }
+
+data Policy is Json, Row {
+  id: Id<Policies>,
+  number: Text,
+  holder: Text,
+  deductible_cents: Int,
+  adjuster_id: Int,
+}
+
+fn add_policy(manager: Manager, edit tx: Tx, new: Terms) -> Created<Policy> {
+  check_adjuster(edit tx, manager, new.adjuster_id)
+  added = tx.execute_one<Policy>("""
+    insert into {access.policies(manager.user)} (number, number_key, holder, deductible_cents, adjuster_id)
+    values ({new.number}, {unicode.name_key(new.number)}, {new.holder}, {new.deductible_cents}, {new.adjuster_id})
+    on conflict (number_key) do nothing returning *
+    """)
+  Created(added else fail error.conflict("Another policy has that number.", code: "number_taken"))
+}
+
+fn check_adjuster(edit tx: Tx, manager: Manager, id: Int) {
+  role = tx.one<Role>("select role from {access.accounts(manager.user)} where id = {id}")
+  error.check(role == :adjuster, "No adjuster has that id.", code: "unknown_adjuster")
+}
+
+data PolicyFilter is http.Query { number: Name?, adjuster_id: Int? }
+
+fn list_policies(user: User, edit tx: Tx, filter: PolicyFilter, paging: Paging) -> Page<Policy> {
+  var rows = access.policies(user)
+  if filter.number is some(number) { rows = rows.where("number_key = {unicode.name_key(number)}") }
+  if filter.adjuster_id is some(id) { rows = rows.where("adjuster_id = {id}") }
+  tx.page<Policy>(rows, "id", paging.page())
+}
+
+data PolicyInFull is Json { policy: format.Flat<Policy>, properties: List<Property> }
+
+fn show_policy(user: User, edit tx: Tx, id: Int) -> PolicyInFull {
+  policy = error.found(tx.find<Policy>(access.policies(user), id))
+  properties =
+    tx.all<Property>("select * from {access.properties(user)} where policy_id = {id} order by id")
+  PolicyInFull { policy: format.Flat(policy), properties }
+}
+
+data Place is Json { address: Name, area: Area }
+data Property is Json, Row { id: Id<Properties>, policy_id: Int, address: Text, area: Text }
+
+// One house can't be on a policy twice, or its repeated reports wouldn't be compared.
+fn add_property(user: User, edit tx: Tx, id: Int, new: Place) -> Created<Property> {
+  policy = locks.lock_policy(edit tx, user, id)
+  properties = access.properties(user)
+  count =
+    row.required(tx.one<Int>("select count(*) from {properties} where policy_id = {policy.id}"))
+  if count >= max_properties {
+    fail error.conflict(
+      "A policy can have {max_properties} properties.",
+      code: "too_many_properties",
+    )
+  }
+
+  added = tx.execute_one<Property>("""
+    insert into {properties.under_parent(policy.id)} (address, address_key, area)
+    values ({new.address}, {unicode.name_key(new.address)}, {new.area})
+    on conflict (policy_id, address_key) do nothing returning *
+    """)
+  Created(added else fail error.conflict("The policy has that address.", code: "address_taken"))
+}

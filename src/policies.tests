@@ -1,0 +1,41 @@
+import server/scenarios
+import ./scenes { add_home, add_person, admin, post_policy, with_server }
+
+with scenarios
+
+test "a manager adds a policy, which needs its own number and a real adjuster" {
+  with_server(() => {
+    (ann, mia) = (add_person("ann"), add_person("mia", "manager"))
+    expect post_policy(ann.client, "HO-1", ann.id).status() == 403
+    expect post_policy(mia.client, "HO-1", ann.id).status() == 201
+    expect post_policy(mia.client, " ho-1", ann.id).text_at("code") == "number_taken"
+    expect post_policy(mia.client, "HO-2", mia.id).text_at("code") == "unknown_adjuster"
+    expect post_policy(mia.client, "HO-2", 99).text_at("code") == "unknown_adjuster"
+    expect post_policy(mia.client, "HO-2", ann.id, deductible_cents: -1).status() == 400
+  })
+}
+
+test "an adjuster reaches only their own policies, and a manager all of them" {
+  with_server(() => {
+    (ann, bo) = (add_person("ann"), add_person("bo"))
+    (home, _) = (add_home(ann, "HO-1"), add_home(bo, "HO-2"))
+    expect home.show().text_at("properties.0.area") == "N1"
+    expect bo.client.get(home.path).status() == 404
+    expect bo.client.post("{home.path}/properties", `{"address":"Shed","area":"N1"}`).status()
+      == 404
+    expect bo.client.get("/policies").int_at("items.size") == 1
+    expect bo.client.get("/policies?number=HO-1").int_at("items.size") == 0
+    expect admin().get("/policies").int_at("items.size") == 2
+    expect admin().get("/policies?number=ho-2").text_at("items.0.number") == "HO-2"
+    expect admin().get("/policies?adjuster_id={bo.id}").text_at("items.0.number") == "HO-2"
+  })
+}
+
+test "a policy has each address once" {
+  with_server(() => {
+    home = add_home(add_person("ann"), "Elm")
+    again = home.adjuster.post("{home.path}/properties", `{"address":"1 ELM ROAD","area":"N2"}`)
+    expect again.text_at("code") == "address_taken"
+    expect home.with_property("2 Elm Road", "N2").show().int_at("properties.size") == 2
+  })
+}
