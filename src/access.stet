@@ -111,3 +111,21 @@ pub Properties is row_ids.Table {
 pub fn properties(user: User) -> sql.Writable<Properties, sql.Children> {
   Properties.under(policies(user).as_parents()).writable()
 }
+
+pub type Claims {}
+
+Claims is tables.OfParent {
+  Parent = Policies
+  name = "claim"
+  parent_column = "policy_id"
+  mentions = ["property_id", "repeat_of"]
+}
+
+pub Claims is row_ids.Table {
+  Key = Int
+  fn column() -> row_ids.Column { Claims.whole(Policies.whole()).ids_in("id") }
+}
+
+pub fn claims(user: User) -> sql.Writable<Claims, sql.Children> {
+  Claims.under(policies(user).as_parents()).writable()
+}

@@ -44,5 +44,37 @@ pub Migrations is db.Schema {
         create index property_by_area on property (area)
         """,
     ),
+    db.step(
+      "create_claim",
+      """
+        create table claim (
+          id bigserial primary key,
+          policy_id bigint not null references policy,
+          property_id bigint not null,
+          loss_date date not null,
+          damage text not null,
+          amount_cents bigint not null check (amount_cents >= 0),
+          description text not null,
+          is_withdrawn boolean not null default false,
+          recorded_by bigint not null references account,
+          recorded_at timestamptz not null default now(),
+          candidates bigint[] not null default array[]::bigint[],
+          event_id bigint,
+          chosen_by bigint references account,
+          repeat_of bigint check (repeat_of < id),
+          separate_from bigint[] not null default array[]::bigint[],
+          possible_repeat_of bigint[] not null default array[]::bigint[],
+          status text not null default 'unmatched',
+          unique (policy_id, id),
+          foreign key (policy_id, property_id) references property (policy_id, id),
+          foreign key (policy_id, repeat_of) references claim (policy_id, id),
+          constraint event_is_a_candidate check (event_id is null or event_id = any (candidates)),
+          constraint a_person_chooses
+            check (event_id is null or cardinality(candidates) = 1 or chosen_by is not null));
+        create index claim_by_property on claim (property_id, loss_date);
+        create index claim_by_event on claim (event_id, id);
+        create index claim_by_status on claim (status, id)
+        """,
+    ),
   ]
 }

@@ -10,12 +10,14 @@ import server/db { Db }
 import server/http
 import ./access { Role }
 import ./accounts
+import ./claims
 import ./database
 import ./policies
 
 fn add_routes(edit router: http.Router<Text>) {
   accounts.add_routes(edit router)
   policies.add_routes(edit router)
+  claims.add_routes(edit router)
   router.health("/healthz", () => true)
 }
 

@@ -70,3 +70,26 @@ pub fn Home.with_property(self, address: Str, area: Str) -> Home {
 }
 
 pub fn Home.show(self) -> Reply { @adjuster.get(@path) }
+
+// A scene begins on 1 March 2027, so its storms are in February.
+pub fn february(day: Int) -> Text { "2027-02-{day.zero_pad(2)}" }
+
+pub fn Home.post_claim(self, loss_date: Str, damage: Str, amount_cents: Int) -> Reply {
+  @adjuster.post(
+    "{@path}/claims",
+    json.object()
+      .put("property_id", @property_id)
+      .put("loss_date", loss_date)
+      .put("damage", damage)
+      .put("amount_cents", amount_cents)
+      .finish(),
+  )
+}
+
+// Records a loss on a day of February, and returns the claim's id.
+pub fn Home.report(self, day: Int, damage: Str, amount_cents: Int) -> Int {
+  @post_claim(february(day), damage, amount_cents).int_at("id")
+}
+
+pub fn show_claim(id: Int) -> Reply { admin().get("/claims/{id}") }
+pub fn status_of(claim_id: Int) -> Text { show_claim(claim_id).text_at("status") }
