@@ -129,3 +129,25 @@ pub Claims is row_ids.Table {
 pub fn claims(user: User) -> sql.Writable<Claims, sql.Children> {
   Claims.under(policies(user).as_parents()).writable()
 }
+
+// Events say nothing about any household, so everyone may read them.
+pub type Events {}
+
+Events is tables.Shared {
+  name = "event"
+  fixed = ["first_day", "last_day"]
+}
+
+pub fn events(_: User) -> sql.Rows<Events> { Events.rows().read_only() }
+pub fn events_to_manage(_: Manager) -> Table<Events> { Events.rows() }
+
+pub type EventAreas {}
+EventAreas is tables.Shared { name = "event_area" }
+
+pub fn event_areas(_: User) -> sql.Rows<EventAreas> { EventAreas.rows().read_only() }
+pub fn event_areas_to_manage(_: Manager) -> Table<EventAreas> { EventAreas.rows() }
+
+pub type Regroupings {}
+Regroupings is tables.Shared { name = "regrouping" }
+
+pub fn regroupings(_: Manager) -> Table<Regroupings> { Regroupings.rows() }

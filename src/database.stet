@@ -76,5 +76,34 @@ pub Migrations is db.Schema {
         create index claim_by_status on claim (status, id)
         """,
     ),
+    // An event is never edited. A regrouping retires some events and defines others.
+    db.step(
+      "create_event",
+      """
+        create table regrouping (
+          id bigserial primary key,
+          kind text not null,
+          reason text not null,
+          made_by bigint not null references account,
+          made_at timestamptz not null default now());
+        create table event (
+          id bigserial primary key,
+          name text not null,
+          name_key text not null,
+          first_day date not null,
+          last_day date not null check (first_day <= last_day),
+          defined_in bigint not null references regrouping,
+          retired_in bigint references regrouping);
+        create unique index event_by_name on event (name_key) where retired_in is null;
+        create index event_by_definition on event (defined_in);
+        create index event_by_retirement on event (retired_in);
+        create table event_area (
+          event_id bigint not null references event,
+          area text not null,
+          primary key (event_id, area));
+        create index event_by_area on event_area (area, event_id);
+        alter table claim add foreign key (event_id) references event
+        """,
+    ),
   ]
 }

@@ -4,6 +4,7 @@ import time { Date }
 import ./footprint { Footprint }
 
 pub data Event { id: Int, footprint: Footprint }
+pub Event is Row
 
 pub data Filing {
   candidates: List<Int> = [],  // The events that cover the loss.

@@ -1,4 +1,5 @@
 // Where and when a storm struck.
+import sql { Row }
 import time { Date }
 
 // A postal code, a county or any other code that the insurer uses. Only one spelling is accepted,
@@ -11,6 +12,7 @@ pub type Day = Date where 1900 <= it.year <= 9999, "must be in the years 1900 to
 
 // Both days are included.
 pub data Footprint { areas: Set<Text>, first_day: Date, last_day: Date }
+pub Footprint is Row
 
 pub fn Footprint.covers(self, area: Str, day: Date) -> Bool {
   claim result == (@areas.has(area) and not day < @first_day and not @last_day < day)

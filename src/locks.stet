@@ -1,14 +1,29 @@
-// How writers take turns, across all copies of the server. Each lock lasts until its transaction
-// ends.
+// How writers take turns, across all copies of the server. Work on different policies goes on side
+// by side, and a regrouping runs alone, so no claim is filed under events that are being replaced.
+// Each lock lasts until its transaction ends.
 import error
 import server/db { Tx }
-import ./access { User }
+import ./access { Manager, User }
 
-// Shows that this transaction may change a policy, and that no other can.
+// This names an advisory lock, which unlike a row's is granted in the order of asking. So a steady
+// stream of claims can't keep a regrouping waiting.
+const events_lock = 0x53746F726D
+
+// Shows that this transaction may change a policy, that no other can, and that the events will
+// stay as they are.
 pub check LockedPolicy { pub readonly id: Int, pub readonly user: User }
 
 // Another adjuster's policy gets 404, as if it didn't exist.
 pub fn lock_policy(edit tx: Tx, user: User, id: Int) -> LockedPolicy {
+  tx.execute("select pg_advisory_xact_lock_shared({events_lock})")
   found = tx.one<Int>("select id from {access.policies(user)} where id = {id} for update")
   LockedPolicy { id: error.found(found), user }
+}
+
+// Shows that no other transaction is changing the events or has a policy locked.
+pub check LockedEvents { pub readonly manager: Manager }
+
+pub fn lock_events(edit tx: Tx, manager: Manager) -> LockedEvents {
+  tx.execute("select pg_advisory_xact_lock({events_lock})")
+  LockedEvents { manager }
 }

@@ -12,12 +12,16 @@ import ./access { Role }
 import ./accounts
 import ./claims
 import ./database
+import ./events
 import ./policies
+import ./regroupings
 
 fn add_routes(edit router: http.Router<Text>) {
   accounts.add_routes(edit router)
   policies.add_routes(edit router)
   claims.add_routes(edit router)
+  events.add_routes(edit router)
+  regroupings.add_routes(edit router)
   router.health("/healthz", () => true)
 }
 

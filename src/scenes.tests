@@ -93,3 +93,18 @@ pub fn Home.report(self, day: Int, damage: Str, amount_cents: Int) -> Int {
 
 pub fn show_claim(id: Int) -> Reply { admin().get("/claims/{id}") }
 pub fn status_of(claim_id: Int) -> Text { show_claim(claim_id).text_at("status") }
+
+// An event's JSON, for some days of February.
+pub fn event_json(name: Str, areas: [Text], first: Int, last: Int) -> Text {
+  json.object()
+    .put("name", name)
+    .put("areas", areas)
+    .put("first_day", february(first))
+    .put("last_day", february(last))
+    .finish()
+}
+
+// Returns the event's id.
+pub fn define(name: Str, areas: [Text], first: Int, last: Int) -> Int {
+  admin().post("/events", event_json(name, areas, first, last)).int_at("new_events.0.id")
+}

@@ -1,0 +1,77 @@
+// The stored events, and the routes that read them. Only a regrouping changes them.
+import error
+import format
+import json { Json }
+import sql { Row }
+import time { Date }
+import unicode
+import server/db { Page, Tx }
+import server/http
+import server/verbs { Verbs }
+import ./access { User }
+import ./fields { Paging }
+import ./filing { Event }
+import ./footprint { Footprint }
+import ./locks { LockedEvents }
+
+pub fn add_routes(edit router: http.Router<Text>) {
+  router.query("GET /events", list_events)
+  router.query("GET /events/:id", show_event)
+}
+
+pub data Summary is Row {
+  id: Int,
+  name: Text,
+  first_day: Date,
+  last_day: Date,
+  defined_in: Int,
+  retired_in: Int?,
+}
+
+pub Summary is Json { writes_null = true }
+
+data EventFilter is http.Query { with_retired: Bool = false }
+
+fn list_events(user: User, edit tx: Tx, filter: EventFilter, paging: Paging) -> Page<Summary> {
+  var rows = access.events(user)
+  if not filter.with_retired { rows = rows.where("retired_in is null") }
+  tx.page<Summary>(rows, "id", paging.page())
+}
+
+data EventInFull is Json { summary: format.Flat<Summary>, areas: List<Text> }
+
+fn show_event(user: User, edit tx: Tx, id: Int) -> EventInFull {
+  summary = error.found(tx.find<Summary>(access.events(user), id))
+  areas =
+    tx.all<Text>("select area from {access.event_areas(user)} where event_id = {id} order by area")
+  EventInFull { summary: format.Flat(summary), areas }
+}
+
+// Returns the current events that struck any of these areas. Their other areas are left out.
+pub fn current_in(edit tx: Tx, user: User, areas: Set<Text>) -> List<Event> {
+  tx.all<Event>("""
+    select event.id, event.first_day, event.last_day, array_agg(event_area.area) as areas
+    from {access.events(user)} join {access.event_areas(user)} on event_area.event_id = event.id
+    where event.retired_in is null and event_area.area = any({areas})
+    group by event.id, event.first_day, event.last_day order by event.id
+    """)
+}
+
+pub data Definition { name: Text, footprint: Footprint }
+data EventArea is Row { event_id: Int, area: Text }
+
+// Returns the new event's id. Its name has to be free, so that a request that's sent twice can't
+// make twin events and leave all of their claims waiting.
+pub fn add(edit tx: Tx, locked: LockedEvents, new: Definition, regrouping_id: Int) -> Int {
+  event_id = tx.execute_one<Int>("""
+    insert into {access.events_to_manage(locked.manager)} (name, name_key, first_day, last_day, defined_in)
+    values ({new.name}, {unicode.name_key(new.name)}, {new.footprint.first_day},
+      {new.footprint.last_day}, {regrouping_id})
+    on conflict (name_key) where retired_in is null do nothing returning id
+    """)
+    else fail error.conflict("A current event has that name.", code: "name_taken")
+
+  areas = new.footprint.areas.map(area => EventArea { event_id, area })
+  _ = tx.insert_all(access.event_areas_to_manage(locked.manager), areas)
+  event_id
+}
