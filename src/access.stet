@@ -151,3 +151,35 @@ pub type Regroupings {}
 Regroupings is tables.Shared { name = "regrouping" }
 
 pub fn regroupings(_: Manager) -> Table<Regroupings> { Regroupings.rows() }
+
+pub type Settlements {}
+
+Settlements is tables.OfParent {
+  Parent = Policies
+  name = "settlement"
+  parent_column = "policy_id"
+}
+
+pub fn settlements(user: User) -> sql.Rows<Settlements> {
+  Settlements.under(policies(user).as_parents()).readable()
+}
+
+pub type Adjustments {}
+
+Adjustments is tables.OfParent {
+  Parent = Policies
+  name = "adjustment"
+  parent_column = "policy_id"
+  mentions = ["claim_id"]
+}
+
+pub fn adjustments(user: User) -> sql.Rows<Adjustments> {
+  Adjustments.under(policies(user).as_parents()).readable()
+}
+
+// ## The books
+// A regrouping writes to thousands of policies in each statement. package.stet lets only books.stet
+// call these, and that only writes to policies that are locked.
+
+pub fn all_settlements() -> Table<Settlements> { Settlements.whole(Policies.whole()).shared() }
+pub fn all_adjustments() -> Table<Adjustments> { Adjustments.whole(Policies.whole()).shared() }

@@ -1,15 +1,62 @@
-// Keeps what's stored about a policy in step with its assessment.
+// Keeps what's stored about a policy in step with its assessment, and writes an adjustment whenever
+// that changes what's payable. Nothing else writes settlements or adjustments.
+import json { Json }
 import sql { Row }
 import server/db { Tx }
 import ./access { User }
 import ./assessment
 import ./claim_file { Cents, Claim, Status }
+import ./deductible { Settlement }
 import ./events
 import ./filing { Filing }
 import ./locks { LockedEvents, LockedPolicy }
 
-data Policy is Row { id: Int, deductible_cents: Cents }
+pub type Cause = claim_recorded | regrouping
+pub Cause is Json
+pub Cause is Row
+
+data Origin is Row { cause: Cause, claim_id: Int? = none, regrouping_id: Int? = none }
+
+// Call this after any change to a policy's claims, properties or deductible.
+pub fn reassess(edit tx: Tx, policy: LockedPolicy, cause: Cause, claim_id: Int? = none) {
+  reassess_batch(edit tx, policy.user, [policy.id], Origin { cause, claim_id })
+}
+
+data Workload is Row { policy_id: Int, claims: Int }
+
+// A large storm is assessed a few thousand claims at a time, to keep memory small.
+const batch_claims = 2000
+
+// Reassesses each policy that has a claim within an event that the regrouping defined or retired.
+pub fn reassess_regrouped(edit tx: Tx, locked: LockedEvents, regrouping_id: Int) {
+  user = locked.manager.user
+  affected = tx.all<Workload>("""
+    select policy_id, count(*) as claims from {access.claims(user)}
+    where policy_id in (
+      select inside.policy_id from {access.events(user)}
+        join {access.event_areas(user)} on event_area.event_id = event.id
+        join {access.properties(user)} on property.area = event_area.area
+        join {access.claims(user)} inside on inside.property_id = property.id
+      where (event.defined_in = {regrouping_id} or event.retired_in = {regrouping_id})
+        and inside.loss_date between event.first_day and event.last_day)
+    group by policy_id order by policy_id
+    """)
+
+  var batch = List<Int>(), claims = 0
+  for at, workload in affected {
+    batch.push(workload.policy_id)
+    claims += workload.claims
+    if claims >= batch_claims or at == affected.size - 1 {
+      reassess_batch(edit tx, user, batch, Origin { cause: :regrouping, regrouping_id })
+      batch.clear()
+      claims = 0
+    }
+  }
+}
+
+data Policy is Row { id: Int, deductible_cents: Cents, adjuster_id: Int, payable_cents: Int }
 data StoredClaim is Row { policy_id: Int, report: Claim, status: Status }
+data StoredSettlement is Row { policy_id: Int, settlement: Settlement }
 
 // The columns of a claim that an assessment sets.
 data Standing is Row { id: Int, filing: Filing, possible_repeat_of: List<Int>, status: Status }
@@ -23,45 +70,23 @@ fn standing(report: Claim, status: Status) -> Standing {
   }
 }
 
-// Call this after any change to a policy's claims, properties or deductible.
-pub fn reassess(edit tx: Tx, policy: LockedPolicy) {
-  reassess_batch(edit tx, policy.user, [policy.id])
+data NewAdjustment is Row {
+  policy_id: Int,
+  origin: Origin,
+  payable_before_cents: Int,
+  payable_after_cents: Int,
+  amount_cents: Int,
+  adjuster_id: Int,
+  made_by: Int,
 }
 
-data Workload is Row { policy_id: Int, claims: Int }
-
-// A large storm is assessed a few thousand claims at a time, to keep memory small.
-const batch_claims = 2000
-
-// Reassesses each policy that has a claim in the area and dates of one of these events.
-pub fn reassess_events(edit tx: Tx, locked: LockedEvents, event_ids: [Int]) {
-  user = locked.manager.user
-  affected = tx.all<Workload>("""
-    select policy_id, count(*) as claims from {access.claims(user)}
-    where policy_id in (
-      select inside.policy_id from {access.events(user)}
-        join {access.event_areas(user)} on event_area.event_id = event.id
-        join {access.properties(user)} on property.area = event_area.area
-        join {access.claims(user)} inside on inside.property_id = property.id
-      where event.id = any({event_ids}) and inside.loss_date between event.first_day and event.last_day)
-    group by policy_id order by policy_id
+fn reassess_batch(edit tx: Tx, user: User, ids: [Int], origin: Origin) {
+  policies = tx.all<Policy>("""
+    select policy.*, (
+      select coalesce(sum(payable_cents), 0)::bigint from {access.settlements(user)}
+      where settlement.policy_id = policy.id) as payable_cents
+    from {access.policies(user)} where policy.id = any({ids}) order by policy.id
     """)
-
-  var batch = List<Int>(), claims = 0
-  for at, workload in affected {
-    batch.push(workload.policy_id)
-    claims += workload.claims
-    if claims >= batch_claims or at == affected.size - 1 {
-      reassess_batch(edit tx, user, batch)
-      batch.clear()
-      claims = 0
-    }
-  }
-}
-
-fn reassess_batch(edit tx: Tx, user: User, ids: [Int]) {
-  policies =
-    tx.all<Policy>("select * from {access.policies(user)} where id = any({ids}) order by id")
   stored = tx.all<StoredClaim>("""
     select claim.*, property.area
     from {access.claims(user)} join {access.properties(user)} on property.id = claim.property_id
@@ -70,6 +95,7 @@ fn reassess_batch(edit tx: Tx, user: User, ids: [Int]) {
   current = events.current_in(edit tx, user, Set.of(stored.map(row => row.report.loss.area)))
   by_policy = stored.group_by(row => row.policy_id)
 
+  var settlements = List<StoredSettlement>(), adjustments = List<NewAdjustment>()
   for policy in policies {
     rows = by_policy.get(policy.id) else continue
     assessed = assessment.assess(policy.deductible_cents, rows.map(row => row.report), current)
@@ -77,5 +103,26 @@ fn reassess_batch(edit tx: Tx, user: User, ids: [Int]) {
       before = standing(rows[at].report, rows[at].status)
       tx.save(access.claims(user), before, standing(after, after.status()))
     }
+
+    for settlement in assessed.settlements {
+      settlements.push(StoredSettlement { policy_id: policy.id, settlement })
+    }
+
+    payable_cents = assessed.settlements.sum(settlement => settlement.payable_cents)
+    if payable_cents != policy.payable_cents {
+      adjustments.push(NewAdjustment {
+        policy_id: policy.id,
+        origin,
+        payable_before_cents: policy.payable_cents,
+        payable_after_cents: payable_cents,
+        amount_cents: payable_cents - policy.payable_cents,
+        adjuster_id: policy.adjuster_id,
+        made_by: user.id,
+      })
+    }
   }
+
+  tx.execute("delete from {access.all_settlements()} where policy_id = any({ids})")
+  _ = tx.insert_all(access.all_settlements(), settlements)
+  _ = tx.insert_all(access.all_adjustments(), adjustments)
 }

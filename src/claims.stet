@@ -70,7 +70,7 @@ fn record_claim(user: User, edit tx: Tx, id: Int, new: NewClaim) -> Created<Clai
       {new.description}, {user.id})
     returning id
     """))
-  books.reassess(edit tx, policy)
+  books.reassess(edit tx, policy, :claim_recorded, claim_id)
   Created(show_claim(user, edit tx, claim_id))
 }
 

@@ -1,5 +1,6 @@
 // The tables, and the rules that the database keeps whichever route or program writes to it.
 import server/db
+import server/db_rules
 import server/idempotency_sql
 
 pub type Migrations {}
@@ -105,5 +106,51 @@ pub Migrations is db.Schema {
         alter table claim add foreign key (event_id) references event
         """,
     ),
+    db.step(
+      "create_settlement_and_adjustment",
+      """
+        create table settlement (
+          policy_id bigint not null references policy,
+          event_id bigint not null references event,
+          loss_cents bigint not null,
+          deductible_cents bigint not null,
+          payable_cents bigint not null check (payable_cents = loss_cents - deductible_cents),
+          constraint one_deductible_per_event primary key (policy_id, event_id));
+        create table adjustment (
+          id bigserial primary key,
+          policy_id bigint not null references policy,
+          cause text not null,
+          claim_id bigint,
+          regrouping_id bigint references regrouping,
+          payable_before_cents bigint not null,
+          payable_after_cents bigint not null,
+          amount_cents bigint not null
+            check (amount_cents = payable_after_cents - payable_before_cents and amount_cents <> 0),
+          adjuster_id bigint not null references account,
+          made_by bigint not null references account,
+          made_at timestamptz not null default now(),
+          foreign key (policy_id, claim_id) references claim (policy_id, id));
+        create index adjustment_by_policy on adjustment (policy_id, id);
+        create index adjustment_by_regrouping on adjustment (regrouping_id, id)
+        """,
+    ),
+    db_rules.always(
+      "deductible_is_exact",
+      "settlement",
+      """
+        deductible_cents = least(loss_cents,
+          (select policy.deductible_cents from policy where policy.id = settlement.policy_id))
+        """,
+    ),
+    db_rules.always(
+      "adjustments_add_up",
+      "policy",
+      """
+        (select coalesce(sum(amount_cents), 0) from adjustment where policy_id = policy.id)
+          = (select coalesce(sum(payable_cents), 0) from settlement where policy_id = policy.id)
+        """,
+    ),
+    db_rules.on_update("adjustment_is_final", "adjustment", "false"),
+    db_rules.on_delete("adjustment_is_kept", "adjustment", "false"),
   ]
 }

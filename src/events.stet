@@ -60,9 +60,9 @@ pub fn current_in(edit tx: Tx, user: User, areas: Set<Text>) -> List<Event> {
 pub data Definition { name: Text, footprint: Footprint }
 data EventArea is Row { event_id: Int, area: Text }
 
-// Returns the new event's id. Its name has to be free, so that a request that's sent twice can't
-// make twin events and leave all of their claims waiting.
-pub fn add(edit tx: Tx, locked: LockedEvents, new: Definition, regrouping_id: Int) -> Int {
+// The name has to be free, so that a request that's sent twice can't make twin events and leave all
+// of their claims waiting.
+pub fn add(edit tx: Tx, locked: LockedEvents, new: Definition, regrouping_id: Int) {
   event_id = tx.execute_one<Int>("""
     insert into {access.events_to_manage(locked.manager)} (name, name_key, first_day, last_day, defined_in)
     values ({new.name}, {unicode.name_key(new.name)}, {new.footprint.first_day},
@@ -73,5 +73,4 @@ pub fn add(edit tx: Tx, locked: LockedEvents, new: Definition, regrouping_id: In
 
   areas = new.footprint.areas.map(area => EventArea { event_id, area })
   _ = tx.insert_all(access.event_areas_to_manage(locked.manager), areas)
-  event_id
 }

@@ -13,6 +13,7 @@ import ./accounts
 import ./claims
 import ./database
 import ./events
+import ./ledger
 import ./policies
 import ./regroupings
 
@@ -22,6 +23,7 @@ fn add_routes(edit router: http.Router<Text>) {
   claims.add_routes(edit router)
   events.add_routes(edit router)
   regroupings.add_routes(edit router)
+  ledger.add_routes(edit router)
   router.health("/healthz", () => true)
 }
 

@@ -11,6 +11,7 @@ import server/row_ids { Id }
 import server/verbs { Verbs }
 import ./access { Manager, Policies, Properties, Role, User }
 import ./claim_file { Cents }
+import ./deductible { Settlement }
 import ./fields { Name, Paging }
 import ./footprint { Area }
 import ./locks
@@ -58,13 +59,22 @@ fn list_policies(user: User, edit tx: Tx, filter: PolicyFilter, paging: Paging) 
   tx.page<Policy>(rows, "id", paging.page())
 }
 
-data PolicyInFull is Json { policy: format.Flat<Policy>, properties: List<Property> }
+data PolicyInFull is Json {
+  policy: format.Flat<Policy>,
+  properties: List<Property>,
+  settlements: List<Settlement>,
+  payable_cents: Int,
+}
 
 fn show_policy(user: User, edit tx: Tx, id: Int) -> PolicyInFull {
   policy = error.found(tx.find<Policy>(access.policies(user), id))
   properties =
     tx.all<Property>("select * from {access.properties(user)} where policy_id = {id} order by id")
-  PolicyInFull { policy: format.Flat(policy), properties }
+  settlements = tx.all<Settlement>(
+    "select * from {access.settlements(user)} where policy_id = {id} order by event_id"
+  )
+  payable_cents = settlements.sum(settlement => settlement.payable_cents)
+  PolicyInFull { policy: format.Flat(policy), properties, settlements, payable_cents }
 }
 
 data Place is Json { address: Name, area: Area }

@@ -55,9 +55,8 @@ fn regroup(edit tx: Tx, locked: LockedEvents, kind: Kind, reason: Str, added: [D
     values ({kind}, {reason}, {manager.user.id}) returning id
     """))
 
-  var changed = List<Int>()
-  for new in added { changed.push(events.add(edit tx, locked, new, id)) }
-  books.reassess_events(edit tx, locked, changed)
+  for new in added { events.add(edit tx, locked, new, id) }
+  books.reassess_regrouped(edit tx, locked, id)
   id
 }
 

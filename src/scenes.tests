@@ -1,5 +1,6 @@
 // Helpers for the tests that run the real server beside an empty database.
 import json
+import sql
 import server/db { Schema }
 import server/scenarios { Reply, TestClient, as_user }
 import server/test_db
@@ -107,4 +108,29 @@ pub fn event_json(name: Str, areas: [Text], first: Int, last: Int) -> Text {
 // Returns the event's id.
 pub fn define(name: Str, areas: [Text], first: Int, last: Int) -> Int {
   admin().post("/events", event_json(name, areas, first, last)).int_at("new_events.0.id")
+}
+
+pub fn Home.payable(self) -> Int { @show().int_at("payable_cents") }
+
+data Amount is json.Json { amount_cents: Int }
+data Amounts is json.Json { items: List<Amount> }
+
+pub fn Home.adjustments(self) -> List<Int> {
+  listed = @adjuster.get("/adjustments?policy_id={@policy_id}")
+  json.decode<Amounts>(listed.body).items.map(item => item.amount_cents)
+}
+
+// Sends a statement straight to the scene's database, as another program might, and returns the
+// name of the constraint or the rule that refused it.
+pub fn refusal(statement: sql.Statement) -> Text? {
+  with db.Pool = db.new_pool(), db.Db = test_db.of_scene() {
+    _ = db.execute(statement) catch e {
+      return match e.cause {
+        :constraint(name) | :duplicate(name) => name
+        else => "{e.log_tag()}"
+      }
+    }
+
+    none
+  }
 }
