@@ -74,3 +74,21 @@ pub fn add(edit tx: Tx, locked: LockedEvents, new: Definition, regrouping_id: In
   areas = new.footprint.areas.map(area => EventArea { event_id, area })
   _ = tx.insert_all(access.event_areas_to_manage(locked.manager), areas)
 }
+
+// Fails with 409 if the event has been retired, as when another manager regrouped it first.
+pub fn current_footprint(edit tx: Tx, locked: LockedEvents, id: Int) -> Footprint {
+  EventInFull { summary, areas } = show_event(locked.manager.user, edit tx, id)
+  event = summary.value
+  if event.retired_in is some(regrouping_id) {
+    fail error.conflict("Regrouping {regrouping_id} retired event {id}.", code: "event_retired")
+  }
+
+  Footprint { areas: Set.of(areas), first_day: event.first_day, last_day: event.last_day }
+}
+
+pub fn retire(edit tx: Tx, locked: LockedEvents, id: Int, regrouping_id: Int) {
+  tx.must_change("""
+    update {access.events_to_manage(locked.manager)} set retired_in = {regrouping_id}
+    where id = {id} and retired_in is null
+    """)
+}

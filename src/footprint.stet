@@ -21,17 +21,16 @@ pub fn Footprint.covers(self, area: Str, day: Date) -> Bool {
 }
 
 // Two storms that were really one also blew on the days between them.
-pub fn Footprint.merged_with(self, other: Footprint) -> Footprint {
+pub fn Footprint.merged_with(take self, other: Footprint) -> Footprint {
   // No loss that either storm covered is left out.
   claim every area: Text, day: Date {
-    if @covers(area, day) or other.covers(area, day) { result.covers(area, day) }
+    if (old self).covers(area, day) or other.covers(area, day) { result.covers(area, day) }
   }
 
-  Footprint {
-    areas: @areas.union(other.areas),
-    first_day: min(@first_day, other.first_day),
-    last_day: max(@last_day, other.last_day),
-  }
+  @areas.add_all(other.areas)
+  @first_day = min(@first_day, other.first_day)
+  @last_day = max(@last_day, other.last_day)
+  self
 }
 
 pub fn Footprint.is_within(self, whole: Footprint) -> Bool {

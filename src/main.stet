@@ -16,6 +16,7 @@ import ./events
 import ./ledger
 import ./policies
 import ./regroupings
+import ./results
 
 fn add_routes(edit router: http.Router<Text>) {
   accounts.add_routes(edit router)
@@ -23,6 +24,7 @@ fn add_routes(edit router: http.Router<Text>) {
   claims.add_routes(edit router)
   events.add_routes(edit router)
   regroupings.add_routes(edit router)
+  results.add_routes(edit router)
   ledger.add_routes(edit router)
   router.health("/healthz", () => true)
 }

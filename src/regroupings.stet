@@ -1,7 +1,7 @@
 // The routes that change events. Each is a regrouping: in one transaction, it replaces some events
 // with others, and reassesses every policy that has a claim in any of them.
+import error
 import json { Json }
-import sql { Row }
 import server/db { Tx }
 import server/http { Created }
 import server/row
@@ -12,12 +12,38 @@ import ./events { Definition }
 import ./fields { Name, Remark }
 import ./footprint { Area, Day, Footprint }
 import ./locks { LockedEvents }
+import ./results { Kind }
 
 pub fn add_routes(edit router: http.Router<Text>) {
-  router.with(large_storm, group => { group.change_then("POST /events", define, created) })
+  router.with(http.Options { ..results.large_storm, max_body: 4 << 20 }, group => {
+    group.change_then("POST /events", define, reply)
+    group.change_then("POST /events/merge", merge, reply)
+  })
 }
 
-const large_storm = http.Options { max_body: 4 << 20, time_limit: 10m, cpu: 5s }
+// A handler gives only its regrouping's id, and the reply is read once that's committed. So a retry
+// gets the result too, however large it is.
+type Done = http.Noted<db.NoNote, Int>
+
+fn reply(manager: Manager, edit tx: Tx, id: Int) -> Created<results.Result>? {
+  Created(results.show_regrouping(manager, edit tx, id))
+}
+
+data Plan { kind: Kind, reason: Text = "", retired: List<Int> = [], added: List<Definition> = [] }
+
+fn regroup(edit tx: Tx, locked: LockedEvents, plan: Plan) -> Done {
+  id = row.required(tx.execute_one<Int>("""
+    insert into {access.regroupings(locked.manager)} (kind, reason, made_by)
+    values ({plan.kind}, {plan.reason}, {locked.manager.user.id}) returning id
+    """))
+
+  // Retiring comes first, so that a new event can take an old one's name.
+  for event_id in plan.retired { events.retire(edit tx, locked, event_id, id) }
+  for new in plan.added { events.add(edit tx, locked, new, id) }
+  books.reassess_regrouped(edit tx, locked, id)
+  http.Noted { note: (), reply: id }
+}
+
 const max_areas = 50_000
 
 type Areas = List<Area> where 1 <= it.size <= max_areas
@@ -33,38 +59,31 @@ fn NewEvent.definition(self) -> Definition {
   }
 }
 
-// A change gives its regrouping's id, and the reply is read once that's committed. So a retry gets
-// the result too, however large it is.
-type Done = http.Noted<db.NoNote, Int>
-
 fn define(manager: Manager, edit tx: Tx, new: NewEvent) -> Done {
   locked = locks.lock_events(edit tx, manager)
-  done(regroup(edit tx, locked, :define, "", [new.definition()]))
+  regroup(edit tx, locked, Plan { kind: :define, added: [new.definition()] })
 }
 
-fn done(regrouping_id: Int) -> Done { http.Noted { note: (), reply: regrouping_id } }
+type EventIds = List<Int>
+  where 2 <= it.size <= 100 and Set.of(it).size == it.size, "must be 2 to 100 different ids"
 
-type Kind = define
-Kind is Json
-Kind is Row
+data Merge is Json { event_ids: EventIds, name: Name, reason: Remark = "" }
 
-fn regroup(edit tx: Tx, locked: LockedEvents, kind: Kind, reason: Str, added: [Definition]) -> Int {
-  manager = locked.manager
-  id = row.required(tx.execute_one<Int>("""
-    insert into {access.regroupings(manager)} (kind, reason, made_by)
-    values ({kind}, {reason}, {manager.user.id}) returning id
-    """))
+fn merge(manager: Manager, edit tx: Tx, wanted: Merge) -> Done {
+  locked = locks.lock_events(edit tx, manager)
+  var merged = events.current_footprint(edit tx, locked, wanted.event_ids[0])
+  for id in wanted.event_ids[1..] {
+    merged = merged.merged_with(events.current_footprint(edit tx, locked, id))
+    if merged.areas.size > max_areas {
+      fail error.conflict("An event can have {max_areas} areas.", code: "too_many_areas")
+    }
+  }
 
-  for new in added { events.add(edit tx, locked, new, id) }
-  books.reassess_regrouped(edit tx, locked, id)
-  id
-}
-
-data Made is Json { id: Int, new_events: List<events.Summary> }
-
-fn created(manager: Manager, edit tx: Tx, id: Int) -> Created<Made>? {
-  new_events = tx.all<events.Summary>(
-    "select * from {access.events(manager.user)} where defined_in = {id} order by id"
-  )
-  Created(Made { id, new_events })
+  added = Definition { name: wanted.name, footprint: merged }
+  regroup(edit tx, locked, Plan {
+    kind: :merge,
+    reason: wanted.reason,
+    retired: wanted.event_ids,
+    added: [added],
+  })
 }

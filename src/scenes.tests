@@ -134,3 +134,7 @@ pub fn refusal(statement: sql.Statement) -> Text? {
     none
   }
 }
+
+pub fn merge(event_ids: [Int], name: Str = "Merged", by: TestClient = admin()) -> Reply {
+  by.post("/events/merge", json.object().put("event_ids", event_ids).put("name", name).finish())
+}

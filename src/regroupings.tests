@@ -1,0 +1,83 @@
+import server/scenarios { Reply }
+import ./scenes { add_home, add_person, admin, show_claim, status_of, with_server }
+
+with scenarios
+
+data Change is Json {
+  policy_number: Text,
+  adjuster_name: Text,
+  payable_before_cents: Int,
+  payable_after_cents: Int,
+  adjustment_cents: Int,
+}
+
+fn changes(result: Reply) -> List<Text> {
+  json.decode<List<Change>>(result.json_at("changed_policies")).map(row => {
+    amounts = "{row.payable_before_cents} to {row.payable_after_cents} by {row.adjustment_cents}"
+    "{row.policy_number} {row.adjuster_name} {amounts}"
+  })
+}
+
+// Two storms in the area N1, on the 1st and 2nd, and on the 5th and 6th.
+fn two_storms() -> List<Int> {
+  [scenes.define("Gale", ["N1"], 1, 2), scenes.define("Hail", ["N1"], 5, 6)]
+}
+
+test "a merge lists just the policies whose payable amount changed, with their adjusters" {
+  with_server(() => {
+    (ann, bo, storms) = (add_person("ann"), add_person("bo"), two_storms())
+    (both, one) = (add_home(ann, "BOTH"), add_home(ann, "ONE"))
+    (small, between) = (add_home(bo, "SMALL"), add_home(bo, "BETWEEN"))
+    _ = [both.report(1, "roof", 500_000), both.report(5, "windows", 300_000)]
+    _ = one.report(2, "roof", 500_000)
+    _ = [small.report(1, "roof", 50_000), small.report(6, "walls", 50_001)]
+    _ = between.report(3, "roof", 150_000)
+
+    result = scenes.merge(storms, name: "Gale")
+    expect result.status() == 201 and result.int_at("retired_events.size") == 2
+    expect changes(result) == [
+      "BOTH ann 600000 to 700000 by 100000",
+      "SMALL bo 0 to 1 by 1",
+      "BETWEEN bo 0 to 50000 by 50000",
+    ]
+    expect one.show().int_at("settlements.0.event_id") == result.int_at("new_events.0.id")
+    expect admin().get("/regroupings/{result.int_at("id")}").body == result.body
+    expect admin().get("/regroupings").text_at("items.2.kind") == "merge"
+    expect ann.client.get("/regroupings/1").status() == 403
+    expect ann.client.get("/events").int_at("items.size") == 1
+    expect ann.client.get("/events?with_retired=true").int_at("items.size") == 3
+  })
+}
+
+test "a merge flags a roof that was reported in both storms, and holds the later report" {
+  with_server(() => {
+    (home, storms) = (add_home(add_person("ann"), "HO-1"), two_storms())
+    (first, second) = (home.report(1, "roof", 500_000), home.report(5, "roof", 400_000))
+    expect changes(scenes.merge(storms)) == ["HO-1 ann 700000 to 400000 by -300000"]
+    expect [first, second].map(status_of) == ["counted", "flagged"]
+    expect show_claim(second).json_at("possible_repeat_of") == "[{first}]"
+  })
+}
+
+test "a claim that waited between two events is filed when they merge" {
+  with_server(() => {
+    home = add_home(add_person("ann"), "HO-1")
+    storms = [scenes.define("Gale", ["N1"], 1, 3), scenes.define("Hail", ["N1", "N2"], 3, 5)]
+    _ = home.report(3, "roof", 500_000)
+    expect changes(scenes.merge(storms)) == ["HO-1 ann 0 to 400000 by 400000"]
+  })
+}
+
+test "a merge that's refused changes nothing" {
+  with_server(() => {
+    (storms, flood) = (two_storms(), scenes.define("Flood", ["S9"], 1, 9))
+    expect scenes.merge(storms, by: add_person("ann").client).status() == 403
+    expect scenes.merge([flood]).status() == 400 and scenes.merge([flood, flood]).status() == 400
+    expect scenes.merge([flood, 99]).status() == 404
+    expect scenes.merge(storms, name: "flood").text_at("code") == "name_taken"
+    expect admin().get("/events").int_at("items.size") == 3
+    expect scenes.merge(storms).status() == 201
+    expect scenes.merge([flood, storms[0]], name: "All").text_at("code") == "event_retired"
+    expect admin().get("/regroupings").int_at("items.size") == 4
+  })
+}

@@ -1,0 +1,70 @@
+// What each regrouping did.
+import error
+import format
+import json { Json }
+import sql { Row }
+import server/db { Page, Tx }
+import server/http
+import server/verbs { Verbs }
+import ./access { Manager }
+import ./events
+import ./fields { Paging }
+
+pub fn add_routes(edit router: http.Router<Text>) {
+  router.query("GET /regroupings", list_regroupings)
+  router.with(large_storm, group => group.query("GET /regroupings/:id", show_regrouping))
+}
+
+// A storm may strike hundreds of thousands of policies, and its result lists them all.
+pub const large_storm = http.Options { time_limit: 10m, cpu: 5s, memory: 1 << 30 }
+
+pub type Kind = define | merge
+pub Kind is Json
+pub Kind is Row
+
+data Regrouping is Json, Row { id: Int, kind: Kind, reason: Text, made_by: Int, made_at: Moment }
+
+fn list_regroupings(manager: Manager, edit tx: Tx, paging: Paging) -> Page<Regrouping> {
+  tx.page<Regrouping>(access.regroupings(manager), "id", paging.page())
+}
+
+// The amounts and the adjuster are those at the time of the regrouping.
+data ChangedPolicy is Json, Row {
+  policy_id: Int,
+  policy_number: Text,
+  adjuster_id: Int,
+  adjuster_name: Text,
+  payable_before_cents: Int,
+  payable_after_cents: Int,
+  adjustment_cents: Int,
+}
+
+pub data Result {
+  regrouping: format.Flat<Regrouping>,
+  retired_events: List<events.Summary>,
+  new_events: List<events.Summary>,
+  changed_policies: List<ChangedPolicy>,
+}
+
+pub Result is Json
+
+pub fn show_regrouping(manager: Manager, edit tx: Tx, id: Int) -> Result {
+  user = manager.user
+  regrouping = error.found(tx.find<Regrouping>(access.regroupings(manager), id))
+  retired_events = tx.all<events.Summary>(
+    "select * from {access.events(user)} where retired_in = {id} order by id"
+  )
+  new_events = tx.all<events.Summary>(
+    "select * from {access.events(user)} where defined_in = {id} order by id"
+  )
+  changed_policies = tx.all<ChangedPolicy>("""
+    select adjustment.policy_id, policy.number as policy_number, adjustment.adjuster_id,
+      account.name as adjuster_name, adjustment.payable_before_cents,
+      adjustment.payable_after_cents, adjustment.amount_cents as adjustment_cents
+    from {access.adjustments(user)}
+      join {access.policies(user)} on policy.id = adjustment.policy_id
+      join {access.accounts(user)} on account.id = adjustment.adjuster_id
+    where adjustment.regrouping_id = {id} order by adjustment.policy_id
+    """)
+  Result { regrouping: format.Flat(regrouping), retired_events, new_events, changed_policies }
+}
