@@ -2,6 +2,8 @@
 // with others, and reassesses every policy that has a claim in any of them.
 import error
 import json { Json }
+import sql { Row }
+import time { Date }
 import server/db { Tx }
 import server/http { Created }
 import server/row
@@ -18,6 +20,9 @@ pub fn add_routes(edit router: http.Router<Text>) {
   router.with(http.Options { ..results.large_storm, max_body: 4 << 20 }, group => {
     group.change_then("POST /events", define, reply)
     group.change_then("POST /events/merge", merge, reply)
+    group.change_then("POST /events/:id/split", split, reply)
+    group.change_then("POST /events/:id/redefine", redefine, reply)
+    group.change_then("POST /events/:id/withdraw", withdraw, reply)
   })
 }
 
@@ -86,4 +91,69 @@ fn merge(manager: Manager, edit tx: Tx, wanted: Merge) -> Done {
     retired: wanted.event_ids,
     added: [added],
   })
+}
+
+type Parts = List<NewEvent> where 2 <= it.size <= 100
+data Split is Json { parts: Parts, reason: Remark = "" }
+
+// Parts may overlap, and a claim that's in two of them then waits.
+fn split(manager: Manager, edit tx: Tx, id: Int, wanted: Split) -> Done {
+  locked = locks.lock_events(edit tx, manager)
+  whole = events.current_footprint(edit tx, locked, id)
+  parts = wanted.parts.map(new => new.definition())
+  if not parts.all(new => new.footprint.is_within(whole)) {
+    fail error.conflict(
+      "A part has an area or a day that the event doesn't.",
+      code: "part_outside_event",
+    )
+  }
+
+  check_none_left_out(edit tx, locked, id, parts)
+  regroup(edit tx, locked, Plan {
+    kind: :split,
+    reason: wanted.reason,
+    retired: [id],
+    added: parts,
+  })
+}
+
+data Struck is Row { claim_id: Int, area: Text, loss_date: Date }
+
+// A slip in a part's dates mustn't quietly take a household's claim out of the storm.
+fn check_none_left_out(edit tx: Tx, locked: LockedEvents, event_id: Int, parts: [Definition]) {
+  user = locked.manager.user
+  losses = tx.all<Struck>("""
+    select min(claim.id) as claim_id, property.area, claim.loss_date
+    from {access.claims(user)} join {access.properties(user)} on property.id = claim.property_id
+    where {event_id} = any(claim.candidates) and not claim.is_withdrawn
+    group by property.area, claim.loss_date order by claim_id
+    """)
+  for loss in losses {
+    if not parts.any(new => new.footprint.covers(loss.area, loss.loss_date)) {
+      fail error.conflict("No part covers claim {loss.claim_id}.", code: "claim_left_out")
+    }
+  }
+}
+
+data Redefinition is Json { event: NewEvent, reason: Remark = "" }
+
+// For a storm that turns out to have been larger or smaller than was thought.
+fn redefine(manager: Manager, edit tx: Tx, id: Int, wanted: Redefinition) -> Done {
+  locked = locks.lock_events(edit tx, manager)
+  _ = events.current_footprint(edit tx, locked, id)
+  regroup(edit tx, locked, Plan {
+    kind: :redefine,
+    reason: wanted.reason,
+    retired: [id],
+    added: [wanted.event.definition()],
+  })
+}
+
+data Withdrawal is Json { reason: Remark = "" }
+
+// For an event that was defined by mistake.
+fn withdraw(manager: Manager, edit tx: Tx, id: Int, wanted: Withdrawal) -> Done {
+  locked = locks.lock_events(edit tx, manager)
+  _ = events.current_footprint(edit tx, locked, id)
+  regroup(edit tx, locked, Plan { kind: :withdraw, reason: wanted.reason, retired: [id] })
 }

@@ -1,5 +1,5 @@
 import server/scenarios { Reply }
-import ./scenes { add_home, add_person, admin, show_claim, status_of, with_server }
+import ./scenes { add_home, add_person, admin, event_json, show_claim, status_of, with_server }
 
 with scenarios
 
@@ -79,5 +79,69 @@ test "a merge that's refused changes nothing" {
     expect scenes.merge(storms).status() == 201
     expect scenes.merge([flood, storms[0]], name: "All").text_at("code") == "event_retired"
     expect admin().get("/regroupings").int_at("items.size") == 4
+  })
+}
+
+test "a split by date charges a second deductible, and a claim in both parts waits" {
+  with_server(() => {
+    (ann, week) = (add_person("ann"), scenes.define("Week", ["N1"], 1, 7))
+    (both, torn, one) = (add_home(ann, "BOTH"), add_home(ann, "TORN"), add_home(ann, "ONE"))
+    _ = [
+      both.report(1, "roof", 500_000),
+      both.report(7, "walls", 30_000),
+      one.report(2, "roof", 500_000),
+    ]
+    middle = torn.report(4, "roof", 500_000)
+    result =
+      scenes.split(week, [event_json("Gale", ["N1"], 1, 4), event_json("Hail", ["N1"], 4, 7)])
+    expect changes(result)
+      == ["BOTH ann 430000 to 400000 by -30000", "TORN ann 400000 to 0 by -400000"]
+    expect status_of(middle) == "waiting"
+  })
+}
+
+test "a split by area reassesses a policy with a property in each part" {
+  with_server(() => {
+    (home, week) = (add_home(add_person("ann"), "HO-1"), scenes.define("Week", ["N1", "S9"], 1, 7))
+    _ = [
+      home.report(1, "roof", 500_000),
+      home.with_property("The Cabin", "S9").report(1, "roof", 200_000),
+    ]
+    result =
+      scenes.split(week, [event_json("North", ["N1"], 1, 7), event_json("South", ["S9"], 1, 7)])
+    expect changes(result) == ["HO-1 ann 600000 to 500000 by -100000"]
+  })
+}
+
+test "a split stays inside its event, and leaves none of its claims out" {
+  with_server(() => {
+    (home, week) = (add_home(add_person("ann"), "HO-1"), scenes.define("Week", ["N1"], 1, 7))
+    id = home.report(4, "roof", 500_000)
+    early = event_json("Gale", ["N1"], 1, 3)
+    expect scenes.split(week, [early]).status() == 400
+    expect scenes.split(week, [early, event_json("Hail", ["N1"], 4, 8)]).text_at("code")
+      == "part_outside_event"
+    expect scenes.split(week, [early, event_json("Gale", ["N1"], 4, 7)]).text_at("code")
+      == "name_taken"
+    expect scenes.split(week, [early, event_json("Hail", ["N1"], 5, 7)]).text_at("error")
+      == "No part covers claim {id}."
+    expect show_claim(id).int_at("event_id") == week and home.adjustments() == [400_000]
+  })
+}
+
+test "redefining an event takes claims in and out of it, and withdrawing it takes them all out" {
+  with_server(() => {
+    (ann, gale) = (add_person("ann"), scenes.define("Gale", ["N1"], 1, 2))
+    (north, south) = (add_home(ann, "NORTH"), add_home(ann, "SOUTH", "S9"))
+    claims = [north.report(1, "roof", 500_000), south.report(2, "roof", 300_000)]
+    moved = scenes.redefine(gale, event_json("Gale", ["S9"], 1, 2))
+    expect changes(moved) == ["NORTH ann 400000 to 0 by -400000", "SOUTH ann 0 to 200000 by 200000"]
+
+    expect admin().post("/events/{gale}/withdraw", `{}`).text_at("code") == "event_retired"
+    gone =
+      admin().post("/events/{moved.int_at("new_events.0.id")}/withdraw", `{"reason":"No storm"}`)
+    expect changes(gone) == ["SOUTH ann 200000 to 0 by -200000"]
+      and gone.text_at("reason") == "No storm"
+    expect claims.map(status_of) == ["unmatched", "unmatched"]
   })
 }

@@ -18,7 +18,7 @@ pub fn add_routes(edit router: http.Router<Text>) {
 // A storm may strike hundreds of thousands of policies, and its result lists them all.
 pub const large_storm = http.Options { time_limit: 10m, cpu: 5s, memory: 1 << 30 }
 
-pub type Kind = define | merge
+pub type Kind = define | merge | split | redefine | withdraw
 pub Kind is Json
 pub Kind is Row
 

@@ -138,3 +138,12 @@ pub fn refusal(statement: sql.Statement) -> Text? {
 pub fn merge(event_ids: [Int], name: Str = "Merged", by: TestClient = admin()) -> Reply {
   by.post("/events/merge", json.object().put("event_ids", event_ids).put("name", name).finish())
 }
+
+// Each part is an `event_json`.
+pub fn split(event_id: Int, parts: [Text], by: TestClient = admin()) -> Reply {
+  by.post("/events/{event_id}/split", "\{\"parts\":[{parts.join(",")}]}")
+}
+
+pub fn redefine(event_id: Int, event: Str) -> Reply {
+  admin().post("/events/{event_id}/redefine", "\{\"event\":{event}}")
+}
