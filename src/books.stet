@@ -11,7 +11,7 @@ import ./events
 import ./filing { Filing }
 import ./locks { LockedEvents, LockedPolicy }
 
-pub type Cause = claim_recorded | regrouping
+pub type Cause = regrouping | claim_recorded | event_chosen | repeat_reviewed
 pub Cause is Json
 pub Cause is Row
 

@@ -24,7 +24,7 @@ pub fn add_routes(edit router: http.Router<Text>) {
 // A policy's claims are all assessed together, and compared in pairs.
 const max_claims = 500
 
-data ClaimView is Row {
+pub data ClaimView is Row {
   id: Id<Claims>,
   policy_id: Int,
   property_id: Int,
@@ -39,11 +39,12 @@ data ClaimView is Row {
   possible_repeat_of: List<Int>,
   repeat_of: Int?,
   separate_from: List<Int>,
+  reviewed_by: Int?,
   recorded_by: Int,
   recorded_at: Moment,
 }
 
-ClaimView is Json { writes_null = true }
+pub ClaimView is Json { writes_null = true }
 
 data NewClaim is Json {
   property_id: Int,
@@ -84,7 +85,7 @@ fn check_has_happened(loss_date: Date, now: Moment) {
   error.check(loss_date <= time.date(now + 14h), "That date is still to come.", code: "future_loss")
 }
 
-fn show_claim(user: User, edit tx: Tx, id: Int) -> ClaimView {
+pub fn show_claim(user: User, edit tx: Tx, id: Int) -> ClaimView {
   error.found(tx.find<ClaimView>(access.claims(user), id))
 }
 

@@ -152,5 +152,6 @@ pub Migrations is db.Schema {
     ),
     db_rules.on_update("adjustment_is_final", "adjustment", "false"),
     db_rules.on_delete("adjustment_is_kept", "adjustment", "false"),
+    db.step("add_claim_reviewed_by", "alter table claim add reviewed_by bigint references account"),
   ]
 }

@@ -20,6 +20,12 @@ pub fn lock_policy(edit tx: Tx, user: User, id: Int) -> LockedPolicy {
   LockedPolicy { id: error.found(found), user }
 }
 
+// A claim never moves to another policy, so it's safe to look that up before the lock is held.
+pub fn lock_policy_of_claim(edit tx: Tx, user: User, claim_id: Int) -> LockedPolicy {
+  id = error.found(tx.one<Int>("select policy_id from {access.claims(user)} where id = {claim_id}"))
+  lock_policy(edit tx, user, id)
+}
+
 // Shows that no other transaction is changing the events or has a policy locked.
 pub check LockedEvents { pub readonly manager: Manager }
 

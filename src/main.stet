@@ -12,6 +12,7 @@ import ./access { Role }
 import ./accounts
 import ./claims
 import ./database
+import ./decisions
 import ./events
 import ./ledger
 import ./policies
@@ -22,6 +23,7 @@ fn add_routes(edit router: http.Router<Text>) {
   accounts.add_routes(edit router)
   policies.add_routes(edit router)
   claims.add_routes(edit router)
+  decisions.add_routes(edit router)
   events.add_routes(edit router)
   regroupings.add_routes(edit router)
   results.add_routes(edit router)

@@ -147,3 +147,15 @@ pub fn split(event_id: Int, parts: [Text], by: TestClient = admin()) -> Reply {
 pub fn redefine(event_id: Int, event: Str) -> Reply {
   admin().post("/events/{event_id}/redefine", "\{\"event\":{event}}")
 }
+
+pub fn Home.choose(self, claim_id: Int, event_id: Int) -> Reply {
+  @adjuster.post("/claims/{claim_id}/choice", json.object().put("event_id", event_id).finish())
+}
+
+pub fn Home.call_repeat(self, claim_id: Int, original: Int) -> Reply {
+  @adjuster.post("/claims/{claim_id}/review", json.object().put("repeat_of", original).finish())
+}
+
+pub fn Home.call_separate(self, claim_id: Int, others: [Int]) -> Reply {
+  @adjuster.post("/claims/{claim_id}/review", json.object().put("separate_from", others).finish())
+}

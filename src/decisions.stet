@@ -1,0 +1,69 @@
+// The routes for what only a person can decide about a claim.
+import error
+import json { Json }
+import sql { Row }
+import server/db { Tx }
+import server/http
+import server/verbs { Verbs }
+import ./access { User }
+import ./books
+import ./claim_file { Review }
+import ./claims { ClaimView }
+import ./duplicates
+import ./filing { Filing }
+import ./locks
+
+pub fn add_routes(edit router: http.Router<Text>) {
+  router.change("POST /claims/:id/choice", choose_event)
+  router.change("POST /claims/:id/review", review_repeat)
+}
+
+data Choice is Json { event_id: Int }
+data Filed is Row { id: Int, filing: Filing }
+
+fn choose_event(user: User, edit tx: Tx, id: Int, choice: Choice) -> ClaimView {
+  policy = locks.lock_policy_of_claim(edit tx, user, id)
+  before = error.found(tx.find<Filed>(access.claims(user), id))
+  filing = before.filing.with_choice(choice.event_id, chosen_by: user.id) else fail error.conflict(
+    "The claim has no choice between that event and another.",
+    code: "not_a_choice",
+  )
+
+  tx.save(access.claims(user), before, Filed { id, filing })
+  books.reassess(edit tx, policy, :event_chosen, id)
+  claims.show_claim(user, edit tx, id)
+}
+
+// A verdict names the claims that it's about, so it can't clear a flag that its maker never saw.
+data Verdict is Json { repeat_of: Int?, separate_from: List<Int> = [] }
+  where (repeat_of is none) != separate_from.is_empty(), "needs either repeat_of or separate_from"
+
+fn Verdict.others(self) -> List<Int> {
+  if @repeat_of is some(original) { [original] } else { @separate_from }
+}
+
+data Reviewed is Row { id: Int, property_id: Int, review: Review, reviewed_by: Int? }
+
+fn review_repeat(user: User, edit tx: Tx, id: Int, verdict: Verdict) -> ClaimView {
+  policy = locks.lock_policy_of_claim(edit tx, user, id)
+  rows = access.claims(user)
+  before = error.found(tx.find<Reviewed>(rows, id))
+  earlier = Set.of(
+    tx.all<Int>("select id from {rows} where property_id = {before.property_id} and id < {id}")
+  )
+  if not verdict.others().all(other => earlier.has(other)) {
+    fail error.bad_request(
+      "That isn't an earlier claim for the same property.",
+      code: "not_comparable",
+    )
+  }
+
+  review = match verdict.repeat_of {
+    some(original) => duplicates.as_repeat(before.review, original)
+    none => duplicates.as_separate(before.review, verdict.separate_from)
+  }
+
+  tx.save(rows, before, Reviewed { ..before, review, reviewed_by: user.id })
+  books.reassess(edit tx, policy, :repeat_reviewed, id)
+  claims.show_claim(user, edit tx, id)
+}
