@@ -177,6 +177,23 @@ pub fn adjustments(user: User) -> sql.Rows<Adjustments> {
   Adjustments.under(policies(user).as_parents()).readable()
 }
 
+pub type Payments {}
+
+Payments is tables.OfParent {
+  Parent = Policies
+  name = "payment"
+  parent_column = "policy_id"
+}
+
+pub Payments is row_ids.Table {
+  Key = Int
+  fn column() -> row_ids.Column { Payments.whole(Policies.whole()).ids_in("id") }
+}
+
+pub fn payments(user: User) -> sql.Writable<Payments, sql.Children> {
+  Payments.under(policies(user).as_parents()).writable()
+}
+
 // ## The books
 // A regrouping writes to thousands of policies in each statement. package.stet lets only books.stet
 // call these, and that only writes to policies that are locked.

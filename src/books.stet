@@ -15,6 +15,28 @@ pub type Cause = regrouping | claim_recorded | event_chosen | repeat_reviewed
 pub Cause is Json
 pub Cause is Row
 
+pub data Policy is Row {
+  id: Int,
+  deductible_cents: Cents,
+  adjuster_id: Int,
+  payable_cents: Int,
+  paid_cents: Int,
+}
+
+// What's still owed to the household. It's negative if the household has been overpaid.
+pub fn Policy.balance_cents(self) -> Int { @payable_cents - @paid_cents }
+
+pub fn with_totals(user: User) -> sql.Rows<Policy> {
+  """
+    select policy.id, policy.deductible_cents, policy.adjuster_id,
+      (select coalesce(sum(settlement.payable_cents), 0)::bigint from {access.settlements(user)}
+        where settlement.policy_id = policy.id) as payable_cents,
+      (select coalesce(sum(payment.amount_cents), 0)::bigint from {access.payments(user)}
+        where payment.policy_id = policy.id) as paid_cents
+    from {access.policies(user)}
+    """
+}
+
 data Origin is Row { cause: Cause, claim_id: Int? = none, regrouping_id: Int? = none }
 
 // Call this after any change to a policy's claims, properties or deductible.
@@ -54,7 +76,6 @@ pub fn reassess_regrouped(edit tx: Tx, locked: LockedEvents, regrouping_id: Int)
   }
 }
 
-data Policy is Row { id: Int, deductible_cents: Cents, adjuster_id: Int, payable_cents: Int }
 data StoredClaim is Row { policy_id: Int, report: Claim, status: Status }
 data StoredSettlement is Row { policy_id: Int, settlement: Settlement }
 
@@ -76,17 +97,14 @@ data NewAdjustment is Row {
   payable_before_cents: Int,
   payable_after_cents: Int,
   amount_cents: Int,
+  paid_cents: Int,
   adjuster_id: Int,
   made_by: Int,
 }
 
 fn reassess_batch(edit tx: Tx, user: User, ids: [Int], origin: Origin) {
-  policies = tx.all<Policy>("""
-    select policy.*, (
-      select coalesce(sum(payable_cents), 0)::bigint from {access.settlements(user)}
-      where settlement.policy_id = policy.id) as payable_cents
-    from {access.policies(user)} where policy.id = any({ids}) order by policy.id
-    """)
+  policies =
+    tx.all<Policy>("select * from {with_totals(user)} totaled where id = any({ids}) order by id")
   stored = tx.all<StoredClaim>("""
     select claim.*, property.area
     from {access.claims(user)} join {access.properties(user)} on property.id = claim.property_id
@@ -116,6 +134,7 @@ fn reassess_batch(edit tx: Tx, user: User, ids: [Int], origin: Origin) {
         payable_before_cents: policy.payable_cents,
         payable_after_cents: payable_cents,
         amount_cents: payable_cents - policy.payable_cents,
+        paid_cents: policy.paid_cents,
         adjuster_id: policy.adjuster_id,
         made_by: user.id,
       })

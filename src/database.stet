@@ -153,5 +153,32 @@ pub Migrations is db.Schema {
     db_rules.on_update("adjustment_is_final", "adjustment", "false"),
     db_rules.on_delete("adjustment_is_kept", "adjustment", "false"),
     db.step("add_claim_reviewed_by", "alter table claim add reviewed_by bigint references account"),
+    // A payment belongs to a policy and not to an event, so no regrouping has a reason to touch it.
+    db.step(
+      "create_payment",
+      """
+        create table payment (
+          id bigserial primary key,
+          policy_id bigint not null references policy,
+          amount_cents bigint not null check (amount_cents > 0),
+          reference text not null,
+          reference_key text not null,
+          recorded_by bigint not null references account,
+          recorded_at timestamptz not null default now(),
+          constraint paid_once unique (policy_id, reference_key));
+        alter table adjustment add paid_cents bigint not null default 0
+        """,
+    ),
+    db_rules.on_update("payment_is_final", "payment", "false"),
+    db_rules.on_delete("payment_is_kept", "payment", "false"),
+    // This only holds when a payment is made. A later regrouping may leave a policy overpaid.
+    db_rules.on_insert(
+      "payment_is_owed",
+      "payment",
+      """
+        (select sum(amount_cents) from payment where policy_id = new.policy_id)
+          <= (select coalesce(sum(payable_cents), 0) from settlement where policy_id = new.policy_id)
+        """,
+    ),
   ]
 }

@@ -1,15 +1,64 @@
 // The routes for a policy's money. Rows are only ever added.
+import error
 import json { Json }
 import sql { Row }
+import unicode
 import server/db { Page, Tx }
-import server/http
+import server/http { Created }
+import server/row
+import server/row_ids { Id }
 import server/verbs { Verbs }
-import ./access { User }
+import ./access { Payments, User }
 import ./books { Cause }
-import ./fields { Paging }
+import ./claim_file { Cents }
+import ./fields { Name, Paging }
+import ./locks
 
 pub fn add_routes(edit router: http.Router<Text>) {
+  router.change("POST /policies/:id/payments", record_payment)
+  router.query("GET /payments", list_payments)
   router.query("GET /adjustments", list_adjustments)
+}
+
+type Amount = Cents where it > 0
+
+// The reference is the payment's own, such as a check's number.
+data NewPayment is Json { amount_cents: Amount, reference: Name }
+
+data Payment is Json, Row {
+  id: Id<Payments>,
+  policy_id: Int,
+  amount_cents: Int,
+  reference: Text,
+  recorded_by: Int,
+  recorded_at: Moment,
+}
+
+fn record_payment(user: User, edit tx: Tx, id: Int, new: NewPayment) -> Created<Payment> {
+  policy = locks.lock_policy(edit tx, user, id)
+  owed = row.required(tx.find<books.Policy>(books.with_totals(user), policy.id)).balance_cents()
+  payment = tx.execute_one<Payment>("""
+    insert into {access.payments(user).under_parent(policy.id)}
+      (amount_cents, reference, reference_key, recorded_by)
+    values ({new.amount_cents}, {new.reference}, {unicode.name_key(new.reference)}, {user.id})
+    on conflict (policy_id, reference_key) do nothing returning *
+    """)
+    else fail error.conflict("That payment is already recorded.", code: "already_recorded")
+
+  // This comes second, so that a payment that's sent twice is told that it's been recorded.
+  if new.amount_cents > owed {
+    fail error.conflict("The policy's balance is {owed} cents.", code: "more_than_owed")
+  }
+
+  Created(payment)
+}
+
+data PaymentFilter is http.Query { policy_id: Int? }
+
+fn list_payments(user: User, edit tx: Tx, filter: PaymentFilter, paging: Paging) -> Page<Payment> {
+  var rows = access.payments(user)
+  if filter.policy_id is some(id) { rows = rows.where("policy_id = {id}") }
+  tx.page<Payment>(rows, "id", paging.page())
 }
 
 data Adjustment is Json, Row {

@@ -1,5 +1,5 @@
 import server/scenarios
-import ./scenes { add_home, add_person, admin, define, refusal, with_server }
+import ./scenes { add_home, add_person, admin, define, event_json, refusal, split, with_server }
 
 with scenarios
 
@@ -52,5 +52,51 @@ test "the database refuses a second deductible, an inexact one and an unexplaine
       == "adjustment_is_kept"
     expect refusal("update claim set candidates = array[1, 2]") == "a_person_chooses"
     expect refusal("update policy set holder = 'Someone else'") is none
+  })
+}
+
+test "a payment is recorded once, and for no more than is owed" {
+  with_server(() => {
+    (home, _) = (add_home(add_person("ann"), "HO-1"), define("Gale", ["N1"], 1, 2))
+    _ = home.report(1, "roof", 500_000)
+    expect home.pay(0, "check 1").status() == 400
+    expect home.pay(400_001, "check 1").text_at("code") == "more_than_owed"
+    expect home.pay(399_999, "check 1").status() == 201
+    expect home.pay(399_999, "Check 1").text_at("code") == "already_recorded"
+    expect home.pay(2, "check 2").text_at("code") == "more_than_owed"
+    expect home.pay(1, "check 2").status() == 201
+    expect home.show().int_at("paid_cents") == 400_000 and home.show().int_at("balance_cents") == 0
+    expect add_person("bo").client.get("/payments").int_at("items.size") == 0
+  })
+}
+
+test "a split leaves a payment as it was, and the overpayment is set against later claims" {
+  with_server(() => {
+    (home, week) = (add_home(add_person("ann"), "HO-1"), define("Week", ["N1"], 1, 7))
+    _ = [home.report(1, "roof", 500_000), home.report(6, "walls", 300_000)]
+    _ = home.pay(700_000, "check 1")
+    paid = home.adjuster.get("/payments?policy_id={home.policy_id}")
+
+    result = split(week, [event_json("Gale", ["N1"], 1, 3), event_json("Hail", ["N1"], 4, 7)])
+    expect result.int_at("changed_policies.0.paid_cents") == 700_000
+    expect result.int_at("changed_policies.0.balance_cents") == -100_000
+    expect paid.int_at("items.size") == 1 and admin().get("/payments").body == paid.body
+    expect home.adjustments() == [400_000, 300_000, -100_000]
+
+    _ = home.report(6, "windows", 130_000)
+    expect home.pay(30_001, "check 2").status() == 409
+      and home.pay(30_000, "check 2").status() == 201
+  })
+}
+
+test "the database refuses to change or remove a payment, or to add one that isn't owed" {
+  with_server(() => {
+    (home, _) = (add_home(add_person("ann"), "HO-1"), define("Gale", ["N1"], 1, 2))
+    _ = home.report(1, "roof", 500_000)
+    _ = home.pay(300_000, "a")
+    expect refusal("update payment set amount_cents = 1") == "payment_is_final"
+    expect refusal("delete from payment") == "payment_is_kept"
+    expect refusal("insert into payment values (9, 1, 1, 'a', 'a', 1)") == "paid_once"
+    expect refusal("insert into payment values (9, 1, 100001, 'b', 'b', 1)") == "payment_is_owed"
   })
 }

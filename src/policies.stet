@@ -10,6 +10,7 @@ import server/row
 import server/row_ids { Id }
 import server/verbs { Verbs }
 import ./access { Manager, Policies, Properties, Role, User }
+import ./books
 import ./claim_file { Cents }
 import ./deductible { Settlement }
 import ./fields { Name, Paging }
@@ -64,6 +65,8 @@ data PolicyInFull is Json {
   properties: List<Property>,
   settlements: List<Settlement>,
   payable_cents: Int,
+  paid_cents: Int,
+  balance_cents: Int,
 }
 
 fn show_policy(user: User, edit tx: Tx, id: Int) -> PolicyInFull {
@@ -73,8 +76,15 @@ fn show_policy(user: User, edit tx: Tx, id: Int) -> PolicyInFull {
   settlements = tx.all<Settlement>(
     "select * from {access.settlements(user)} where policy_id = {id} order by event_id"
   )
-  payable_cents = settlements.sum(settlement => settlement.payable_cents)
-  PolicyInFull { policy: format.Flat(policy), properties, settlements, payable_cents }
+  totals = row.required(tx.find<books.Policy>(books.with_totals(user), id))
+  PolicyInFull {
+    policy: format.Flat(policy),
+    properties,
+    settlements,
+    payable_cents: totals.payable_cents,
+    paid_cents: totals.paid_cents,
+    balance_cents: totals.balance_cents(),
+  }
 }
 
 data Place is Json { address: Name, area: Area }

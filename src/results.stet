@@ -37,6 +37,8 @@ data ChangedPolicy is Json, Row {
   payable_before_cents: Int,
   payable_after_cents: Int,
   adjustment_cents: Int,
+  paid_cents: Int,
+  balance_cents: Int,
 }
 
 pub data Result {
@@ -60,7 +62,8 @@ pub fn show_regrouping(manager: Manager, edit tx: Tx, id: Int) -> Result {
   changed_policies = tx.all<ChangedPolicy>("""
     select adjustment.policy_id, policy.number as policy_number, adjustment.adjuster_id,
       account.name as adjuster_name, adjustment.payable_before_cents,
-      adjustment.payable_after_cents, adjustment.amount_cents as adjustment_cents
+      adjustment.payable_after_cents, adjustment.amount_cents as adjustment_cents,
+      adjustment.paid_cents, adjustment.payable_after_cents - adjustment.paid_cents as balance_cents
     from {access.adjustments(user)}
       join {access.policies(user)} on policy.id = adjustment.policy_id
       join {access.accounts(user)} on account.id = adjustment.adjuster_id

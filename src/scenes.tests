@@ -159,3 +159,8 @@ pub fn Home.call_repeat(self, claim_id: Int, original: Int) -> Reply {
 pub fn Home.call_separate(self, claim_id: Int, others: [Int]) -> Reply {
   @adjuster.post("/claims/{claim_id}/review", json.object().put("separate_from", others).finish())
 }
+
+pub fn Home.pay(self, amount_cents: Int, reference: Str) -> Reply {
+  body = json.object().put("amount_cents", amount_cents).put("reference", reference).finish()
+  @adjuster.post("{@path}/payments", body)
+}
