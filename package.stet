@@ -7,5 +7,5 @@ limits src/main.stet
 
   // One file says which rows a statement can reach.
   only src/access may use server/tables
-  only src/books may use src/access.all_settlements, src/access.all_adjustments
+  only src/books may use src/access.all_settlements, src/access.all_adjustments, src/access.all_refilings
   nobody may use db.unchecked

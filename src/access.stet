@@ -194,9 +194,23 @@ pub fn payments(user: User) -> sql.Writable<Payments, sql.Children> {
   Payments.under(policies(user).as_parents()).writable()
 }
 
+pub type Refilings {}
+
+Refilings is tables.OfParent {
+  Parent = Policies
+  name = "refiling"
+  parent_column = "policy_id"
+  mentions = ["claim_id"]
+}
+
+pub fn refilings(user: User) -> sql.Rows<Refilings> {
+  Refilings.under(policies(user).as_parents()).readable()
+}
+
 // ## The books
 // A regrouping writes to thousands of policies in each statement. package.stet lets only books.stet
 // call these, and that only writes to policies that are locked.
 
 pub fn all_settlements() -> Table<Settlements> { Settlements.whole(Policies.whole()).shared() }
 pub fn all_adjustments() -> Table<Adjustments> { Adjustments.whole(Policies.whole()).shared() }
+pub fn all_refilings() -> Table<Refilings> { Refilings.whole(Policies.whole()).shared() }

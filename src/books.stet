@@ -91,6 +91,20 @@ fn standing(report: Claim, status: Status) -> Standing {
   }
 }
 
+// What a regrouping did to a claim.
+pub data Refiling is Row {
+  regrouping_id: Int,
+  claim_id: Int,
+  policy_id: Int,
+  event_before: Int?,
+  event_after: Int?,
+  status_before: Status,
+  status_after: Status,
+  possible_repeat_of: List<Int>,
+}
+
+pub Refiling is Json { writes_null = true }
+
 data NewAdjustment is Row {
   policy_id: Int,
   origin: Origin,
@@ -100,6 +114,54 @@ data NewAdjustment is Row {
   paid_cents: Int,
   adjuster_id: Int,
   made_by: Int,
+}
+
+// The rows that a batch writes.
+data Entries {
+  origin: Origin,
+  made_by: Int,
+  standings: List<(Standing, Standing)> = [],  // Before and after, if they differ.
+  refilings: List<Refiling> = [],
+  settlements: List<StoredSettlement> = [],
+  adjustments: List<NewAdjustment> = [],
+}
+
+fn Entries.add_claim(edit self, stored: StoredClaim, assessed: Claim) {
+  (before, after) = (standing(stored.report, stored.status), standing(assessed, assessed.status()))
+  if after == before { return }
+  if @origin.regrouping_id is some(regrouping_id) {
+    @refilings.push(Refiling {
+      regrouping_id,
+      claim_id: after.id,
+      policy_id: stored.policy_id,
+      event_before: before.filing.event_id,
+      event_after: after.filing.event_id,
+      status_before: before.status,
+      status_after: after.status,
+      possible_repeat_of: after.possible_repeat_of,
+    })
+  }
+
+  @standings.push((before, after))
+}
+
+fn Entries.add_settlements(edit self, policy: Policy, settlements: [Settlement]) {
+  for settlement in settlements {
+    @settlements.push(StoredSettlement { policy_id: policy.id, settlement })
+  }
+
+  payable_cents = settlements.sum(settlement => settlement.payable_cents)
+  if payable_cents == policy.payable_cents { return }
+  @adjustments.push(NewAdjustment {
+    policy_id: policy.id,
+    origin: @origin,
+    payable_before_cents: policy.payable_cents,
+    payable_after_cents: payable_cents,
+    amount_cents: payable_cents - policy.payable_cents,
+    paid_cents: policy.paid_cents,
+    adjuster_id: policy.adjuster_id,
+    made_by: @made_by,
+  })
 }
 
 fn reassess_batch(edit tx: Tx, user: User, ids: [Int], origin: Origin) {
@@ -113,35 +175,17 @@ fn reassess_batch(edit tx: Tx, user: User, ids: [Int], origin: Origin) {
   current = events.current_in(edit tx, user, Set.of(stored.map(row => row.report.loss.area)))
   by_policy = stored.group_by(row => row.policy_id)
 
-  var settlements = List<StoredSettlement>(), adjustments = List<NewAdjustment>()
+  var entries = Entries { origin, made_by: user.id }
   for policy in policies {
-    rows = by_policy.get(policy.id) else continue
+    rows = by_policy.get(policy.id) else continue  // With no claims, it has nothing to settle.
     assessed = assessment.assess(policy.deductible_cents, rows.map(row => row.report), current)
-    for at, after in assessed.claims {
-      before = standing(rows[at].report, rows[at].status)
-      tx.save(access.claims(user), before, standing(after, after.status()))
-    }
-
-    for settlement in assessed.settlements {
-      settlements.push(StoredSettlement { policy_id: policy.id, settlement })
-    }
-
-    payable_cents = assessed.settlements.sum(settlement => settlement.payable_cents)
-    if payable_cents != policy.payable_cents {
-      adjustments.push(NewAdjustment {
-        policy_id: policy.id,
-        origin,
-        payable_before_cents: policy.payable_cents,
-        payable_after_cents: payable_cents,
-        amount_cents: payable_cents - policy.payable_cents,
-        paid_cents: policy.paid_cents,
-        adjuster_id: policy.adjuster_id,
-        made_by: user.id,
-      })
-    }
+    for at, row in rows { entries.add_claim(row, assessed.claims[at]) }
+    entries.add_settlements(policy, assessed.settlements)
   }
 
+  for (before, after) in entries.standings { tx.save(access.claims(user), before, after) }
   tx.execute("delete from {access.all_settlements()} where policy_id = any({ids})")
-  _ = tx.insert_all(access.all_settlements(), settlements)
-  _ = tx.insert_all(access.all_adjustments(), adjustments)
+  _ = tx.insert_all(access.all_settlements(), entries.settlements)
+  _ = tx.insert_all(access.all_adjustments(), entries.adjustments)
+  _ = tx.insert_all(access.all_refilings(), entries.refilings)
 }

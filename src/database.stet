@@ -180,5 +180,21 @@ pub Migrations is db.Schema {
           <= (select coalesce(sum(payable_cents), 0) from settlement where policy_id = new.policy_id)
         """,
     ),
+    db.step(
+      "create_refiling",
+      """
+        create table refiling (
+          regrouping_id bigint not null references regrouping,
+          claim_id bigint not null,
+          policy_id bigint not null references policy,
+          event_before bigint,
+          event_after bigint,
+          status_before text not null,
+          status_after text not null,
+          possible_repeat_of bigint[] not null,
+          primary key (regrouping_id, claim_id),
+          foreign key (policy_id, claim_id) references claim (policy_id, id))
+        """,
+    ),
   ]
 }

@@ -145,3 +145,22 @@ test "redefining an event takes claims in and out of it, and withdrawing it take
     expect claims.map(status_of) == ["unmatched", "unmatched"]
   })
 }
+
+test "a regrouping keeps a record of each claim that it moved, flagged or left waiting" {
+  with_server(() => {
+    (home, storms) = (add_home(add_person("ann"), "HO-1"), two_storms())
+    _ = [scenes.define("Flood", ["N1"], 3, 3), scenes.define("Frost", ["N1"], 9, 9)]
+    _ = [home.report(1, "roof", 1), home.report(5, "roof", 1), home.report(9, "roof", 1)]
+    flooded = home.report(3, "interior", 1)
+    result = scenes.merge(storms)
+    expect result.json_at("claims") == `{"refiled":3,"waiting":1,"flagged":1}`
+
+    path = "/regroupings/{result.int_at("id")}/claims"
+    listed = admin().get(path)
+    expect listed.int_at("items.size") == 3 and listed.int_at("items.1.event_before") == storms[1]
+    expect listed.int_at("items.1.event_after") == result.int_at("new_events.0.id")
+    expect listed.json_at("items.1.possible_repeat_of") == "[1]"
+    expect admin().get("{path}?status=waiting").int_at("items.0.claim_id") == flooded
+    expect admin().get("/regroupings/99/claims").status() == 404
+  })
+}

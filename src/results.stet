@@ -5,13 +5,17 @@ import json { Json }
 import sql { Row }
 import server/db { Page, Tx }
 import server/http
+import server/row
 import server/verbs { Verbs }
 import ./access { Manager }
+import ./books { Refiling }
+import ./claim_file { Status }
 import ./events
 import ./fields { Paging }
 
 pub fn add_routes(edit router: http.Router<Text>) {
   router.query("GET /regroupings", list_regroupings)
+  router.query("GET /regroupings/:id/claims", list_refilings)
   router.with(large_storm, group => group.query("GET /regroupings/:id", show_regrouping))
 }
 
@@ -41,10 +45,14 @@ data ChangedPolicy is Json, Row {
   balance_cents: Int,
 }
 
+// How many claims were refiled, and how many of those it left for a person.
+data ClaimCounts is Json, Row { refiled: Int, waiting: Int, flagged: Int }
+
 pub data Result {
   regrouping: format.Flat<Regrouping>,
   retired_events: List<events.Summary>,
   new_events: List<events.Summary>,
+  claims: ClaimCounts,
   changed_policies: List<ChangedPolicy>,
 }
 
@@ -59,6 +67,11 @@ pub fn show_regrouping(manager: Manager, edit tx: Tx, id: Int) -> Result {
   new_events = tx.all<events.Summary>(
     "select * from {access.events(user)} where defined_in = {id} order by id"
   )
+  claims = row.required(tx.one<ClaimCounts>("""
+    select count(*) as refiled, count(*) filter (where status_after = {Status.waiting}) as waiting,
+      count(*) filter (where status_after = {Status.flagged}) as flagged
+    from {access.refilings(user)} where regrouping_id = {id}
+    """))
   changed_policies = tx.all<ChangedPolicy>("""
     select adjustment.policy_id, policy.number as policy_number, adjustment.adjuster_id,
       account.name as adjuster_name, adjustment.payable_before_cents,
@@ -69,5 +82,26 @@ pub fn show_regrouping(manager: Manager, edit tx: Tx, id: Int) -> Result {
       join {access.accounts(user)} on account.id = adjustment.adjuster_id
     where adjustment.regrouping_id = {id} order by adjustment.policy_id
     """)
-  Result { regrouping: format.Flat(regrouping), retired_events, new_events, changed_policies }
+  Result {
+    regrouping: format.Flat(regrouping),
+    retired_events,
+    new_events,
+    claims,
+    changed_policies,
+  }
+}
+
+data RefilingFilter is http.Query { status: Status? }
+
+fn list_refilings(
+  manager: Manager,
+  edit tx: Tx,
+  id: Int,
+  filter: RefilingFilter,
+  paging: Paging,
+) -> Page<Refiling> {
+  regrouping = error.found(tx.find<Regrouping>(access.regroupings(manager), id))
+  var rows = access.refilings(manager.user).where("regrouping_id = {regrouping.id}")
+  if filter.status is some(status) { rows = rows.where("status_after = {status}") }
+  tx.page<Refiling>(rows, "claim_id", paging.page())
 }
