@@ -14,3 +14,24 @@ test "only the admin adds accounts" {
     expect admin().post("/accounts", `{"name":" ","role":"manager"}`).status() == 400
   })
 }
+
+test "a new token ends the last one, and so does revoking it" {
+  with_server(() => {
+    (ann, mia) = (add_person("ann"), add_person("mia", "manager"))
+    path = "/accounts/{ann.id}/token"
+    expect mia.client.post(path, "").status() == 403 and mia.client.delete(path).status() == 403
+    again = with_token("ann", admin().post(path, "").text_at("token"))
+    expect ann.client.get("/policies").status() == 401 and again.get("/policies").status() == 200
+    expect admin().delete(path).status() == 204 and again.get("/policies").status() == 401
+    expect admin().post("/accounts/99/token", "").status() == 404
+  })
+}
+
+test "a manager can list the accounts, to choose an adjuster" {
+  with_server(() => {
+    (ann, mia) = (add_person("ann"), add_person("mia", "manager"))
+    expect mia.client.get("/accounts").json_at("items.1")
+      == `{"id":2,"name":"ann","role":"adjuster"}`
+    expect ann.client.get("/accounts").status() == 403
+  })
+}

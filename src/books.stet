@@ -11,7 +11,15 @@ import ./events
 import ./filing { Filing }
 import ./locks { LockedEvents, LockedPolicy }
 
-pub type Cause = regrouping | claim_recorded | event_chosen | repeat_reviewed
+pub type Cause =
+  | regrouping
+  | claim_recorded
+  | event_chosen
+  | repeat_reviewed
+  | claim_corrected
+  | policy_corrected
+  | property_corrected
+
 pub Cause is Json
 pub Cause is Row
 

@@ -19,6 +19,7 @@ pub fn add_routes(edit router: http.Router<Text>) {
   router.change("POST /policies/:id/claims", record_claim)
   router.query("GET /claims", list_claims)
   router.query("GET /claims/:id", show_claim)
+  router.change("PATCH /claims/:id", correct_claim)
 }
 
 // A policy's claims are all assessed together, and compared in pairs.
@@ -73,6 +74,26 @@ fn record_claim(user: User, edit tx: Tx, id: Int, new: NewClaim) -> Created<Clai
     """))
   books.reassess(edit tx, policy, :claim_recorded, claim_id)
   Created(show_claim(user, edit tx, claim_id))
+}
+
+data Particulars is Json, Row {
+  loss_date: Day,
+  damage: Damage,
+  amount_cents: Cents,
+  description: Remark,
+  is_withdrawn: Bool,
+}
+
+data Correctable is Row { id: Int, particulars: Particulars }
+
+fn correct_claim(user: User, edit tx: Tx, id: Int, patch: http.Patch<Particulars>) -> ClaimView {
+  policy = locks.lock_policy_of_claim(edit tx, user, id)
+  before = error.found(tx.find<Correctable>(access.claims(user), id))
+  particulars = patch.applied_to(before.particulars)
+  check_has_happened(particulars.loss_date, Clock.now())
+  tx.save(access.claims(user), before, Correctable { id, particulars })
+  books.reassess(edit tx, policy, :claim_corrected, id)
+  show_claim(user, edit tx, id)
 }
 
 fn check_property(edit tx: Tx, policy: LockedPolicy, id: Int) {

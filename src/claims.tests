@@ -1,5 +1,5 @@
 import server/scenarios
-import ./scenes { Home, add_home, add_person, admin, with_server }
+import ./scenes { Home, add_home, add_person, admin, define, status_of, with_server }
 
 with scenarios
 
@@ -51,5 +51,34 @@ test "an adjuster records and sees claims only on their own policies" {
     expect bo.client.get("/claims?policy_id={home.policy_id}").int_at("items.size") == 0
     expect home.adjuster.get("/claims?status=unmatched").int_at("items.0.id") == id
     expect home.adjuster.get("/claims?status=waiting").int_at("items.size") == 0
+  })
+}
+
+test "correcting a claim refiles it, and adjusts what's payable" {
+  with_server(() => {
+    home = add_home(add_person("ann"), "HO-1")
+    (_, hail) = (define("Gale", ["N1"], 1, 2), define("Hail", ["N1"], 5, 6))
+    _ = home.report(1, "walls", 200_000)
+    path = "/claims/{home.report(1, "roof", 500_000)}"
+    expect home.adjuster.patch(path, `{"amount_cents":500001}`).status() == 200
+    expect home.adjuster.patch(path, `{"loss_date":"2027-02-05"}`).int_at("event_id") == hail
+    for body in [`{"loss_date":"2028-01-01"}`, `{"amount_cents":-1}`, `{"event_id":1}`] {
+      expect home.adjuster.patch(path, body).status() == 400
+    }
+
+    expect add_person("bo").client.patch(path, `{"amount_cents":1}`).status() == 404
+    expect home.adjustments() == [100_000, 500_000, 1, -100_000]
+  })
+}
+
+test "withdrawing a claim releases one that was flagged against it, but not a confirmed repeat" {
+  with_server(() => {
+    (home, _) = (add_home(add_person("ann"), "HO-1"), define("Gale", ["N1"], 1, 2))
+    ids = [500_000, 450_000, 400_000].map(cents => home.report(1, "roof", cents))
+    _ = home.call_repeat(ids[2], ids[0])
+    _ = home.adjuster.patch("/claims/{ids[0]}", `{"is_withdrawn":true}`)
+    expect ids.map(status_of) == ["withdrawn", "counted", "repeat"] and home.payable() == 350_000
+    _ = home.adjuster.patch("/claims/{ids[0]}", `{"is_withdrawn":false}`)
+    expect ids.map(status_of) == ["counted", "flagged", "repeat"] and home.payable() == 400_000
   })
 }

@@ -21,12 +21,14 @@ pub fn add_routes(edit router: http.Router<Text>) {
   router.change("POST /policies", add_policy)
   router.query("GET /policies", list_policies)
   router.query("GET /policies/:id", show_policy)
+  router.change("PATCH /policies/:id", correct_policy)
   router.change("POST /policies/:id/properties", add_property)
+  router.change("PATCH /policies/:id/properties/:property_id", correct_property)
 }
 
 const max_properties = 500
 
-data Terms is Json { number: Name, holder: Name, deductible_cents: Cents, adjuster_id: Int }
+data Terms is Json, Row { number: Name, holder: Name, deductible_cents: Cents, adjuster_id: Int }
 
 data Policy is Json, Row {
   id: Id<Policies>,
@@ -43,7 +45,31 @@ fn add_policy(manager: Manager, edit tx: Tx, new: Terms) -> Created<Policy> {
     values ({new.number}, {unicode.name_key(new.number)}, {new.holder}, {new.deductible_cents}, {new.adjuster_id})
     on conflict (number_key) do nothing returning *
     """)
-  Created(added else fail error.conflict("Another policy has that number.", code: "number_taken"))
+  Created(added else fail number_taken())
+}
+
+// A new deductible applies to all of the policy's events, including past ones.
+fn correct_policy(manager: Manager, edit tx: Tx, id: Int, patch: http.Patch<Terms>) -> Policy {
+  policy = locks.lock_policy(edit tx, manager.user, id)
+  policies = access.policies(manager.user)
+  current = row.required(tx.one<Terms>("select * from {policies} where id = {policy.id}"))
+  terms = patch.applied_to(current)
+  check_adjuster(edit tx, manager, terms.adjuster_id)
+  corrected = tx.execute_one<Policy>("""
+    update {policies} set number = {terms.number}, number_key = {unicode.name_key(terms.number)},
+      holder = {terms.holder}, deductible_cents = {terms.deductible_cents},
+      adjuster_id = {terms.adjuster_id}
+    where id = {policy.id} returning *
+    """) catch error.Error { cause: :duplicate(_), .. } {
+    fail number_taken()
+  }
+
+  books.reassess(edit tx, policy, :policy_corrected)
+  row.required(corrected)
+}
+
+fn number_taken() -> error.Error {
+  error.conflict("Another policy has that number.", code: "number_taken")
 }
 
 fn check_adjuster(edit tx: Tx, manager: Manager, id: Int) {
@@ -87,7 +113,7 @@ fn show_policy(user: User, edit tx: Tx, id: Int) -> PolicyInFull {
   }
 }
 
-data Place is Json { address: Name, area: Area }
+data Place is Json, Row { address: Name, area: Area }
 data Property is Json, Row { id: Id<Properties>, policy_id: Int, address: Text, area: Text }
 
 // One house can't be on a policy twice, or its repeated reports wouldn't be compared.
@@ -108,5 +134,32 @@ fn add_property(user: User, edit tx: Tx, id: Int, new: Place) -> Created<Propert
     values ({new.address}, {unicode.name_key(new.address)}, {new.area})
     on conflict (policy_id, address_key) do nothing returning *
     """)
-  Created(added else fail error.conflict("The policy has that address.", code: "address_taken"))
+  Created(added else fail address_taken())
+}
+
+fn correct_property(
+  user: User,
+  edit tx: Tx,
+  id: Int,
+  property_id: Int,
+  patch: http.Patch<Place>,
+) -> Property {
+  policy = locks.lock_policy(edit tx, user, id)
+  properties = access.properties(user).under_parent(policy.id)
+  current = error.found(tx.one<Place>("select * from {properties} where id = {property_id}"))
+  place = patch.applied_to(current)
+  corrected = tx.execute_one<Property>("""
+    update {properties} set address = {place.address},
+      address_key = {unicode.name_key(place.address)}, area = {place.area}
+    where id = {property_id} returning *
+    """) catch error.Error { cause: :duplicate(_), .. } {
+    fail address_taken()
+  }
+
+  books.reassess(edit tx, policy, :property_corrected)
+  row.required(corrected)
+}
+
+fn address_taken() -> error.Error {
+  error.conflict("The policy has that address.", code: "address_taken")
 }

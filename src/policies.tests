@@ -1,5 +1,5 @@
 import server/scenarios
-import ./scenes { add_home, add_person, admin, post_policy, with_server }
+import ./scenes { add_home, add_person, admin, define, post_policy, with_server }
 
 with scenarios
 
@@ -37,5 +37,35 @@ test "a policy has each address once" {
     again = home.adjuster.post("{home.path}/properties", `{"address":"1 ELM ROAD","area":"N2"}`)
     expect again.text_at("code") == "address_taken"
     expect home.with_property("2 Elm Road", "N2").show().int_at("properties.size") == 2
+  })
+}
+
+test "a manager corrects a deductible, or hands a policy to another adjuster" {
+  with_server(() => {
+    (ann, bo, _) = (add_person("ann"), add_person("bo"), define("Gale", ["N1"], 1, 2))
+    (home, _) = (add_home(ann, "HO-1"), add_home(ann, "HO-2"))
+    id = home.report(1, "roof", 500_000)
+    expect ann.client.patch(home.path, `{"deductible_cents":0}`).status() == 403
+    expect admin().patch(home.path, `{"number":"ho-2"}`).text_at("code") == "number_taken"
+    expect admin().patch(home.path, `{"adjuster_id":1}`).text_at("code") == "unknown_adjuster"
+    expect admin().patch(home.path, `{"deductible_cents":250000}`).text_at("number") == "HO-1"
+    expect home.adjustments() == [400_000, -150_000]
+
+    expect admin().patch(home.path, "\{\"adjuster_id\":{bo.id}}").status() == 200
+    expect ann.client.get("/claims/{id}").status() == 404
+      and bo.client.get("/claims/{id}").status() == 200
+  })
+}
+
+test "correcting a property's area refiles its claims" {
+  with_server(() => {
+    (ann, _) = (add_person("ann"), define("Gale", ["N1"], 1, 2))
+    (home, other) = (add_home(ann, "HO-1", "N2"), add_home(ann, "HO-2"))
+    _ = [home.report(1, "roof", 500_000), home.with_property("The Cabin", "N1").property_id]
+    path = "{home.path}/properties/{home.property_id}"
+    expect ann.client.patch(path, `{"address":"the cabin"}`).text_at("code") == "address_taken"
+    expect ann.client.patch("{home.path}/properties/{other.property_id}", `{}`).status() == 404
+    expect ann.client.patch(path, `{"area":"N1"}`).status() == 200
+      and home.adjustments() == [400_000]
   })
 }
