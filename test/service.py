@@ -1,0 +1,83 @@
+"""Starts the built program and calls it, for the scripts beside this file."""
+import contextlib
+import json
+import os
+import subprocess
+import time
+import urllib.error
+import urllib.request
+
+ADMIN_TOKEN = "the-admin-token-for-scripts"
+opener = urllib.request.build_opener(urllib.request.ProxyHandler({}))
+
+
+class Server:
+    def __init__(self, port):
+        self.url = f"http://127.0.0.1:{port}"
+
+    def call(self, method, path, body=None):
+        """Returns the status and the JSON of the admin's request."""
+        data = None if body is None else json.dumps(body).encode()
+        headers = {"authorization": f"Bearer {ADMIN_TOKEN}", "content-type": "application/json"}
+        try:
+            reply = opener.open(urllib.request.Request(self.url + path, data, headers, method=method), timeout=600)
+        except urllib.error.HTTPError as refused:
+            reply = refused
+        with reply:
+            return reply.status, json.load(reply)
+
+    def get(self, path):
+        status, reply = self.call("GET", path)
+        assert status == 200, (path, status, reply)
+        return reply
+
+    def post(self, path, body):
+        status, reply = self.call("POST", path, body)
+        assert status in (200, 201), (path, status, reply)
+        return reply
+
+    def add_home(self, number, adjuster_id, area):
+        """Returns the ids of a new policy, whose deductible is $1,000, and of its property."""
+        terms = {"number": number, "holder": "A. Holder", "deductible_cents": 100_000, "adjuster_id": adjuster_id}
+        policy_id = self.post("/policies", terms)["id"]
+        return policy_id, self.post(f"/policies/{policy_id}/properties", {"address": "1 Elm Road", "area": area})["id"]
+
+
+@contextlib.contextmanager
+def running(copy=0):
+    port = int(os.environ["PORT"]) + copy
+    settings = {**os.environ, "PORT": str(port), "ADMIN_TOKEN": ADMIN_TOKEN}
+    log = f"server-{copy}.log"
+    with open(log, "w") as output:
+        process = subprocess.Popen([os.environ["PROGRAM"]], env=settings, stdout=output, stderr=output)
+    try:
+        server = Server(port)
+        server.pid = process.pid
+        deadline = time.monotonic() + 60
+        while not is_up(server):
+            assert process.poll() is None and time.monotonic() < deadline, "the server didn't start"
+            time.sleep(0.1)
+        yield server
+    except BaseException:
+        print("".join([line for line in open(log) if "audit" not in line][-20:]))
+        raise
+    finally:
+        process.terminate()
+        process.wait()
+
+
+def is_up(server):
+    try:
+        opener.open(server.url + "/healthz", timeout=5).close()
+        return True
+    except OSError:
+        return False
+
+
+def event(name, areas, first, last):
+    """An event on some days of March 2026."""
+    return {"name": name, "areas": areas, "first_day": march(first), "last_day": march(last)}
+
+
+def march(day):
+    return f"2026-03-{day:02}"
