@@ -3,6 +3,7 @@
 // Each lock lasts until its transaction ends.
 import error
 import server/db { Tx }
+import server/row
 import ./access { Manager, User }
 
 // This names an advisory lock, which unlike a row's is granted in the order of asking. So a steady
@@ -15,7 +16,13 @@ pub check LockedPolicy { pub readonly id: Int, pub readonly user: User }
 
 // Another adjuster's policy gets 404, as if it didn't exist.
 pub fn lock_policy(edit tx: Tx, user: User, id: Int) -> LockedPolicy {
-  tx.execute("select pg_advisory_xact_lock_shared({events_lock})")
+  // A large regrouping takes a while. Writers that waited for it would hold every connection to the
+  // database, and then nobody could even read.
+  if not row.required(tx.one<Bool>("select pg_try_advisory_xact_lock_shared({events_lock})")) {
+    busy = error.unavailable("Events are being regrouped.", code: "regrouping_in_progress")
+    fail error.with_retry_after(busy, 1s)
+  }
+
   found = tx.one<Int>("select id from {access.policies(user)} where id = {id} for update")
   LockedPolicy { id: error.found(found), user }
 }

@@ -1,0 +1,103 @@
+// Callers who act at the same time, and servers that fail partway.
+import tasks
+import server/scenarios { Reply, wait }
+import server/test_db
+import ./scenes { Home, add_home, add_person, admin, define, february, merge, with_server }
+
+with scenarios
+
+// A policy with a $5,000 claim in one storm and a $3,000 claim in another, whose ids are 1 and 2.
+fn struck_twice() -> Home {
+  home = add_home(add_person("ann"), "HO-1")
+  _ = [define("Gale", ["N1"], 1, 2), define("Hail", ["N1"], 5, 6)]
+  _ = [home.report(1, "roof", 500_000), home.report(5, "walls", 300_000)]
+  home
+}
+
+test "during a regrouping, reads go on and a write is told to try again" {
+  with_server(() => {
+    home = struck_twice()
+    _ = tasks.all(
+      () => with db.Pool = db.new_pool(), db.Db = test_db.of_scene() {
+        db.transaction_no_retry(tx => {
+          _ = tx.execute_and_count("select pg_advisory_xact_lock({events_lock})")
+          wait(2s)
+        })
+      },
+      () => {
+        wait(1s)
+        expect home.payable() == 600_000
+        refused = home.pay(1, "a")
+        expect refused.status() == 503 and refused.header("retry-after") == "1"
+        expect refused.text_at("code") == "regrouping_in_progress"
+      },
+    )
+    expect home.pay(1, "a").status() == 201
+  })
+}
+
+test "two claims at once share one deductible, and the second report of a roof is flagged" {
+  with_server(() => {
+    (home, _) = (add_home(add_person("ann"), "HO-1"), define("Gale", ["N1"], 1, 2))
+    kinds = ["roof", "roof", "walls"]
+    _ = simulate(only: [], () => tasks.map_index(3, i => home.report(1, kinds[i], 300_000)))
+    expect home.adjustments() == [200_000, 300_000]
+  })
+}
+
+test "two payments at once can't both take the balance" {
+  with_server(() => {
+    home = struck_twice()
+    statuses =
+      simulate(only: [], () => tasks.map_index(2, i => home.pay(600_000, "check {i}").status()))
+    expect statuses.sorted() == [201, 409]
+  })
+}
+
+test "of two managers who merge the same events at once, one is refused" {
+  with_server(() => {
+    home = struck_twice()
+    statuses = simulate(only: [], () => tasks.map_index(2, i => merge([1, 2], "Week {i}").status()))
+    expect statuses.sorted() == [201, 409] and home.adjustments() == [400_000, 200_000, 100_000]
+  })
+}
+
+test "a claim that's recorded as its event is merged ends up in the merged event" {
+  with_server(() => {
+    (_, other) = (struck_twice(), add_home(add_person("bo"), "HO-2"))
+    (merged, recorded) = simulate(only: [], () => {
+      tasks.all(() => merge([1, 2]), () => other.post_claim(february(5), "roof", 500_000))
+    })
+
+    if recorded.status() != 201 {
+      expect recorded.text_at("code") == "regrouping_in_progress"
+      _ = other.report(5, "roof", 500_000)
+    }
+
+    expect other.show().int_at("settlements.0.event_id") == merged.int_at("new_events.0.id")
+    expect other.adjustments() == [400_000]
+  })
+}
+
+test "whatever fails, a merge happens whole or not at all, and its retry gets the result" {
+  set_time_limit(5m)
+  with_server(() => {
+    (home, manager) = (struck_twice(), admin().with_header("idempotency-key", "k"))
+    _ = simulate(() => merge([1, 2], by: manager))
+    events = admin().get("/events").int_at("items.size")
+    expect (events, home.payable()) is (2, 600_000) | (1, 700_000)
+
+    expect merge([1, 2], by: manager).int_at("changed_policies.0.adjustment_cents") == 100_000
+    expect home.adjustments() == [400_000, 200_000, 100_000]
+  })
+}
+
+test "a claim that's sent again after a lost reply is recorded once" {
+  with_server(() => {
+    home = add_home(add_person("ann"), "HO-1")
+    retrying = Home { ..home, adjuster: home.adjuster.with_header("idempotency-key", "k") }
+    _ = simulate(only: [:lost_reply], () => retrying.post_claim(february(1), "roof", 1))
+    expect retrying.post_claim(february(1), "roof", 1).status() == 201
+    expect admin().get("/claims").int_at("items.size") == 1
+  })
+}
