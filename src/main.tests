@@ -1,0 +1,168 @@
+// Random weeks of work, done on both the server and the model.
+import json { Json }
+import random { Rng }
+import server/scenarios { Reply }
+import ./model { Model, Report, Storm }
+import ./scenes { Home, add_home, add_person, admin, event_json, with_server }
+
+with scenarios
+
+// The first two homes are properties of one policy.
+const policy_of_home = [0, 0, 1]
+const area_of_home: List<Text> = ["N1", "N2", "N1"]
+const all_areas: List<Text> = ["N1", "N2"]
+
+type Week {
+  rng: Rng,
+  homes: List<Home>,
+  model: Model,
+  next_event: Int = 1,
+  paid: [Int; 2] = [0, 0],
+}
+
+fn Week.new_storm(edit self, areas: [Text], first: Int, last: Int) -> Storm {
+  @next_event += 1
+  Storm { id: @next_event - 1, areas, first, last }
+}
+
+fn Storm.json(self) -> Text { event_json("Storm {@id}", @areas, @first, @last) }
+
+data Change is Json { policy_id: Int, adjustment_cents: Int, paid_cents: Int }
+
+fn Week.expect_regrouped(edit self, result: Reply, retired: [Int], added: [Storm]) {
+  before = [0, 1].map(policy => @model.payable(policy))
+  @model.regroup(retired, added)
+  changes = [0, 1].map(policy => {
+    adjustment_cents = @model.payable(policy) - before[policy]
+    Change { policy_id: policy + 1, adjustment_cents, paid_cents: @paid[policy] }
+  })
+
+  expect json.decode<List<Change>>(result.json_at("changed_policies"))
+    == changes.filter(change => change.adjustment_cents != 0)
+}
+
+fn Week.define(edit self) {
+  (areas, first) = (all_areas.filter(_ => @rng.below(4) > 0), 1 + @rng.below(7))
+  if areas.is_empty() or @model.storms.size >= 4 { return }
+  storm = @new_storm(areas, first, first + @rng.below(3))
+  @expect_regrouped(admin().post("/events", storm.json()), [], [storm])
+}
+
+fn Week.merge(edit self) {
+  a = copy @rng.choice(@model.storms) else return
+  b = copy @rng.choice(@model.storms.filter(storm => storm.id != a.id)) else return
+  merged = @new_storm(a.areas + b.areas, min(a.first, b.first), max(a.last, b.last))
+  @expect_regrouped(scenes.merge([a.id, b.id], "Storm {merged.id}"), [a.id, b.id], [merged])
+}
+
+fn Week.split(edit self) {
+  whole = copy @rng.choice(@model.storms) else return
+  if whole.first == whole.last { return }
+  day = whole.first + @rng.below(whole.last - whole.first)
+  parts = [
+    @new_storm(whole.areas, whole.first, day),
+    @new_storm(whole.areas, day + @rng.below(2), whole.last),
+  ]
+  @expect_regrouped(scenes.split(whole.id, parts.map(storm => storm.json())), [whole.id], parts)
+}
+
+fn Week.withdraw(edit self) {
+  id = @rng.choice(@model.storms)?.id else return
+  @expect_regrouped(admin().post("/events/{id}/withdraw", `{}`), [id], [])
+}
+
+fn Week.report(edit self) {
+  (home, day, cents) = (@rng.below(3), 1 + @rng.below(8), @rng.below(2500))
+  damage = ["roof", "walls", "windows"][@rng.below(3)]
+  id = @homes[home].report(day, damage, cents)
+  policy = policy_of_home[home]
+  @model.reports.push(Report {
+    id,
+    policy,
+    property: home,
+    area: area_of_home[home],
+    day,
+    damage,
+    cents,
+  })
+}
+
+// Has a person do something about one of the claims, most often one that needs them.
+fn Week.decide(edit self) {
+  held = @model.reports.filter(report => @model.status(report) is "waiting" | "flagged")
+  var report = copy @rng.choice(if @rng.below(4) > 0 { held } else { @model.reports }) else return
+  (home, fitting, alike) =
+    (@homes[report.property], @model.fitting(report), @model.lookalikes(report))
+  if fitting.size > 1 and (report.chosen is none or alike.is_empty()) {
+    chosen = fitting[@rng.below(fitting.size)]
+    expect home.choose(report.id, chosen).status() == 200
+    report = Report { ..report, chosen, offered: fitting }
+  } else if alike.is_empty() or report.is_repeat {
+    report.is_withdrawn = not report.is_withdrawn
+    body = json.object().put("is_withdrawn", report.is_withdrawn).finish()
+    expect home.adjuster.patch("/claims/{report.id}", body).status() == 200
+  } else if @rng.below(3) == 0 {
+    expect home.call_repeat(report.id, alike[0]).status() == 200
+    report.is_repeat = true
+  } else {
+    expect home.call_separate(report.id, [alike[0]]).status() == 200
+    report.separate_from.push(alike[0])
+  }
+
+  at = report.id - 1
+  @model.reports[at] = report
+}
+
+fn Week.pay(edit self, reference: Str) {
+  (home, cents) = (@rng.below(3), 1 + @rng.below(2000))
+  policy = policy_of_home[home]
+  is_owed = @paid[policy] + cents <= @model.payable(policy)
+  expect @homes[home].pay(cents, reference).status() == if is_owed { 201 } else { 409 }
+  if is_owed { @paid[policy] += cents }
+}
+
+data Shown is Json { status: Text, event_id: Int?, possible_repeat_of: List<Int> }
+
+fn Week.expect_agreement(self) {
+  expect json.decode<List<Shown>>(admin().get("/claims").json_at("items"))
+    == @model.reports.map(report => {
+      Shown {
+        status: @model.status(report),
+        event_id: @model.event_of(report),
+        possible_repeat_of: @model.lookalikes(report),
+      }
+    })
+
+  for home in [0, 2] {
+    (shown, policy) = (@homes[home].show(), policy_of_home[home])
+    expect shown.int_at("payable_cents") == @model.payable(policy)
+    expect shown.int_at("balance_cents") == @model.payable(policy) - @paid[policy]
+  }
+}
+
+test "the server agrees with a plain model after every step" {
+  set_time_limit(5m)
+  seed = each(1..=8)
+  with_server(() => {
+    first = add_home(add_person("ann"), "HO-1", deductible_cents: 1000)
+    homes = [
+      first,
+      first.with_property("The Cabin", "N2"),
+      add_home(add_person("bo"), "HO-2", deductible_cents: 333),
+    ]
+    var week = Week { rng: random.new(seed), homes, model: Model { deductibles: [1000, 333] } }
+    for step in 0..100 {
+      match week.rng.below(20) {
+        0..=4 => week.report()
+        5..=9 => week.decide()
+        10..=11 => week.pay("check {step}")
+        12..=14 => week.define()
+        15..=16 => week.merge()
+        17..=18 => week.split()
+        else => week.withdraw()
+      }
+
+      week.expect_agreement()
+    }
+  })
+}

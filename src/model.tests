@@ -1,0 +1,84 @@
+// A plain model of the service, written from SPEC.md and NOTES.md. It calls none of the service's
+// code, and works everything out afresh each time.
+pub data Storm { id: Int, areas: List<Text>, first: Int, last: Int }
+
+pub data Report {
+  id: Int,
+  policy: Int,
+  property: Int,
+  area: Text,
+  day: Int,
+  damage: Text,
+  cents: Int,
+  is_withdrawn: Bool = false,
+  is_repeat: Bool = false,
+  separate_from: List<Int> = [],
+  chosen: Int? = none,
+  offered: List<Int> = [],  // The storms that it was chosen from.
+}
+
+pub data Model { deductibles: List<Int>, storms: List<Storm> = [], reports: List<Report> = [] }
+
+pub fn Storm.struck(self, report: Report) -> Bool {
+  @areas.has(report.area) and @first <= report.day <= @last
+}
+
+pub fn Model.fitting(self, report: Report) -> List<Int> {
+  @storms.filter(storm => storm.struck(report)).map(storm => storm.id)
+}
+
+pub fn Model.event_of(self, report: Report) -> Int? {
+  fitting = @fitting(report)
+  if fitting.size == 1 { fitting[0] } else { report.chosen }
+}
+
+pub fn Model.lookalikes(self, report: Report) -> List<Int> {
+  var found = List<Int>()
+  for other in @reports {
+    if other.id == report.id { break }
+    if other.is_withdrawn or report.separate_from.has(other.id) { continue }
+    if (other.property, other.damage) != (report.property, report.damage) { continue }
+    is_together = @event_of(report) is not none and @event_of(report) == @event_of(other)
+    if is_together or other.day == report.day { found.push(other.id) }
+  }
+
+  found
+}
+
+pub fn Model.status(self, report: Report) -> Text {
+  if report.is_withdrawn { return "withdrawn" }
+  if report.is_repeat { return "repeat" }
+  if @fitting(report).is_empty() { return "unmatched" }
+  if @event_of(report) is none { return "waiting" }
+  if @lookalikes(report).is_empty() { "counted" } else { "flagged" }
+}
+
+// In each storm, the household's claims use up its deductible one by one.
+pub fn Model.payable(self, policy: Int) -> Int {
+  var total = 0
+  for storm in @storms {
+    var left_to_bear = @deductibles[policy]
+    for report in @reports {
+      if report.policy != policy or @event_of(report) != storm.id { continue }
+      if @status(report) != "counted" { continue }
+      borne = min(left_to_bear, report.cents)
+      left_to_bear -= borne
+      total += report.cents - borne
+    }
+  }
+
+  total
+}
+
+pub fn Model.regroup(edit self, retired: [Int], added: [Storm]) {
+  @storms.retain(storm => not retired.has(storm.id))
+  @storms.extend(added)
+  for at in 0..@reports.size {
+    fitting = @fitting(@reports[at])
+    edit report = @reports[at]
+    chosen = report.chosen else continue
+    if not fitting.has(chosen) or fitting.any(id => not report.offered.has(id)) {
+      report.chosen = none
+    }
+  }
+}
