@@ -9,8 +9,16 @@ import ./main
 
 const admin_token: Str = "the admin's token for tests"
 
-pub fn with_server(scene: fn()) {
-  test_db.run(main.main, database.Migrations.steps, settings: ["ADMIN_TOKEN={admin_token}"], scene)
+pub fn with_server(scene: fn()) { with_server_after([], scene) }
+
+pub fn with_server_after(statements: [Sql], scene: fn()) {
+  test_db.run(
+    main.main,
+    database.Migrations.steps,
+    settings: ["ADMIN_TOKEN={admin_token}"],
+    inserts: statements,
+    scene,
+  )
 }
 
 pub fn with_token(name: Str, token: Str) -> TestClient {

@@ -1,0 +1,67 @@
+import server/access_test { Customer }
+import server/request_search
+import server/scenarios
+import ./scenes { add_home, add_person, admin, define, event_json, merge, split, with_server_after }
+
+with scenarios
+
+// Each table's ids have a range of their own, so that the tests below can tell what an id refers
+// to.
+fn with_server(scene: fn()) {
+  with_server_after(
+    [
+      """
+        select setval('policy_id_seq', 1000), setval('property_id_seq', 2000),
+          setval('claim_id_seq', 3000), setval('event_id_seq', 4000), setval('payment_id_seq', 5000),
+          setval('adjustment_id_seq', 6000), setval('regrouping_id_seq', 7000)
+        """,
+    ],
+    scene,
+  )
+}
+
+// Gives an adjuster a policy that has been through every kind of work, in an area of its own.
+fn set_up_adjuster(name: Str) -> Customer {
+  (adjuster, area) = (add_person(name), Text(name.upper_ascii()))
+  home = add_home(adjuster, name, area)
+  (gale, hail) = (define("{name} gale", [area], 1, 3), define("{name} hail", [area], 3, 5))
+  (first, second) = (home.report(1, "roof", 500_000), home.report(3, "roof", 400_000))
+  _ = [
+    home.choose(second, hail),
+    home.call_repeat(second, first),
+    home.call_separate(second, [first]),
+  ]
+  _ = [home.pay(1000, "{name} 1"), home.pay(1000, "{name} 2")]
+  _ = home.adjuster.patch("/claims/{first}", "\{\"description\":\"{name}'s roof\"}")
+  _ = home.adjuster.patch("{home.path}/properties/{home.property_id}", `{}`)
+  week = merge([gale, hail], "{name} week").int_at("new_events.0.id")
+  parts =
+    split(week, [event_json("{name} gale", [area], 1, 3), event_json("{name} hail", [area], 3, 5)])
+  _ = home.choose(second, parts.int_at("new_events.0.id"))
+
+  Customer {
+    people: [adjuster.client],
+    staff: [add_person("a manager", "manager").client],
+    staff_only: [
+      "POST /policies",
+      "PATCH /policies/:id",
+      "POST /events/*",
+      "/regroupings/*",
+      "GET /accounts",
+    ],
+  }
+}
+
+// This finds each route by itself, including any that's added later.
+test "each route keeps adjusters apart" {
+  set_time_limit(5m)
+  access_test.run(with_server, set_up_adjuster, [
+    :shared("GET /events/*"),
+    :untested("POST DELETE /accounts/*"),  // Only the admin can call these: see accounts.tests.
+  ])
+}
+
+test "no sequence of requests breaks a rule or gets a 500" (seed: request_search.Seed) {
+  set_time_limit(5m)
+  request_search.run(with_server, seed, set_up_adjuster)
+}
