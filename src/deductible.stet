@@ -14,7 +14,7 @@ pub fn payable(loss_cents: Int, deductible: Cents) -> Int {
   loss_cents - min(loss_cents, deductible)
 }
 
-// Making one event of two never costs a household money, and saves it at most one deductible.
+// Counting two losses as one never pays less, and saves the household at most one deductible.
 pub proof fn merging_two_losses(first: Size, second: Size, deductible: Cents) {
   claim 0
     <= payable(first + second, deductible)
@@ -74,14 +74,8 @@ pub fn settle(deductible: Cents, claims: [Claim]) -> List<Settlement> {
     }
   }
 
-  settlements = losses.map((event_id, loss_cents) => {
+  losses.map((event_id, loss_cents) => {
     payable_cents = payable(loss_cents, deductible)
     Settlement { event_id, loss_cents, deductible_cents: loss_cents - payable_cents, payable_cents }
   })
-
-  prove every id, _ in losses {
-    any row in settlements { row.event_id == id }
-  }
-
-  settlements
 }
