@@ -18,3 +18,16 @@ SPEC.md is a short brief. Each of these was decided as it says here, and the own
 5. A regrouping happens whole or not at all, and its result lists every policy whose payable amount changed, with its responsible adjuster.
 6. No payment is recorded twice, or for more than the household is still owed.
 7. An adjuster sees and changes only their own policies, and only a catastrophe manager changes events.
+
+## Other rules
+- A choice of event lapses, and the claim waits again, when a new event covers the claim or the chosen one no longer does, unless just one event is left. Every regrouping makes new events, so that includes redefining one of the claim's events. A person can choose again at any time.
+- A flag is lifted when a split or a correction means that the claims no longer look alike. A person's verdict lasts until a person changes it.
+- Withdrawing a claim releases those that were only flagged against it. A confirmed repeat of it still doesn't count.
+- A verdict may name any earlier claim for the same property, whether or not it was flagged.
+- A policy's first payable amount is an adjustment too. A change that leaves the amount as it was writes none, and that policy isn't in a regrouping's `changed_policies`.
+- A regrouping's result keeps the amounts and the adjuster of that moment.
+- Correcting a deductible changes it for all of the policy's events. For a renewal on new terms, add a new policy.
+- A loss date can't be in the future, which is judged in the first time zone to reach it. An event's days can.
+- Policy numbers, current events' names, and a policy's addresses and payment references are each unique, ignoring case and spaces at either end.
+- A payment can't be reversed, even if it was recorded by mistake.
+- Limits: an amount is at most $1 billion. A policy has at most 500 properties and 500 claims, counting withdrawn ones. An event has at most 50,000 areas, and a merge or a split has 2 to 100 events. A name has at most 200 characters, and a description or a reason 2,000. A request is at most 64 KiB, or 4 MiB if it changes events, and a regrouping may take 10 minutes.

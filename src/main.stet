@@ -1,5 +1,15 @@
 // An insurer's catastrophe service, which merges and divides storm events, refiles their claims and
 // reapplies each household's deductible. Any number of copies can share the database.
+//
+// What must never happen, and what stops it. NOTES.md has the same rules in a user's words.
+// - A household bears two deductibles in one event, a claim is filed under an event that doesn't
+//   fit or that nobody chose, or the same damage counts twice. `assessment.assess` is proved not to
+//   do those, and books.stet stores its answer after every change.
+// - A payment is rewritten, recorded twice or larger than what's owed, or a payable amount changes
+//   with no adjustment. The constraints and rules in database.stet refuse those.
+// - A regrouping is half done, or misses a claim that's recorded meanwhile. It's one transaction,
+//   and books.stet can only be called with a lock from locks.stet.
+// - An adjuster reaches another's policy. A statement can only name a table through access.stet.
 
 import cores
 import keys
