@@ -61,7 +61,10 @@ test "each route keeps adjusters apart" {
   ])
 }
 
-test "no sequence of requests breaks a rule or gets a 500" (seed: request_search.Seed) {
+// A search takes about a minute, so trying every seed would take hours of CPU time.
+type SomeSeed = request_search.Seed where it < 8
+
+test "no sequence of requests breaks a rule or gets a 500" (seed: SomeSeed) {
   set_time_limit(5m)
   request_search.run(with_server, seed, set_up_adjuster)
 }
