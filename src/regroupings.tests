@@ -1,5 +1,7 @@
 import server/scenarios { Reply }
-import ./scenes { add_home, add_person, admin, event_json, show_claim, status_of, with_server }
+import ./scenes {
+  Home, add_home, add_person, admin, event_json, show_claim, status_of, with_server,
+}
 
 with scenarios
 
@@ -162,5 +164,131 @@ test "a regrouping keeps a record of each claim that it moved, flagged or left w
     expect listed.json_at("items.1.possible_repeat_of") == "[1]"
     expect admin().get("{path}?status=waiting").int_at("items.0.claim_id") == flooded
     expect admin().get("/regroupings/99/claims").status() == 404
+  })
+}
+
+// ## Which claims a split's parts have to cover
+
+const roof = 1
+const windows = 2
+const walls = 3
+
+// A home with those three claims, on the 1st, the 3rd and the 5th.
+fn struck_three_times() -> Home {
+  home = add_home(add_person("ann"), "HO-1")
+  expect [
+    home.report(1, "roof", 500_000),
+    home.report(3, "windows", 300_000),
+    home.report(5, "walls", 200_000),
+  ] == [roof, windows, walls]
+  home
+}
+
+// Both storms cover the 3rd and the 4th.
+fn long_and_hail() -> (Int, Int) {
+  (scenes.define("Long", ["N1"], 1, 6), scenes.define("Hail", ["N1"], 3, 4))
+}
+
+fn split_around_hail(event_id: Int, resumes: Int = 5) -> Reply {
+  scenes.split(event_id, [
+    event_json("Early", ["N1"], 1, 2),
+    event_json("Late", ["N1"], resumes, 6),
+  ])
+}
+
+fn all_records() -> List<Text> {
+  paths = ["/events?with_retired=true", "/regroupings", "/claims", "/adjustments", "/policies/1"]
+  paths.map(path => admin().get(path).body)
+}
+
+fn expect_left_out(claim_id: Int, split: fn() -> Reply) {
+  before = all_records()
+  refused = split()
+  expect refused.status() == 409 and refused.text_at("code") == "claim_left_out"
+  expect refused.text_at("error") == "No part covers claim {claim_id}."
+  expect all_records() == before
+}
+
+test "a claim that's filed under another event doesn't stop a split, and stays there" {
+  with_server(() => {
+    (home, (long, hail)) = (struck_three_times(), long_and_hail())
+    expect home.choose(windows, hail).status() == 200 and home.pay(800_000, "a").status() == 201
+    payments = admin().get("/payments").body
+
+    result = split_around_hail(long)
+    expect result.status() == 201 and show_claim(windows).int_at("event_id") == hail
+    expect changes(result) == ["HO-1 ann 800000 to 700000 by -100000"]
+    expect result.int_at("changed_policies.0.balance_cents") == -100_000
+    expect admin().get("/payments").body == payments
+  })
+}
+
+test "a waiting claim doesn't stop a split, and is filed under the one event that's left" {
+  with_server(() => {
+    (_, (long, hail)) = (struck_three_times(), long_and_hail())
+    result = split_around_hail(long)
+    expect result.status() == 201 and changes(result) == ["HO-1 ann 600000 to 700000 by 100000"]
+    expect status_of(windows) == "counted" and show_claim(windows).int_at("event_id") == hail
+  })
+}
+
+test "a waiting claim still waits after a split, if several other events cover it" {
+  with_server(() => {
+    (_, (long, hail)) = (struck_three_times(), long_and_hail())
+    squall = scenes.define("Squall", ["N1"], 3, 3)
+    result = split_around_hail(long)
+    expect result.status() == 201 and changes(result) == ["HO-1 ann 600000 to 500000 by -100000"]
+    expect status_of(windows) == "waiting"
+    expect show_claim(windows).json_at("candidates") == "[{hail},{squall}]"
+  })
+}
+
+test "a split has to cover a claim that a person chose to file under its event" {
+  with_server(() => {
+    (home, (long, _)) = (struck_three_times(), long_and_hail())
+    expect home.choose(windows, long).status() == 200 and home.payable() == 900_000
+    expect_left_out(windows, () => split_around_hail(long))
+  })
+}
+
+test "a refused split names a claim of its own event, and not an earlier one of another's" {
+  with_server(() => {
+    (home, (long, hail)) = (struck_three_times(), long_and_hail())
+    expect home.choose(windows, hail).status() == 200
+    expect_left_out(walls, () => split_around_hail(long, resumes: 6))
+    expect home.payable() == 800_000
+  })
+}
+
+test "a split has to cover a flagged claim and a confirmed repeat, but not a withdrawn one" {
+  with_server(() => {
+    (home, long) = (add_home(add_person("ann"), "HO-1"), scenes.define("Long", ["N1"], 1, 6))
+    first = home.report(1, "roof", 500_000)
+    (flagged, repeat) = (home.report(4, "roof", 500_000), home.report(3, "roof", 500_000))
+    expect home.call_repeat(repeat, first).status() == 200
+    expect [flagged, repeat].map(status_of) == ["flagged", "repeat"]
+
+    // The lowest id is named first, though its loss is the later one.
+    for id in [flagged, repeat] {
+      expect_left_out(id, () => split_around_hail(long))
+      expect home.adjuster.patch("/claims/{id}", `{"is_withdrawn":true}`).status() == 200
+    }
+
+    expect split_around_hail(long).status() == 201
+  })
+}
+
+test "a merge of two storms with a third between them can be split back" {
+  with_server(() => {
+    home = struck_three_times()
+    (gale, _) = (scenes.define("Gale", ["N1"], 1, 2), scenes.define("Hail", ["N1"], 3, 4))
+    wind = scenes.define("Wind", ["N1"], 5, 6)
+    expect home.payable() == 700_000
+    merged = scenes.merge([gale, wind]).int_at("new_events.0.id")
+    expect status_of(windows) == "waiting" and home.payable() == 600_000
+
+    expect split_around_hail(merged).status() == 201
+    expect [roof, windows, walls].map(status_of) == ["counted", "counted", "counted"]
+    expect home.payable() == 700_000
   })
 }
