@@ -63,7 +63,50 @@ fn Week.split(edit self) {
     @new_storm(whole.areas, whole.first, day),
     @new_storm(whole.areas, day + @rng.below(2), whole.last),
   ]
-  @expect_regrouped(scenes.split(whole.id, parts.map(storm => storm.json())), [whole.id], parts)
+  @try_split(whole.id, parts)
+}
+
+// The parts may leave out any of the storm's days and areas.
+fn Week.split_with_gaps(edit self) {
+  whole = copy @rng.choice(@model.storms) else return
+  @try_split(whole.id, [@new_part(whole), @new_part(whole)])
+}
+
+fn Week.new_part(edit self, whole: Storm) -> Storm {
+  kept = @rng.below(whole.areas.size)
+  areas = if @rng.below(3) == 0 { whole.areas[kept..kept + 1] } else { whole.areas[..] }
+  first = whole.first + @rng.below(whole.last - whole.first + 1)
+  @new_storm(areas, first, first + @rng.below(whole.last - first + 1))
+}
+
+fn Week.try_split(edit self, id: Int, parts: [Storm]) {
+  before = shown_filings()
+  result = scenes.split(id, parts.map(storm => storm.json()))
+  if @model.left_out(id, parts) is some(claim_id) {
+    expect result.status() == 409 and result.text_at("error") == "No part covers claim {claim_id}."
+    @next_event -= parts.size
+    return
+  }
+
+  expect result.status() == 201
+  expect_none_stranded(before, shown_filings(), id, parts)
+  @expect_regrouped(result, [id], parts)
+}
+
+data ShownFiling is Json { status: Text, event_id: Int?, candidates: List<Int> }
+
+fn shown_filings() -> List<ShownFiling> {
+  json.decode<List<ShownFiling>>(admin().get("/claims").json_at("items"))
+}
+
+// What a split must never do to a household's claim, judged without the model.
+fn expect_none_stranded(before: [ShownFiling], after: [ShownFiling], id: Int, parts: [Storm]) {
+  for at, was in before {
+    if was.status == "withdrawn" or was.candidates.is_empty() { continue }
+    expect not after[at].candidates.is_empty()
+    if was.event_id is none or parts.any(piece => after[at].candidates.has(piece.id)) { continue }
+    expect was.event_id != id and after[at].event_id == was.event_id
+  }
 }
 
 fn Week.withdraw(edit self) {
@@ -140,17 +183,21 @@ fn Week.expect_agreement(self) {
   }
 }
 
+fn new_week(seed: Int) -> Week {
+  first = add_home(add_person("ann"), "HO-1", deductible_cents: 1000)
+  homes = [
+    first,
+    first.with_property("The Cabin", "N2"),
+    add_home(add_person("bo"), "HO-2", deductible_cents: 333),
+  ]
+  Week { rng: random.new(seed), homes, model: Model { deductibles: [1000, 333] } }
+}
+
 test "the server agrees with a plain model after every step" {
   set_time_limit(5m)
   seed = each(1..=8)
   with_server(() => {
-    first = add_home(add_person("ann"), "HO-1", deductible_cents: 1000)
-    homes = [
-      first,
-      first.with_property("The Cabin", "N2"),
-      add_home(add_person("bo"), "HO-2", deductible_cents: 333),
-    ]
-    var week = Week { rng: random.new(seed), homes, model: Model { deductibles: [1000, 333] } }
+    var week = new_week(seed)
     for step in 0..100 {
       match week.rng.below(20) {
         0..=4 => week.report()
@@ -162,6 +209,23 @@ test "the server agrees with a plain model after every step" {
         else => week.withdraw()
       }
 
+      week.expect_agreement()
+    }
+  })
+}
+
+test "a split is refused just when it leaves out a claim of its own, and strands none" {
+  set_time_limit(5m)
+  seed = each(1..=16)
+  with_server(() => {
+    var week = new_week(seed)
+    for _ in 0..12 { week.report() }
+    for _ in 0..4 { week.define() }
+    for _ in 0..10 {
+      week.merge()  // This makes long storms, with others inside them.
+      week.define()
+      for _ in 0..3 { week.decide() }
+      for _ in 0..3 { week.split_with_gaps() }
       week.expect_agreement()
     }
   })

@@ -70,6 +70,15 @@ pub fn Model.payable(self, policy: Int) -> Int {
   total
 }
 
+// The lowest id of the claims that would stop the storm from being split into these parts.
+pub fn Model.left_out(self, storm_id: Int, parts: [Storm]) -> Int? {
+  @reports
+    .filter(report => @event_of(report) == storm_id and not report.is_withdrawn)
+    .filter(report => not parts.any(piece => piece.struck(report)))
+    .map(report => report.id)
+    .min()
+}
+
 pub fn Model.regroup(edit self, retired: [Int], added: [Storm]) {
   @storms.retain(storm => not retired.has(storm.id))
   @storms.extend(added)
