@@ -7,7 +7,7 @@ SPEC.md is a short brief. Each of these was decided as it says here, and the own
 - **Does a waiting claim count?** No. So if it was paid before it began to wait, the policy shows as overpaid until someone chooses.
 - **What about a claim that fits no event?** It's kept, and nothing is payable on it here. It's filed as soon as an event covers it.
 - **Is an overpayment recovered?** The service only shows it, as a negative balance, and sets it against what becomes payable later. It has no way to record money coming back.
-- **What does a merged event cover?** Every area of the originals, from the earliest day to the latest, including any days between them.
+- **What does a merged event cover?** Every area of the originals, from the earliest day to the latest, including any days between them. A claim that only the merged event covers is filed under it, so splitting it back into the originals is refused unless a part covers that claim too.
 - **Are there other terms in a policy?** No. The deductible is a fixed amount, and there is no limit of cover, no policy period and one currency.
 
 ## Rules that must always hold
@@ -18,6 +18,9 @@ SPEC.md is a short brief. Each of these was decided as it says here, and the own
 5. A regrouping happens whole or not at all, and its result lists every policy whose payable amount changed, with its responsible adjuster.
 6. No payment is recorded twice, or for more than the household is still owed.
 7. An adjuster sees and changes only their own policies, and only a catastrophe manager changes events.
+8. A split never leaves a claim that had an event to fit, and isn't withdrawn, with none.
+9. A split never takes a claim that's filed under the storm, and isn't withdrawn, out of all its parts.
+10. A split that's otherwise valid, and whose parts cover the claims in rule 9, is accepted.
 
 ## Other rules
 - A choice of event lapses, and the claim waits again, when a new event covers the claim or the chosen one no longer does, unless just one event is left. Every regrouping makes new events, so that includes redefining one of the claim's events. A person can choose again at any time.

@@ -9,6 +9,7 @@
 //   with no adjustment. The constraints and rules in database.stet refuse those.
 // - A regrouping is half done, or misses a claim that's recorded meanwhile. It's one transaction,
 //   and books.stet can only be called with a lock from locks.stet.
+// - A split leaves out a claim that's filed under its event. regroupings.stet refuses that.
 // - An adjuster reaches another's policy. A statement can only name a table through access.stet.
 
 import cores

@@ -119,13 +119,14 @@ fn split(manager: Manager, edit tx: Tx, id: Int, wanted: Split) -> Done {
 
 data Struck is Row { claim_id: Int, area: Text, loss_date: Date }
 
-// A slip in a part's dates mustn't quietly take a household's claim out of the storm.
+// A slip in a part's dates mustn't quietly take a household's claim out of the storm. A claim
+// that's waiting, or is filed elsewhere, needs no part, since another event covers it.
 fn check_none_left_out(edit tx: Tx, locked: LockedEvents, event_id: Int, parts: [Definition]) {
   user = locked.manager.user
   losses = tx.all<Struck>("""
     select min(claim.id) as claim_id, property.area, claim.loss_date
     from {access.claims(user)} join {access.properties(user)} on property.id = claim.property_id
-    where {event_id} = any(claim.candidates) and not claim.is_withdrawn
+    where claim.event_id = {event_id} and not claim.is_withdrawn
     group by property.area, claim.loss_date order by claim_id
     """)
   for loss in losses {
