@@ -31,6 +31,14 @@ spec fn is_refiled(before: Claim, after: Claim, events: [Event]) -> Bool {
           if fits(before, event) { before.filing.candidates.has(event.id) }
         }
     })
+    // It stays where a person filed it, while that event fits and no new one does.
+    and (if before.filing.chosen_by is not none
+        and (any event in events { fits(before, event) and before.filing.event_id == event.id })
+        and (every event in events {
+          if fits(before, event) { before.filing.candidates.has(event.id) }
+        }) {
+          after.filing.event_id == before.filing.event_id
+        })
 }
 
 // `events` has to have every current event that covers one of the claims.

@@ -48,6 +48,11 @@ pub fn Filing.refiled(self, candidates: [Int]) -> Filing {
     if @event_id is some(id) and candidates.has(id) { result == self }
   }
 
+  // Nor is it lost when other events go away, as when one is split and no part covers the claim.
+  claim if @chosen_by is not none and @event_id is some(id) and candidates.has(id) {
+    if (every other in candidates { @candidates.has(other) }) { result.event_id == id }
+  }
+
   match candidates {
     [only] => Filing { candidates, event_id: only }
     _ if @choice_stands(candidates) => Filing { ..self, candidates }
