@@ -2,8 +2,8 @@
 import json { Json }
 import random { Rng }
 import server/scenarios { Reply }
-import ./model { Model, Report, Storm }
-import ./scenes { Home, add_home, add_person, admin, event_json, with_server }
+import ./model { Model, Report, Share, Storm }
+import ./scenes { Home, Person, add_home, add_person, admin, event_json, february, with_server }
 
 with scenarios
 
@@ -15,9 +15,11 @@ const all_areas: List<Text> = ["N1", "N2"]
 type Week {
   rng: Rng,
   homes: List<Home>,
+  adjusters: List<Person>,  // Of each policy.
   model: Model,
   next_event: Int = 1,
   paid: [Int; 2] = [0, 0],
+  adjustments: [List<Int>; 2] = [[], []],
 }
 
 fn Week.new_storm(edit self, areas: [Text], first: Int, last: Int) -> Storm {
@@ -27,18 +29,81 @@ fn Week.new_storm(edit self, areas: [Text], first: Int, last: Int) -> Storm {
 
 fn Storm.json(self) -> Text { event_json("Storm {@id}", @areas, @first, @last) }
 
-data Change is Json { policy_id: Int, adjustment_cents: Int, paid_cents: Int }
+data Change is Json {
+  policy_id: Int,
+  adjuster_id: Int,
+  payable_before_cents: Int,
+  payable_after_cents: Int,
+  adjustment_cents: Int,
+  paid_cents: Int,
+  balance_cents: Int,
+}
 
 fn Week.expect_regrouped(edit self, result: Reply, retired: [Int], added: [Storm]) {
-  before = [0, 1].map(policy => @model.payable(policy))
+  before = copy @model
   @model.regroup(retired, added)
   changes = [0, 1].map(policy => {
-    adjustment_cents = @model.payable(policy) - before[policy]
-    Change { policy_id: policy + 1, adjustment_cents, paid_cents: @paid[policy] }
+    (was, now) = (before.payable(policy), @model.payable(policy))
+    Change {
+      policy_id: policy + 1,
+      adjuster_id: @adjusters[policy].id,
+      payable_before_cents: was,
+      payable_after_cents: now,
+      adjustment_cents: now - was,
+      paid_cents: @paid[policy],
+      balance_cents: now - @paid[policy],
+    }
   })
 
   expect json.decode<List<Change>>(result.json_at("changed_policies"))
     == changes.filter(change => change.adjustment_cents != 0)
+  expect_refiled(result, before, @model)
+  for storm in added { expect_stored(storm) }
+  @note_adjustments()
+}
+
+data Move is Json {
+  claim_id: Int,
+  event_before: Int?,
+  event_after: Int?,
+  status_before: Text,
+  status_after: Text,
+}
+
+fn expect_refiled(result: Reply, before: Model, after: Model) {
+  moves = after.reports.filter_map(report => {
+    was = before.reports[report.id - 1]
+    if shown_by(before, was) == shown_by(after, report) { return none }
+    some(Move {
+      claim_id: report.id,
+      event_before: before.event_of(was),
+      event_after: after.event_of(report),
+      status_before: before.status(was),
+      status_after: after.status(report),
+    })
+  })
+
+  listed = admin().get("/regroupings/{result.int_at("id")}/claims")
+  expect json.decode<List<Move>>(listed.json_at("items")) == moves
+  expect result.int_at("claims.refiled") == moves.size
+  for status in ["waiting", "flagged"] {
+    expect result.int_at("claims.{status}") == moves.count(move => move.status_after == status)
+  }
+}
+
+fn expect_stored(storm: Storm) {
+  shown = admin().get("/events/{storm.id}")
+  expect json.decode<List<Text>>(shown.json_at("areas")) == Set.of(storm.areas).keys().sorted()
+  expect shown.text_at("first_day") == february(storm.first)
+  expect shown.text_at("last_day") == february(storm.last)
+}
+
+// Each request that changes what's payable owes the policy one adjustment.
+fn Week.note_adjustments(edit self) {
+  for policy in 0..2 {
+    cents = @model.payable(policy) - @adjustments[policy].sum()
+    if cents != 0 { @adjustments[policy].push(cents) }
+  }
 }
 
 fn Week.define(edit self) {
@@ -80,7 +145,7 @@ fn Week.new_part(edit self, whole: Storm) -> Storm {
 }
 
 fn Week.try_split(edit self, id: Int, parts: [Storm]) {
-  before = shown_filings()
+  before = shown_claims()
   result = scenes.split(id, parts.map(storm => storm.json()))
   if @model.left_out(id, parts) is some(claim_id) {
     expect result.status() == 409 and result.text_at("error") == "No part covers claim {claim_id}."
@@ -89,18 +154,16 @@ fn Week.try_split(edit self, id: Int, parts: [Storm]) {
   }
 
   expect result.status() == 201
-  expect_none_stranded(before, shown_filings(), id, parts)
+  expect_none_stranded(before, shown_claims(), id, parts)
   @expect_regrouped(result, [id], parts)
 }
 
-data ShownFiling is Json { status: Text, event_id: Int?, candidates: List<Int> }
-
-fn shown_filings() -> List<ShownFiling> {
-  json.decode<List<ShownFiling>>(admin().get("/claims").json_at("items"))
+fn shown_claims() -> List<Shown> {
+  json.decode<List<Shown>>(admin().get("/claims").json_at("items"))
 }
 
 // What a split must never do to a household's claim, judged without the model.
-fn expect_none_stranded(before: [ShownFiling], after: [ShownFiling], id: Int, parts: [Storm]) {
+fn expect_none_stranded(before: [Shown], after: [Shown], id: Int, parts: [Storm]) {
   for at, was in before {
     if was.status == "withdrawn" or was.candidates.is_empty() { continue }
     expect not after[at].candidates.is_empty()
@@ -128,6 +191,8 @@ fn Week.report(edit self) {
     damage,
     cents,
   })
+
+  @note_adjustments()
 }
 
 // Has a person do something about one of the claims, most often one that needs them.
@@ -154,6 +219,7 @@ fn Week.decide(edit self) {
 
   at = report.id - 1
   @model.reports[at] = report
+  @note_adjustments()
 }
 
 fn Week.pay(edit self, reference: Str) {
@@ -164,33 +230,42 @@ fn Week.pay(edit self, reference: Str) {
   if is_owed { @paid[policy] += cents }
 }
 
-data Shown is Json { status: Text, event_id: Int?, possible_repeat_of: List<Int> }
+data Shown is Json {
+  status: Text,
+  event_id: Int?,
+  candidates: List<Int>,
+  possible_repeat_of: List<Int>,
+}
+
+fn shown_by(model: Model, report: Report) -> Shown {
+  Shown {
+    status: model.status(report),
+    event_id: model.event_of(report),
+    candidates: model.fitting(report),
+    possible_repeat_of: model.lookalikes(report),
+  }
+}
 
 fn Week.expect_agreement(self) {
-  expect json.decode<List<Shown>>(admin().get("/claims").json_at("items"))
-    == @model.reports.map(report => {
-      Shown {
-        status: @model.status(report),
-        event_id: @model.event_of(report),
-        possible_repeat_of: @model.lookalikes(report),
-      }
-    })
-
+  expect shown_claims() == @model.reports.map(report => shown_by(@model, report))
   for home in [0, 2] {
     (shown, policy) = (@homes[home].show(), policy_of_home[home])
+    expect json.decode<List<Share>>(shown.json_at("settlements")) == @model.shares(policy)
     expect shown.int_at("payable_cents") == @model.payable(policy)
     expect shown.int_at("balance_cents") == @model.payable(policy) - @paid[policy]
+    expect @homes[home].adjustments() == @adjustments[policy]
   }
 }
 
 fn new_week(seed: Int) -> Week {
-  first = add_home(add_person("ann"), "HO-1", deductible_cents: 1000)
+  adjusters = [add_person("ann"), add_person("bo")]
+  first = add_home(adjusters[0], "HO-1", deductible_cents: 1000)
   homes = [
     first,
     first.with_property("The Cabin", "N2"),
-    add_home(add_person("bo"), "HO-2", deductible_cents: 333),
+    add_home(adjusters[1], "HO-2", deductible_cents: 333),
   ]
-  Week { rng: random.new(seed), homes, model: Model { deductibles: [1000, 333] } }
+  Week { rng: random.new(seed), homes, adjusters, model: Model { deductibles: [1000, 333] } }
 }
 
 test "the server agrees with a plain model after every step" {

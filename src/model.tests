@@ -1,5 +1,7 @@
 // A plain model of the service, written from SPEC.md and NOTES.md. It calls none of the service's
 // code, and works everything out afresh each time.
+import json { Json }
+
 pub data Storm { id: Int, areas: List<Text>, first: Int, last: Int }
 
 pub data Report {
@@ -53,22 +55,32 @@ pub fn Model.status(self, report: Report) -> Text {
   if @lookalikes(report).is_empty() { "counted" } else { "flagged" }
 }
 
+pub data Share is Json { event_id: Int, loss_cents: Int, deductible_cents: Int, payable_cents: Int }
+
 // In each storm, the household's claims use up its deductible one by one.
-pub fn Model.payable(self, policy: Int) -> Int {
-  var total = 0
+pub fn Model.shares(self, policy: Int) -> List<Share> {
+  var shares = List<Share>()
   for storm in @storms {
-    var left_to_bear = @deductibles[policy]
-    for report in @reports {
-      if report.policy != policy or @event_of(report) != storm.id { continue }
-      if @status(report) != "counted" { continue }
-      borne = min(left_to_bear, report.cents)
-      left_to_bear -= borne
-      total += report.cents - borne
+    counted = @reports.filter(report => {
+      report.policy == policy and @event_of(report) == storm.id and @status(report) == "counted"
+    })
+
+    if counted.is_empty() { continue }
+    var share = Share { event_id: storm.id, loss_cents: 0, deductible_cents: 0, payable_cents: 0 }
+    for report in counted {
+      borne = min(@deductibles[policy] - share.deductible_cents, report.cents)
+      share.loss_cents += report.cents
+      share.deductible_cents += borne
+      share.payable_cents += report.cents - borne
     }
+
+    shares.push(share)
   }
 
-  total
+  shares
 }
+
+pub fn Model.payable(self, policy: Int) -> Int { @shares(policy).sum(share => share.payable_cents) }
 
 // The lowest id of the claims that would stop the storm from being split into these parts.
 pub fn Model.left_out(self, storm_id: Int, parts: [Storm]) -> Int? {
