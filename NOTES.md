@@ -23,7 +23,7 @@ SPEC.md is a short brief. Each of these was decided as it says here, and the own
 10. A split that's otherwise valid, and whose parts cover the claims in rule 9, is accepted.
 
 ## Other rules
-- A choice of event lapses, and the claim waits again, when a new event covers the claim or the chosen one no longer does, unless just one event is left. Every regrouping makes new events, so that includes redefining one of the claim's events. A person can choose again at any time.
+- A choice of event lapses, and the claim waits again, when a new event covers the claim or the chosen one no longer does, unless just one event is left. Every regrouping makes new events, so that includes redefining one of the claim's events. Correcting its date or its property's area counts too: an event is new if it didn't cover the claim just before. A person can choose again at any time.
 - A flag is lifted when a split or a correction means that the claims no longer look alike. A person's verdict lasts until a person changes it.
 - Withdrawing a claim releases those that were only flagged against it. A confirmed repeat of it still doesn't count.
 - A verdict may name any earlier claim for the same property, whether or not it was flagged.

@@ -9,7 +9,7 @@ with scenarios
 
 // The first two homes are properties of one policy.
 const policy_of_home = [0, 0, 1]
-const area_of_home: List<Text> = ["N1", "N2", "N1"]
+const damages: List<Text> = ["roof", "walls", "windows"]
 const all_areas: List<Text> = ["N1", "N2"]
 
 type Week {
@@ -17,6 +17,7 @@ type Week {
   homes: List<Home>,
   adjusters: List<Person>,  // Of each policy.
   model: Model,
+  area_of_home: List<Text> = ["N1", "N2", "N1"],
   next_event: Int = 1,
   paid: [Int; 2] = [0, 0],
   adjustments: [List<Int>; 2] = [[], []],
@@ -113,11 +114,25 @@ fn Week.define(edit self) {
   @expect_regrouped(admin().post("/events", storm.json()), [], [storm])
 }
 
-fn Week.merge(edit self) {
-  a = copy @rng.choice(@model.storms) else return
-  b = copy @rng.choice(@model.storms.filter(storm => storm.id != a.id)) else return
-  merged = @new_storm(a.areas + b.areas, min(a.first, b.first), max(a.last, b.last))
-  @expect_regrouped(scenes.merge([a.id, b.id], "Storm {merged.id}"), [a.id, b.id], [merged])
+// The storms are named in any order.
+fn Week.merge(edit self, count: Int = 2) {
+  if @model.storms.size < count { return }
+  var storms = copy @model.storms
+  @rng.shuffle(edit storms)
+  storms.truncate(count)
+  days = storms.flat_map(storm => [storm.first, storm.last]).sorted()
+  merged = @new_storm(storms.flat_map(storm => storm.areas), days[0], days[days.size - 1])
+  ids = storms.map(storm => storm.id)
+  @expect_regrouped(scenes.merge(ids, "Storm {merged.id}"), ids, [merged])
+}
+
+// The new storm needn't share a day or an area with the old one.
+fn Week.redefine(edit self) {
+  id = @rng.choice(@model.storms)?.id else return
+  (areas, first) = (all_areas.filter(_ => @rng.below(4) > 0), 1 + @rng.below(7))
+  if areas.is_empty() { return }
+  storm = @new_storm(areas, first, first + @rng.below(5))
+  @expect_regrouped(scenes.redefine(id, storm.json()), [id], [storm])
 }
 
 fn Week.split(edit self) {
@@ -179,14 +194,14 @@ fn Week.withdraw(edit self) {
 
 fn Week.report(edit self) {
   (home, day, cents) = (@rng.below(3), 1 + @rng.below(8), @rng.below(2500))
-  damage = ["roof", "walls", "windows"][@rng.below(3)]
+  damage = damages[@rng.below(3)]
   id = @homes[home].report(day, damage, cents)
   policy = policy_of_home[home]
   @model.reports.push(Report {
     id,
     policy,
     property: home,
-    area: area_of_home[home],
+    area: @area_of_home[home],
     day,
     damage,
     cents,
@@ -220,6 +235,70 @@ fn Week.decide(edit self) {
   at = report.id - 1
   @model.reports[at] = report
   @note_adjustments()
+}
+
+// Corrects some of a claim's date, amount and damage. Half the time, a person had chosen its event.
+fn Week.correct_claim(edit self) {
+  chosen = @model.reports.filter(report => report.chosen is not none)
+  reports = if @rng.below(2) == 0 and not chosen.is_empty() { chosen } else { copy @model.reports }
+  var report = copy @rng.choice(reports) else return
+  var body = json.object()
+  if @rng.below(3) > 0 {
+    report.day = (report.day + @rng.below(5) - 2).clamp(1, 8)
+    body = body.put("loss_date", february(report.day))
+  }
+
+  if @rng.below(2) == 0 {
+    report.cents = @rng.below(2500)
+    body = body.put("amount_cents", report.cents)
+  }
+
+  if @rng.below(2) == 0 {
+    report.damage = damages[@rng.below(3)]
+    body = body.put("damage", report.damage)
+  }
+
+  expect @homes[report.property].adjuster.patch("/claims/{report.id}", body.finish()).status()
+    == 200
+  at = report.id - 1
+  @model.reports[at] = report
+  @model.lapse_choices()
+  @note_adjustments()
+}
+
+fn Week.correct_deductible(edit self) {
+  (home, cents) = (@rng.below(3), [0, 1, 333, 1000, 5000][@rng.below(5)])
+  body = json.object().put("deductible_cents", cents).finish()
+  expect admin().patch(@homes[home].path, body).status() == 200
+  @model.deductibles[policy_of_home[home]] = cents
+  @note_adjustments()
+}
+
+fn Week.correct_area(edit self) {
+  at = @rng.below(3)
+  (home, area) = (@homes[at], if @area_of_home[at] == "N1" { "N2" } else { "N1" })
+  body = json.object().put("area", area).finish()
+  expect home.adjuster.patch("{home.path}/properties/{home.property_id}", body).status() == 200
+  @area_of_home[at] = area
+  for edit report in @model.reports {
+    if report.property == at { report.area = area }
+  }
+
+  @model.lapse_choices()
+  @note_adjustments()
+}
+
+// Gives a policy to a new adjuster, whom later results have to name.
+fn Week.hand_over(edit self, name: Str) {
+  (policy, adjuster) = (@rng.below(2), add_person(name))
+  body = json.object().put("adjuster_id", adjuster.id).finish()
+  expect admin().patch("/policies/{policy + 1}", body).status() == 200
+  expect @adjusters[policy].client.get("/policies/{policy + 1}").status() == 404
+  for at, edit home in @homes {
+    if policy_of_home[at] == policy { home.adjuster = adjuster.client }
+  }
+
+  @adjusters[policy] = adjuster
 }
 
 fn Week.pay(edit self, reference: Str) {
@@ -285,6 +364,36 @@ test "the server agrees with a plain model after every step" {
       }
 
       week.expect_agreement()
+    }
+  })
+}
+
+test "the server agrees with the model through corrections, redefinitions and wide merges" {
+  set_time_limit(5m)
+  seed = each(1..=12)
+  with_server(() => {
+    var week = new_week(seed)
+    for _ in 0..10 { week.report() }
+    for round in 0..4 {
+      while week.model.storms.size < 4 { week.define() }
+      for _ in 0..3 { week.decide() }
+      for step in 0..15 {
+        match week.rng.below(16) {
+          0..=4 => week.correct_claim()
+          5..=6 => week.correct_deductible()
+          7..=8 => week.correct_area()
+          9..=10 => week.redefine()
+          11..=13 => week.decide()
+          14 => week.pay("check {round} {step}")
+          else => week.hand_over("adjuster {round} {step}")
+        }
+
+        week.expect_agreement()
+      }
+
+      week.merge(count: 3 + week.rng.below(2))
+      week.expect_agreement()
+      week.split()
     }
   })
 }

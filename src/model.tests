@@ -16,7 +16,7 @@ pub data Report {
   is_repeat: Bool = false,
   separate_from: List<Int> = [],
   chosen: Int? = none,
-  offered: List<Int> = [],  // The storms that it was chosen from.
+  offered: List<Int> = [],  // The storms that it was chosen from, and that still fit.
 }
 
 pub data Model { deductibles: List<Int>, storms: List<Storm> = [], reports: List<Report> = [] }
@@ -94,6 +94,11 @@ pub fn Model.left_out(self, storm_id: Int, parts: [Storm]) -> Int? {
 pub fn Model.regroup(edit self, retired: [Int], added: [Storm]) {
   @storms.retain(storm => not retired.has(storm.id))
   @storms.extend(added)
+  @lapse_choices()
+}
+
+// Call this after any change in which storms a report fits.
+pub fn Model.lapse_choices(edit self) {
   for at in 0..@reports.size {
     fitting = @fitting(@reports[at])
     edit report = @reports[at]
@@ -101,5 +106,7 @@ pub fn Model.regroup(edit self, retired: [Int], added: [Storm]) {
     if not fitting.has(chosen) or fitting.any(id => not report.offered.has(id)) {
       report.chosen = none
     }
+
+    report.offered = fitting
   }
 }
