@@ -1,7 +1,9 @@
 import server/access_test { Customer }
 import server/request_search
-import server/scenarios
-import ./scenes { add_home, add_person, admin, define, event_json, merge, split, with_server_after }
+import server/scenarios { TestClient }
+import ./scenes {
+  add_home, add_person, admin, define, event_json, merge, redefine, split, with_server_after,
+}
 
 with scenarios
 
@@ -61,10 +63,36 @@ test "each route keeps adjusters apart" {
   ])
 }
 
-// A search takes about a minute, so trying every seed would take hours of CPU time.
+// A search can only repeat a regrouping with other ids if its names are free, and if some current
+// events have the days that it needs. So this withdraws what it made, and leaves spare events.
+fn set_up_regroupings(name: Str) -> Customer {
+  customer = set_up_adjuster(name)
+  (manager, area) = (customer.staff[0], Text(name.upper_ascii()))
+  storms = ["wind", "rain"].map(word => define_spare(manager, "{name} {word}", area))
+  week = merge(storms, "{name} long", by: manager).int_at("new_events.0.id")
+  parts = [event_json("{name} early", [area], 1, 3), event_json("{name} late", [area], 3, 5)]
+  halves = split(week, parts, by: manager)
+  (early, late) = (halves.int_at("new_events.0.id"), halves.int_at("new_events.1.id"))
+  moved = redefine(early, event_json("{name} squall", [area], 1, 2), by: manager)
+  for id in [late, moved.int_at("new_events.0.id")] {
+    expect manager.post("/events/{id}/withdraw", `{}`).status() == 201
+  }
+
+  for word in ["snow", "sleet"] { _ = define_spare(manager, "{name} {word}", area) }
+  Customer { people: customer.staff + customer.people }
+}
+
+fn define_spare(manager: TestClient, name: Str, area: Text) -> Int {
+  manager.post("/events", event_json(name, [area], 1, 5)).int_at("new_events.0.id")
+}
+
+// A search takes about three minutes, so trying every seed would take hours of CPU time.
 type SomeSeed = request_search.Seed where it < 8
 
 test "no sequence of requests breaks a rule or gets a 500" (seed: SomeSeed) {
-  set_time_limit(5m)
-  request_search.run(with_server, seed, set_up_adjuster)
+  set_time_limit(15m)
+
+  // Only the admin can make these save. Unless they're listed, the search goes on trying to.
+  admin_only = ["POST /accounts", "POST /accounts/:id/token", "DELETE /accounts/:id/token"]
+  request_search.run(with_server, seed, set_up_regroupings, except: admin_only)
 }

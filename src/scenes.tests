@@ -152,8 +152,8 @@ pub fn split(event_id: Int, parts: [Text], by: TestClient = admin()) -> Reply {
   by.post("/events/{event_id}/split", "\{\"parts\":[{parts.join(",")}]}")
 }
 
-pub fn redefine(event_id: Int, event: Str) -> Reply {
-  admin().post("/events/{event_id}/redefine", "\{\"event\":{event}}")
+pub fn redefine(event_id: Int, event: Str, by: TestClient = admin()) -> Reply {
+  by.post("/events/{event_id}/redefine", "\{\"event\":{event}}")
 }
 
 pub fn Home.choose(self, claim_id: Int, event_id: Int) -> Reply {
