@@ -27,6 +27,16 @@ pub fn Footprint.merged_with(take self, other: Footprint) -> Footprint {
     if (old self).covers(area, day) or other.covers(area, day) { result.covers(area, day) }
   }
 
+  // It gains no area, and it runs from the earlier first day to the later last day.
+  claim every area: Text {
+    result.areas.has(area) == ((old @areas).has(area) or other.areas.has(area))
+  }
+
+  claim result.first_day == old @first_day or result.first_day == other.first_day
+  claim result.last_day == old @last_day or result.last_day == other.last_day
+  claim result.first_day <= old @first_day and result.first_day <= other.first_day
+  claim result.last_day >= old @last_day and result.last_day >= other.last_day
+
   @areas.add_all(other.areas)
   @first_day = min(@first_day, other.first_day)
   @last_day = max(@last_day, other.last_day)
@@ -37,6 +47,12 @@ pub fn Footprint.is_within(self, whole: Footprint) -> Bool {
   claim every area: Text, day: Date {
     if result and @covers(area, day) { whole.covers(area, day) }
   }
+
+  // It's only false for an area or a day that the whole lacks.
+  claim result
+    == ((every area in @areas { whole.areas.has(area) })
+      and not @first_day < whole.first_day
+      and not whole.last_day < @last_day)
 
   whole.areas.has_all(@areas) and whole.first_day <= @first_day and @last_day <= whole.last_day
 }

@@ -74,10 +74,45 @@ type EventIds = List<Int>
 
 data Merge is Json { event_ids: EventIds, name: Name, reason: Remark = "" }
 
+// Of the events that have been read, it has every area and no other, the first day and the last.
+spec fn spans_those_read(merged: Footprint) -> Bool {
+  (every events.current_footprint(_, _, _) returned original {
+    merged.first_day <= original.first_day
+      and original.last_day <= merged.last_day
+      and every area in original.areas { merged.areas.has(area) }
+  })
+    and (any events.current_footprint(_, _, _) returned original {
+      original.first_day == merged.first_day
+    })
+    and (any events.current_footprint(_, _, _) returned original {
+      original.last_day == merged.last_day
+    })
+    and (every area in merged.areas {
+      any events.current_footprint(_, _, _) returned original { original.areas.has(area) }
+    })
+}
+
 fn merge(manager: Manager, edit tx: Tx, wanted: Merge) -> Done {
+  // It retires the events that were named, and adds one that spans them all and nothing more.
+  claim before regroup(_, _, plan) {
+    plan.retired == wanted.event_ids
+      and plan.added.size == 1
+      and spans_those_read(plan.added[0].footprint)
+  }
+
+  claim before events.current_footprint(_, _, id) { wanted.event_ids.has(id) }
+  claim before regroup(_, _, _) {
+    every id in wanted.event_ids { events.current_footprint(_, _, id) returned _ }
+  }
+
   locked = locks.lock_events(edit tx, manager)
   var merged = events.current_footprint(edit tx, locked, wanted.event_ids[0])
-  for id in wanted.event_ids[1..] {
+  for at, id in wanted.event_ids[1..] {
+    invariant spans_those_read(merged)
+    invariant every done in wanted.event_ids[..at + 1] {
+      events.current_footprint(_, _, done) returned _
+    }
+
     merged = merged.merged_with(events.current_footprint(edit tx, locked, id))
     if merged.areas.size > max_areas {
       fail error.conflict("An event can have {max_areas} areas.", code: "too_many_areas")
