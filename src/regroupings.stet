@@ -57,6 +57,12 @@ data NewEvent is Json { name: Name, areas: Areas, first_day: Day, last_day: Day 
   where first_day <= last_day, "can't end before it begins"
 
 fn NewEvent.definition(self) -> Definition {
+  claim result.footprint.first_day == @first_day and result.footprint.last_day == @last_day
+  claim every area in @areas { result.footprint.areas.has(area) }
+  claim every kept in result.footprint.areas {
+    any area in @areas { area == kept }
+  }
+
   areas = Set.of(@areas.map(area => Text(area)))
   Definition {
     name: @name,
@@ -131,8 +137,46 @@ fn merge(manager: Manager, edit tx: Tx, wanted: Merge) -> Done {
 type Parts = List<NewEvent> where 2 <= it.size <= 100
 data Split is Json { parts: Parts, reason: Remark = "" }
 
+data Struck is Row { claim_id: Int, area: Text, loss_date: Date }
+
+spec fn are_inside_event(parts: [NewEvent], id: Int) -> Bool {
+  any events.current_footprint(_, _, asked) returned whole {
+    asked == id and every piece in parts {
+      whole.first_day <= piece.first_day
+        and piece.last_day <= whole.last_day
+        and every area in piece.areas { whole.areas.has(area) }
+    }
+  }
+}
+
+spec fn is_covered(loss: Struck, parts: [NewEvent]) -> Bool {
+  any piece in parts {
+    piece.first_day <= loss.loss_date <= piece.last_day
+      and any area in piece.areas { area == loss.area }
+  }
+}
+
+spec fn cover_its_claims(parts: [NewEvent], id: Int) -> Bool {
+  any losses_filed_under(_, _, asked) returned losses {
+    asked == id and every loss in losses { is_covered(loss, parts) }
+  }
+}
+
 // Parts may overlap, and a claim that's in two of them then waits.
 fn split(manager: Manager, edit tx: Tx, id: Int, wanted: Split) -> Done {
+  // It only goes ahead if the parts are inside the event, and leave none of its claims out.
+  claim before regroup(_, _, plan) {
+    plan.retired == [id]
+      and identical(plan.added, wanted.parts.map(new => new.definition()))
+      and are_inside_event(wanted.parts, id)
+      and cover_its_claims(wanted.parts, id)
+  }
+
+  // Such a split is never turned away before that, unless the database fails.
+  claim events.current_footprint(_, _, id) called
+  claim not are_inside_event(wanted.parts, id) or losses_filed_under(_, _, id) called
+  claim not cover_its_claims(wanted.parts, id) or regroup called
+
   locked = locks.lock_events(edit tx, manager)
   whole = events.current_footprint(edit tx, locked, id)
   parts = wanted.parts.map(new => new.definition())
@@ -143,7 +187,16 @@ fn split(manager: Manager, edit tx: Tx, id: Int, wanted: Split) -> Done {
     )
   }
 
-  check_none_left_out(edit tx, locked, id, parts)
+  // A slip in a part's dates mustn't quietly take a household's claim out of the storm.
+  losses = losses_filed_under(edit tx, locked, id)
+  for at, loss in losses {
+    invariant every done in losses[..at] { is_covered(done, wanted.parts) }
+
+    if not parts.any(new => new.footprint.covers(loss.area, loss.loss_date)) {
+      fail error.conflict("No part covers claim {loss.claim_id}.", code: "claim_left_out")
+    }
+  }
+
   regroup(edit tx, locked, Plan {
     kind: :split,
     reason: wanted.reason,
@@ -152,23 +205,15 @@ fn split(manager: Manager, edit tx: Tx, id: Int, wanted: Split) -> Done {
   })
 }
 
-data Struck is Row { claim_id: Int, area: Text, loss_date: Date }
-
-// A slip in a part's dates mustn't quietly take a household's claim out of the storm. A claim
-// that's waiting, or is filed elsewhere, needs no part, since another event covers it.
-fn check_none_left_out(edit tx: Tx, locked: LockedEvents, event_id: Int, parts: [Definition]) {
+// A claim that's waiting, or is filed elsewhere, needs no part, since another event covers it.
+fn losses_filed_under(edit tx: Tx, locked: LockedEvents, event_id: Int) -> List<Struck> {
   user = locked.manager.user
-  losses = tx.all<Struck>("""
+  tx.all<Struck>("""
     select min(claim.id) as claim_id, property.area, claim.loss_date
     from {access.claims(user)} join {access.properties(user)} on property.id = claim.property_id
     where claim.event_id = {event_id} and not claim.is_withdrawn
     group by property.area, claim.loss_date order by claim_id
     """)
-  for loss in losses {
-    if not parts.any(new => new.footprint.covers(loss.area, loss.loss_date)) {
-      fail error.conflict("No part covers claim {loss.claim_id}.", code: "claim_left_out")
-    }
-  }
 }
 
 data Redefinition is Json { event: NewEvent, reason: Remark = "" }
