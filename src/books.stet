@@ -59,8 +59,42 @@ const batch_claims = 2000
 
 // Reassesses each policy that has a claim within an event that the regrouping defined or retired.
 pub fn reassess_regrouped(edit tx: Tx, locked: LockedEvents, regrouping_id: Int) {
+  // No policy that was found is skipped, however the batches fall.
+  claim if succeeds {
+    any affected_by(_, _, asked) returned affected {
+      asked == regrouping_id
+        and every workload in affected { is_reassessed(workload.policy_id, regrouping_id) }
+    }
+  }
+
   user = locked.manager.user
-  affected = tx.all<Workload>("""
+  affected = affected_by(edit tx, user, regrouping_id)
+  var batch = List<Int>(), claims = 0
+  for at, workload in affected {
+    invariant every done in affected[..at] {
+      batch.has(done.policy_id) or is_reassessed(done.policy_id, regrouping_id)
+    }
+
+    invariant at < affected.size or batch.is_empty()
+
+    batch.push(workload.policy_id)
+    claims += workload.claims
+    if claims >= batch_claims or at == affected.size - 1 {
+      reassess_batch(edit tx, user, batch, Origin { cause: :regrouping, regrouping_id })
+      batch.clear()
+      claims = 0
+    }
+  }
+}
+
+spec fn is_reassessed(policy_id: Int, regrouping_id: Int) -> Bool {
+  any reassess_batch(_, _, ids, origin) returned _ {
+    ids.has(policy_id) and origin.regrouping_id == regrouping_id
+  }
+}
+
+fn affected_by(edit tx: Tx, user: User, regrouping_id: Int) -> List<Workload> {
+  tx.all<Workload>("""
     select policy_id, count(*) as claims from {access.claims(user)}
     where policy_id in (
       select inside.policy_id from {access.events(user)}
@@ -71,17 +105,6 @@ pub fn reassess_regrouped(edit tx: Tx, locked: LockedEvents, regrouping_id: Int)
         and inside.loss_date between event.first_day and event.last_day)
     group by policy_id order by policy_id
     """)
-
-  var batch = List<Int>(), claims = 0
-  for at, workload in affected {
-    batch.push(workload.policy_id)
-    claims += workload.claims
-    if claims >= batch_claims or at == affected.size - 1 {
-      reassess_batch(edit tx, user, batch, Origin { cause: :regrouping, regrouping_id })
-      batch.clear()
-      claims = 0
-    }
-  }
 }
 
 data StoredClaim is Row { policy_id: Int, report: Claim, status: Status }
@@ -154,6 +177,23 @@ fn Entries.add_claim(edit self, stored: StoredClaim, assessed: Claim) {
 }
 
 fn Entries.add_settlements(edit self, policy: Policy, settlements: [Settlement]) {
+  spec payable = settlements.sum(settlement => settlement.payable_cents)
+  spec earlier = (old @adjustments).size
+
+  // A change in what's payable is one adjustment, for the exact difference, which names the
+  // policy's adjuster and what caused it. With no change, there's none.
+  claim @adjustments.size == earlier + if payable == policy.payable_cents { 0 } else { 1 }
+  claim @adjustments[..earlier] == old @adjustments
+  claim every new in @adjustments[earlier..] {
+    new.policy_id == policy.id
+      and new.adjuster_id == policy.adjuster_id
+      and new.origin == old @origin
+      and new.payable_before_cents == policy.payable_cents
+      and new.payable_after_cents == payable
+      and new.amount_cents == payable - policy.payable_cents
+      and new.paid_cents == policy.paid_cents
+  }
+
   for settlement in settlements {
     @settlements.push(StoredSettlement { policy_id: policy.id, settlement })
   }
