@@ -111,15 +111,22 @@ data StoredClaim is Row { policy_id: Int, report: Claim, status: Status }
 data StoredSettlement is Row { policy_id: Int, settlement: Settlement }
 
 // The columns of a claim that an assessment sets.
-data Standing is Row { id: Int, filing: Filing, possible_repeat_of: List<Int>, status: Status }
+data Standing { filing: Filing, possible_repeat_of: List<Int>, status: Status }
 
 fn standing(report: Claim, status: Status) -> Standing {
-  Standing {
-    id: report.id,
-    filing: report.filing,
-    possible_repeat_of: report.possible_repeat_of,
-    status,
-  }
+  Standing { filing: report.filing, possible_repeat_of: report.possible_repeat_of, status }
+}
+
+// Most of a storm's claims end up with the same standing, so one statement stores many of them.
+fn store_standing(edit tx: Tx, user: User, claim_ids: [Int], new: Standing) {
+  // A new field won't compile until it's listed here.
+  Standing { filing: Filing { candidates, event_id, chosen_by }, possible_repeat_of, status } = new
+  tx.must_change("""
+    update {access.claims(user)}
+    set candidates = {candidates}::int8[], event_id = {event_id}, chosen_by = {chosen_by},
+      possible_repeat_of = {possible_repeat_of}::int8[], status = {status}
+    where id = any({claim_ids})
+    """)
 }
 
 // What a regrouping did to a claim.
@@ -151,7 +158,7 @@ data NewAdjustment is Row {
 data Entries {
   origin: Origin,
   made_by: Int,
-  standings: List<(Standing, Standing)> = [],  // Before and after, if they differ.
+  standings: Map<Standing, List<Int>> = Map(),  // The ids of the claims that have changed to each.
   refilings: List<Refiling> = [],
   settlements: List<StoredSettlement> = [],
   adjustments: List<NewAdjustment> = [],
@@ -163,7 +170,7 @@ fn Entries.add_claim(edit self, stored: StoredClaim, assessed: Claim) {
   if @origin.regrouping_id is some(regrouping_id) {
     @refilings.push(Refiling {
       regrouping_id,
-      claim_id: after.id,
+      claim_id: assessed.id,
       policy_id: stored.policy_id,
       event_before: before.filing.event_id,
       event_after: after.filing.event_id,
@@ -173,7 +180,7 @@ fn Entries.add_claim(edit self, stored: StoredClaim, assessed: Claim) {
     })
   }
 
-  @standings.push((before, after))
+  @standings.get_or_insert(after, []).push(assessed.id)
 }
 
 fn Entries.add_settlements(edit self, policy: Policy, settlements: [Settlement]) {
@@ -231,7 +238,7 @@ fn reassess_batch(edit tx: Tx, user: User, ids: [Int], origin: Origin) {
     entries.add_settlements(policy, assessed.settlements)
   }
 
-  for (before, after) in entries.standings { tx.save(access.claims(user), before, after) }
+  for new, claim_ids in entries.standings { store_standing(edit tx, user, claim_ids, new) }
   tx.execute("delete from {access.all_settlements()} where policy_id = any({ids})")
   _ = tx.insert_all(access.all_settlements(), entries.settlements)
   _ = tx.insert_all(access.all_adjustments(), entries.adjustments)
