@@ -196,5 +196,20 @@ pub Migrations is db.Schema {
           foreign key (policy_id, claim_id) references claim (policy_id, id))
         """,
     ),
+    // A policy has a settlement for just the events that it has counted claims in, and each one's
+    // loss is their sum. The status is tested in `having`, since in `where` it could lead Postgres
+    // to read every counted claim for each policy.
+    db_rules.always(
+      "losses_add_up",
+      "policy",
+      """
+        array(select array[event_id, loss_cents] from settlement
+            where policy_id = policy.id order by event_id)
+          = array(
+            select array[event_id, (sum(amount_cents) filter (where status = 'counted'))::bigint]
+            from claim where policy_id = policy.id
+            group by event_id having bool_or(status = 'counted') order by event_id)
+        """,
+    ),
   ]
 }
