@@ -211,5 +211,94 @@ pub Migrations is db.Schema {
             group by event_id having bool_or(status = 'counted') order by event_id)
         """,
     ),
+    // The triggers below keep this view empty at each commit, so a regrouping can't miss a policy.
+    // With `event_is_a_candidate` and `losses_add_up`, no settlement names a retired event either.
+    //
+    // As a step of db_rules, this made all writers of claims take turns, and a regrouping two or
+    // three times as slow. These triggers take the lock on events from locks.stet in its place.
+    db.step(
+      "create_misfiled_claim",
+      """
+        create view misfiled_claim as select id, property_id from claim
+        where candidates <> array(
+            select event.id from property
+              join event_area on event_area.area = property.area
+              join event on event.id = event_area.event_id
+            where property.id = claim.property_id and event.retired_in is null
+              and claim.loss_date between event.first_day and event.last_day
+            order by event.id)
+          or (cardinality(candidates) = 1 and event_id is null)
+          or (status = 'counted') <> (event_id is not null and not is_withdrawn
+            and repeat_of is null and cardinality(possible_repeat_of) = 0);
+
+        create function check_filing() returns trigger language plpgsql as $$
+        declare
+          events_lock constant bigint := x'53746F726D'::bigint;
+          is_broken boolean;
+        begin
+          if tg_table_name = 'event' then
+            perform pg_advisory_xact_lock(events_lock);
+            is_broken := exists (
+              select 1 from event
+                join event_area on event_area.event_id = event.id
+                join property on property.area = event_area.area
+                join claim on claim.property_id = property.id
+              where event.id = new.id and claim.loss_date between event.first_day and event.last_day
+                and (event.id = any (claim.candidates)) <> (event.retired_in is null));
+          elsif tg_table_name = 'property' then
+            perform pg_advisory_xact_lock_shared(events_lock);
+            is_broken := exists (select 1 from misfiled_claim where property_id = new.id);
+          else
+            perform pg_advisory_xact_lock_shared(events_lock);
+            is_broken := exists (select 1 from misfiled_claim where id = new.id);
+          end if;
+
+          if is_broken then
+            raise check_violation using constraint = tg_name, message = 'a claim would be misfiled';
+          end if;
+
+          return null;
+        end $$
+        """,
+    ),
+    db.step(
+      "claim_is_filed",
+      """
+        create constraint trigger claim_is_filed after insert or update on claim
+          initially deferred for each row execute function check_filing()
+        """,
+    ),
+    db.step(
+      "property_is_refiled",
+      """
+        create constraint trigger property_is_refiled after update of area on property
+          initially deferred for each row execute function check_filing()
+        """,
+    ),
+    db.step(
+      "event_is_refiled",
+      """
+        create constraint trigger event_is_refiled after insert or update on event
+          initially deferred for each row execute function check_filing()
+        """,
+    ),
+    // `event_is_refiled` only looks within an event, so one must never shrink.
+    db_rules.on_update(
+      "event_days_are_final",
+      "event",
+      "new.first_day = old.first_day and new.last_day = old.last_day",
+    ),
+    db_rules.on_update("event_area_is_final", "event_area", "false"),
+    db_rules.on_delete("event_area_is_kept", "event_area", "false"),
+    db.step(
+      "check_stored_filings",
+      """
+        do $$ begin
+          if exists (select 1 from misfiled_claim) then
+            raise 'some claims are misfiled, and the view misfiled_claim lists them';
+          end if;
+        end $$
+        """,
+    ),
   ]
 }

@@ -1,6 +1,11 @@
 // Writes that a faulty route or another program might make, which the database has to refuse.
-import server/scenarios
-import ./scenes { Home, add_home, add_person, define, refusal, with_server }
+import sql
+import tasks
+import server/scenarios { wait }
+import server/test_db
+import ./scenes {
+  Home, add_home, add_person, admin, define, refusal, show_claim, status_of, with_server,
+}
 
 with scenarios
 
@@ -29,5 +34,98 @@ test "each settlement's loss is the sum of the policy's counted claims in that e
     expect refusal("insert into settlement values (1, 3, 0, 0, 0)") == "losses_add_up"
     expect refusal("update settlement set event_id = 3 where event_id = 2") == "losses_add_up"
     expect refusal("update claim set amount_cents = 41 where id = 3") is none
+  })
+}
+
+// Defines event 9 in the area N1, for the 9th of February, and refiles nothing.
+const define_frost: Sql = """
+  with frost as (
+    insert into event values (9, 'Frost', 'frost', '2027-02-09', '2027-02-09', 1) returning id)
+  insert into event_area select id, 'N1' from frost
+  """
+
+test "an event can't be retired while a claim is filed under it, or is waiting for it" {
+  with_server(() => {
+    home = struck_twice()
+    _ = [define("Frost", ["N1"], 9, 9), define("Ice", ["N1"], 9, 9), define("Fog", ["N1"], 12, 12)]
+    expect status_of(home.report(9, "grounds", 1)) == "waiting"
+    for id in 1..=4 {
+      expect refusal("update event set retired_in = 1 where id = {id}") == "event_is_refiled"
+    }
+
+    expect refusal("update event set retired_in = 1 where id = 5") is none
+  })
+}
+
+test "an event can't be defined or brought back over a claim that isn't refiled" {
+  with_server(() => {
+    (home, ice) = (struck_twice(), define("Ice", ["N1"], 9, 9))
+    expect admin().post("/events/{ice}/withdraw", `{}`).status() == 201
+    _ = home.report(9, "grounds", 1)
+    expect refusal("{define_frost}") == "event_is_refiled"
+    expect refusal("update event set retired_in = null") == "event_is_refiled"
+  })
+}
+
+test "a claim names just the current events that cover it, and counts only if it should" {
+  with_server(() => {
+    home = struck_twice()
+    _ = [home.report(9, "grounds", 1), scenes.merge([1, 2]).status()]
+    expect refusal("update claim set candidates = array[1], event_id = 1 where id = 3")
+      == "claim_is_filed"
+    expect refusal("update claim set candidates = array[1, 2] where id = 4") == "claim_is_filed"
+    expect refusal("update claim set event_id = null where id = 3") == "claim_is_filed"
+    expect refusal("update claim set loss_date = '2027-02-07' where id = 1") == "claim_is_filed"
+    expect refusal("update claim set loss_date = '2027-02-06' where id = 4") == "claim_is_filed"
+    expect refusal("update claim set is_withdrawn = true where id = 1") == "claim_is_filed"
+    expect refusal("update claim set repeat_of = 1 where id = 2") == "claim_is_filed"
+    expect refusal("update claim set possible_repeat_of = array[1] where id = 2")
+      == "claim_is_filed"
+    expect refusal("insert into claim values (9, 1, 1, '2027-02-01', 'other', 1, '', false, 1)")
+      == "claim_is_filed"
+    expect refusal("update property set area = 'N2'") == "property_is_refiled"
+    expect refusal("update claim set loss_date = '2027-02-06' where id = 1") is none
+  })
+}
+
+test "an event's days and areas can't be taken away" {
+  with_server(() => {
+    _ = struck_twice()
+    expect refusal("update event set last_day = first_day") == "event_days_are_final"
+    expect refusal("update event set first_day = last_day") == "event_days_are_final"
+    expect refusal("update event_area set area = 'N2'") == "event_area_is_final"
+    expect refusal("delete from event_area") == "event_area_is_kept"
+  })
+}
+
+// Sends a statement and has its rules checked, but only commits once `other` has begun.
+fn beside_uncommitted<T: Owned>(statement: sql.Statement, other: concurrent fn() -> T) -> T {
+  (_, result) = tasks.all(
+    () => with db.Pool = db.new_pool(), db.Db = test_db.of_scene() {
+      db.transaction_no_retry(tx => {
+        _ = tx.execute_and_count(statement)
+        _ = tx.execute_and_count("set constraints all immediate")
+        wait(2s)
+      })
+    },
+    () => {
+      wait(1s)
+      other()
+    },
+  )
+  result
+}
+
+test "writers that take no lock still can't slip a claim and an event past each other" {
+  with_server(() => {
+    home = struck_twice()
+    expect beside_uncommitted("{define_frost}", () => home.post_claim("2027-02-09", "roof", 1))
+        .text_at("code")
+      == "regrouping_in_progress"
+
+    unfiled: sql.Statement =
+      "insert into claim values (9, 1, 1, '2027-02-12', 'other', 1, '', false, 1)"
+    fog = beside_uncommitted(unfiled, () => define("Fog", ["N1"], 12, 12))
+    expect show_claim(9).int_at("event_id") == fog
   })
 }

@@ -7,7 +7,7 @@ import server/row
 import ./access { Manager, User }
 
 // This names an advisory lock, which unlike a row's is granted in the order of asking. So a steady
-// stream of claims can't keep a regrouping waiting.
+// stream of claims can't keep a regrouping waiting. `check_filing` in database.stet has it too.
 const events_lock = 0x53746F726D
 
 // Shows that this transaction may change a policy, that no other can, and that the events will
