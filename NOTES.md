@@ -2,6 +2,7 @@
 
 ## Open questions about the spec
 SPEC.md is a short brief. Each of these was decided as it says here, and the owner may want otherwise.
+- **May an adjuster tell how busy the others are?** Today they can. Ids count up across all adjusters, so gaps in their own show how many policies, properties, claims, payments and adjustments were added elsewhere, though not whose or what. Hiding that would change every id, and claims are ordered by theirs.
 - **What is "the same damage"?** Two claims for the same kind of damage to the same property, which are in the same event or have the same loss date. Claims on different policies are never compared.
 - **Does a flagged claim count before someone has looked at it?** No. The later report is held until a person says that it's a repeat or separate damage, since money is easier to pay late than to get back.
 - **Does a waiting claim count?** No. So if it was paid before it began to wait, the policy shows as overpaid until someone chooses.
