@@ -40,6 +40,8 @@ pub Manager is verbs.Caller<Text> {
 pub type Admin = verbs.HasRole<Text, 2>
 
 fn user_of(caller: SignedIn<Text>) -> User {
+  claim caller.id.to_int() == result.id and Int(result.role) == caller.role
+
   User {
     id: caller.id.to_int() else panic("sign_in gives an account's id"),
     role: Role.all[caller.role],
@@ -86,10 +88,18 @@ pub Policies is row_ids.Table {
   fn column() -> row_ids.Column { Policies.whole().ids_in("id") }
 }
 
+fn is_adjusted_by(account_id: Int) -> sql.Where<Policies> { "adjuster_id = {account_id}" }
+
 // An adjuster reaches the policies that they're responsible for, and a manager reaches them all.
 pub fn policies(user: User) -> Table<Policies> {
+  claim if user.role is :adjuster {
+    any sql.Writable<Policies, sql.Everyone>.where(_, condition) returned narrowed {
+      identical(result, narrowed) and identical(condition, is_adjusted_by(user.id))
+    }
+  }
+
   if user.role is :adjuster {
-    Policies.rows().where("adjuster_id = {user.id}")
+    Policies.rows().where(is_adjusted_by(user.id))
   } else {
     Policies.rows()
   }

@@ -4,21 +4,26 @@
 // What must never happen, and what stops it. NOTES.md has the same rules in a user's words.
 // - A household bears two deductibles in one event, a claim is filed under an event that doesn't
 //   fit or that nobody chose, or the same damage counts twice. `assessment.assess` is proved not to
-//   do those, and books.stet stores its answer after every change.
+//   do those, and books.stet stores its answer after every change. The database refuses a commit
+//   that leaves a claim's events or a settlement's loss out of step, as a missed policy would.
 // - A payment is rewritten, recorded twice or larger than what's owed, or a payable amount changes
 //   with no adjustment. The constraints and rules in database.stet refuse those.
 // - A regrouping is half done, or misses a claim that's recorded meanwhile. It's one transaction,
 //   and books.stet can only be called with a lock from locks.stet.
-// - A split leaves out a claim that's filed under its event. regroupings.stet refuses that.
-// - An adjuster reaches another's policy. A statement can only name a table through access.stet.
+// - A split leaves out a claim that's filed under its event. regroupings.stet is proved to refuse
+//   that, for the claims that its query finds.
+// - An adjuster reaches another's policy. A statement can only name a table through access.stet,
+//   and the claims below say which rows that gives. privacy.tests looks for other leaks.
 
 import cores
 import keys
 import settings
+import sql
 import system
 import server/config
 import server/db { Db }
 import server/http
+import server/tables
 import ./access { Role }
 import ./accounts
 import ./claims
@@ -29,6 +34,45 @@ import ./ledger
 import ./policies
 import ./regroupings
 import ./results
+import ./books
+
+// Policies are only looked up for a caller who has signed in, with that caller's own id and role.
+claim before access.policies(user) {
+  any access.user_of(_) returned caller { caller == user }
+}
+
+// A policy's properties, claims and money are reached through those same policies.
+claim before sql.Writable<access.Policies, sql.Everyone>.as_parents(rows) {
+  any access.policies(_) returned own { identical(rows, own) }
+}
+
+// Nothing gets round `access.policies`. The others here give tables that hold no household's data.
+claim never uses tables.Shared.rows except [
+  access.policies,
+  access.accounts,
+  access.accounts_to_manage,
+  access.events,
+  access.events_to_manage,
+  access.event_areas,
+  access.event_areas_to_manage,
+  access.regroupings,
+]
+
+// A whole table is only for finding a token, naming an id's column, and storing an assessment.
+claim never uses tables.Shared.whole except [
+  access.sign_in,
+  access.Policies.column,
+  access.Properties.column,
+  access.Claims.column,
+  access.Payments.column,
+  access.all_settlements,
+  access.all_adjustments,
+  access.all_refilings,
+]
+
+claim never uses access.all_settlements except [books.reassess_batch]
+claim never uses access.all_adjustments except [books.reassess_batch]
+claim never uses access.all_refilings except [books.reassess_batch]
 
 fn add_routes(edit router: http.Router<Text>) {
   accounts.add_routes(edit router)
