@@ -216,6 +216,7 @@ pub Migrations is db.Schema {
     //
     // As a step of db_rules, this made all writers of claims take turns, and a regrouping two or
     // three times as slow. These triggers take the lock on events from locks.stet in its place.
+    // They fail with db_rules's error code, which is a 500, where a check's would be a 400.
     db.step(
       "create_misfiled_claim",
       """
@@ -254,7 +255,7 @@ pub Migrations is db.Schema {
           end if;
 
           if is_broken then
-            raise check_violation using constraint = tg_name, message = 'a claim would be misfiled';
+            raise using errcode = '23R01', constraint = tg_name, message = 'a claim is misfiled';
           end if;
 
           return null;

@@ -129,3 +129,20 @@ test "writers that take no lock still can't slip a claim and an event past each 
     expect show_claim(9).int_at("event_id") == fog
   })
 }
+
+// A 400 would blame the caller, and the request search would take it for an honest refusal.
+test "a regrouping that misses a policy gets 500, and changes nothing" {
+  // Once two events cover a claim, this loses every update to it.
+  lose_updates: Sql = """
+    create function keep_row() returns trigger language plpgsql as $$ begin return old; end $$;
+    create trigger keep_row before update on claim for each row
+      when (cardinality(old.candidates) = 2) execute function keep_row()
+    """
+  scenes.with_server_after([lose_updates], () => {
+    (home, _) = (struck_twice(), define("Squall", ["N1"], 5, 5))
+    before = [home.show().body, admin().get("/events").body]
+    expect admin().post("/events", scenes.event_json("Flood", ["N1"], 5, 5)).status() == 500
+    expect scenes.merge([2, 3]).status() == 500
+    expect [home.show().body, admin().get("/events").body] == before
+  })
+}
