@@ -42,10 +42,26 @@ fn looks_alike(later: Claim, earlier: Claim) -> Bool {
 
 // Each verdict replaces whatever was said of that pair of claims before.
 pub fn as_repeat(review: Review, original: Int) -> Review {
+  claim result.repeat_of == original
+  claim every id: Int {
+    result.separate_from.has(id) == (review.separate_from.has(id) and id != original)
+  }
+
   Review { repeat_of: original, separate_from: review.separate_from.filter(id => id != original) }
 }
 
 pub fn as_separate(review: Review, others: [Int]) -> Review {
+  // It clears the claim of repeating just those that the person named.
+  claim every id: Int {
+    result.separate_from.has(id) == (review.separate_from.has(id) or others.has(id))
+  }
+
+  claim if review.repeat_of is some(original) and others.has(original) {
+    result.repeat_of is none
+  } else {
+    result.repeat_of == review.repeat_of
+  }
+
   var changed = copy review
   if review.repeat_of is some(original) and others.has(original) { changed.repeat_of = none }
   for id in others { changed.separate_from.push_unique(id) }
