@@ -73,6 +73,7 @@ claim never uses tables.Shared.whole except [
 claim never uses access.all_settlements except [books.reassess_batch]
 claim never uses access.all_adjustments except [books.reassess_batch]
 claim never uses access.all_refilings except [books.reassess_batch]
+claim never uses books.reassess_batch except [books.reassess, books.reassess_regrouped]
 
 fn add_routes(edit router: http.Router<Text>) {
   accounts.add_routes(edit router)

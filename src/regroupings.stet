@@ -36,15 +36,44 @@ fn reply(manager: Manager, edit tx: Tx, id: Int) -> Created<results.Result>? {
 
 data Plan { kind: Kind, reason: Text = "", retired: List<Int> = [], added: List<Definition> = [] }
 
+spec fn is_added(new: Definition, regrouping_id: Int) -> Bool {
+  any events.add(_, _, added, added_in) returned _ {
+    identical(added, new) and added_in == regrouping_id
+  }
+}
+
 fn regroup(edit tx: Tx, locked: LockedEvents, plan: Plan) -> Done {
+  // It carries out the plan and nothing else, and only then reassesses.
+  claim before events.retire(_, _, retired, _) { plan.retired.has(retired) }
+  claim before events.add(_, _, added, _) {
+    any new in plan.added { identical(new, added) }
+  }
+
+  claim before books.reassess_regrouped(_, _, regrouping_id) {
+    (every event_id in plan.retired { events.retire(_, _, event_id, regrouping_id) returned _ })
+      and every new in plan.added { is_added(new, regrouping_id) }
+  }
+
+  claim if succeeds { books.reassess_regrouped(_, _, result.reply) returned _ }
+
   id = row.required(tx.execute_one<Int>("""
     insert into {access.regroupings(locked.manager)} (kind, reason, made_by)
     values ({plan.kind}, {plan.reason}, {locked.manager.user.id}) returning id
     """))
 
   // Retiring comes first, so that a new event can take an old one's name.
-  for event_id in plan.retired { events.retire(edit tx, locked, event_id, id) }
-  for new in plan.added { events.add(edit tx, locked, new, id) }
+  for at, event_id in plan.retired {
+    invariant every done in plan.retired[..at] { events.retire(_, _, done, id) returned _ }
+
+    events.retire(edit tx, locked, event_id, id)
+  }
+
+  for at, new in plan.added {
+    invariant every done in plan.added[..at] { is_added(done, id) }
+
+    events.add(edit tx, locked, new, id)
+  }
+
   books.reassess_regrouped(edit tx, locked, id)
   http.Noted { note: (), reply: id }
 }
