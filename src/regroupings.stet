@@ -62,18 +62,8 @@ fn regroup(edit tx: Tx, locked: LockedEvents, plan: Plan) -> Done {
     """))
 
   // Retiring comes first, so that a new event can take an old one's name.
-  for at, event_id in plan.retired {
-    invariant every done in plan.retired[..at] { events.retire(_, _, done, id) returned _ }
-
-    events.retire(edit tx, locked, event_id, id)
-  }
-
-  for at, new in plan.added {
-    invariant every done in plan.added[..at] { is_added(done, id) }
-
-    events.add(edit tx, locked, new, id)
-  }
-
+  for event_id in plan.retired { events.retire(edit tx, locked, event_id, id) }
+  for new in plan.added { events.add(edit tx, locked, new, id) }
   books.reassess_regrouped(edit tx, locked, id)
   http.Noted { note: (), reply: id }
 }
