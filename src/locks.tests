@@ -1,8 +1,11 @@
 // Callers who act at the same time, and servers that fail partway.
+import sql
 import tasks
-import server/scenarios { Reply, wait }
+import server/scenarios { Reply, TestClient, wait }
 import server/test_db
-import ./scenes { Home, add_home, add_person, admin, define, february, merge, with_server }
+import ./scenes {
+  Home, add_home, add_person, admin, define, february, merge, with_server, with_server_after,
+}
 
 with scenarios
 
@@ -33,6 +36,49 @@ test "during a regrouping, reads go on and a write is told to try again" {
       },
     )
     expect home.pay(1, "a").status() == 201
+  })
+}
+
+// A regrouping's last write waits at the commit for advisory lock 1, if a test is holding that.
+const pause_regroupings: Sql = """
+  create function pause() returns trigger language plpgsql as $$
+    begin perform pg_advisory_xact_lock_shared(1); return null; end $$;
+  create constraint trigger pause after insert on refiling
+    initially deferred for each row execute function pause()
+  """
+
+fn patient_database() -> db.Database {
+  var database = test_db.of_scene()
+  database.idle_transaction_timeout = none
+  database
+}
+
+// Merges events 1 and 2, and plays the scene while that's holding all of its locks.
+fn during_merge<T: Owned>(by: TestClient, scene: fn() -> T) -> T {
+  (result, merged) = tasks.all(
+    () => with db.Pool = db.new_pool(), db.Db = patient_database() {
+      db.transaction_no_retry(tx => {
+        _ = tx.execute_and_count("select pg_advisory_xact_lock(1)")
+        wait(2s)
+        scene()
+      })
+    },
+    () => {
+      wait(1s)
+      merge([1, 2], by: by)
+    },
+  )
+  expect merged.status() == 201
+  result
+}
+
+test "an adjuster's token can be revoked while a regrouping is changing their policy" {
+  with_server_after([pause_regroupings], () => {
+    home = struck_twice()
+    during_merge(admin(), () => {
+      expect admin().delete("/accounts/2/token").status() == 204
+      expect home.show().status() == 401
+    })
   })
 }
 
