@@ -82,6 +82,63 @@ test "an adjuster's token can be revoked while a regrouping is changing their po
   })
 }
 
+data Request { method: Text, path: Text, body: Text, status: Int }
+
+fn request(route: Str, status: Int, body: Str = `{}`) -> Request {
+  (method, path) = route.cut(' ')
+  Request { method, path: path else panic("a route has a path"), body, status }
+}
+
+// Every route that doesn't change events, with what it answers during a merge. Accounts 2 and 3 are
+// the policy's adjuster and the manager who's merging.
+fn other_requests() -> List<Request> {
+  terms = `{"number":"NEW","holder":"Pat","deductible_cents":1,"adjuster_id":2}`
+  loss = `{"property_id":1,"loss_date":"2027-02-01","damage":"other","amount_cents":1}`
+  [
+    request("POST /accounts", 201, `{"name":"Cy","role":"manager"}`),
+    request("POST /accounts/2/token", 201),
+    request("POST /accounts/3/token", 201),
+    request("DELETE /accounts/2/token", 204),
+    request("DELETE /accounts/3/token", 204),
+    request("POST /policies", 201, terms),
+    request("PATCH /policies/1", 503),
+    request("POST /policies/1/properties", 503, `{"address":"The Cabin","area":"N1"}`),
+    request("PATCH /policies/1/properties/1", 503),
+    request("POST /policies/1/claims", 503, loss),
+    request("PATCH /claims/1", 503),
+    request("POST /claims/1/choice", 503, `{"event_id":1}`),
+    request("POST /claims/2/review", 503, `{"repeat_of":1}`),
+    request("POST /policies/1/payments", 503, `{"amount_cents":1,"reference":"a"}`),
+    request("GET /accounts", 200),
+    request("GET /policies", 200),
+    request("GET /policies/1", 200),
+    request("GET /claims", 200),
+    request("GET /claims/1", 200),
+    request("GET /payments", 200),
+    request("GET /adjustments", 200),
+    request("GET /events", 200),
+    request("GET /events/1", 200),
+    request("GET /regroupings", 200),
+    request("GET /regroupings/1", 200),
+    request("GET /regroupings/1/claims", 200),
+  ]
+}
+
+fn Request.expect_prompt_answer(self) {
+  began = Clock.monotonic()
+  expect admin().call(@method, @path, if @method == "GET" { "" } else { @body }).status() == @status
+  expect Clock.monotonic() - began < 1s
+}
+
+test "no other route waits for a regrouping" {
+  with_server_after([pause_regroupings], () => {
+    _ = struck_twice()
+    during_merge(add_person("mia", "manager").client, () => {
+      for other in other_requests() { other.expect_prompt_answer() }
+    })
+  })
+}
+
 test "two claims at once share one deductible, and the second report of a roof is flagged" {
   with_server(() => {
     (home, _) = (add_home(add_person("ann"), "HO-1"), define("Gale", ["N1"], 1, 2))
