@@ -301,5 +301,14 @@ pub Migrations is db.Schema {
         end $$
         """,
     ),
+    // Postgres takes a column with a plain unique index for a key, and an update of a key waits for
+    // each transaction that refers to the row, such as a regrouping. A partial index isn't a key.
+    db.step(
+      "token_is_not_a_key",
+      """
+        alter table account drop constraint account_token_hash_key;
+        create unique index account_token_hash_key on account (token_hash) where token_hash is not null
+        """,
+    ),
   ]
 }
