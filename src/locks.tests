@@ -4,7 +4,8 @@ import tasks
 import server/scenarios { Reply, TestClient, wait }
 import server/test_db
 import ./scenes {
-  Home, add_home, add_person, admin, define, february, merge, with_server, with_server_after,
+  Home, add_home, add_person, admin, define, event_json, february, merge, post_policy, with_server,
+  with_server_after,
 }
 
 with scenarios
@@ -136,6 +137,62 @@ test "no other route waits for a regrouping" {
     during_merge(add_person("mia", "manager").client, () => {
       for other in other_requests() { other.expect_prompt_answer() }
     })
+  })
+}
+
+// A server has 16 connections to the database.
+const crowd = 20
+
+// Has a crowd send requests during a merge, and returns their statuses. Someone else has to be able
+// to read while they're in progress.
+fn read_beside_crowd(home: Home, send: concurrent fn(Int) -> Reply) -> List<Int> {
+  (statuses, _) = tasks.all(
+    () => {
+      wait(3s)
+      tasks.map_index(crowd, i => send(i).status())
+    },
+    () => during_merge(admin(), () => {
+      wait(20s)
+      expect home.adjuster.with_timeout(1s).get(home.path).end is :status(200)
+    }),
+  )
+  statuses
+}
+
+test "reads go on while many regroupings are asked for" {
+  with_server_after([pause_regroupings], () => {
+    _ = read_beside_crowd(
+      struck_twice(),
+      i => admin().post("/events", event_json("Fog {i}", ["S9"], 1, 1)),
+    )
+  })
+}
+
+// The database's rules make a commit take its turn by a hash of each policy's id. So a new policy
+// may have to wait for a regrouping that changes many others.
+const many_policies: Sql = """
+  insert into policy (id, number, number_key, holder, deductible_cents, adjuster_id)
+    select id, id::text, id::text, 'A. Holder', 0, 1 from generate_series(1001, 4000) id;
+  insert into property (id, policy_id, address, address_key, area)
+    select id, id, '', '', 'N1' from policy;
+  insert into claim (id, policy_id, property_id, loss_date, damage, amount_cents, description, recorded_by)
+    select id, id, id, '2027-02-03', 'roof', 1, '', 1 from policy
+  """
+
+// Returns the reply to the first that's refused or kept waiting.
+fn import_policies(prefix: Int) -> Reply {
+  for n in 0..1000 {
+    began = Clock.monotonic()
+    reply = post_policy(admin(), "NEW-{prefix}-{n}", 2)
+    if reply.status() != 201 or Clock.monotonic() - began > 1s { return reply }
+  }
+
+  panic("no policy shared a turn with the regrouping")
+}
+
+test "reads go on while many policies are added during a large regrouping" {
+  with_server_after([pause_regroupings, many_policies], () => {
+    _ = read_beside_crowd(struck_twice(), import_policies)
   })
 }
 
