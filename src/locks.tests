@@ -101,7 +101,7 @@ fn other_requests() -> List<Request> {
     request("POST /accounts/3/token", 201),
     request("DELETE /accounts/2/token", 204),
     request("DELETE /accounts/3/token", 204),
-    request("POST /policies", 201, terms),
+    request("POST /policies", 503, terms),
     request("PATCH /policies/1", 503),
     request("POST /policies/1/properties", 503, `{"address":"The Cabin","area":"N1"}`),
     request("PATCH /policies/1/properties/1", 503),
@@ -125,9 +125,13 @@ fn other_requests() -> List<Request> {
   ]
 }
 
+fn Request.send(self) -> Reply {
+  admin().call(@method, @path, if @method == "GET" { "" } else { @body })
+}
+
 fn Request.expect_prompt_answer(self) {
   began = Clock.monotonic()
-  expect admin().call(@method, @path, if @method == "GET" { "" } else { @body }).status() == @status
+  expect @send().status() == @status
   expect Clock.monotonic() - began < 1s
 }
 
@@ -153,7 +157,7 @@ fn read_beside_crowd(home: Home, send: concurrent fn(Int) -> Reply) -> List<Int>
     },
     () => during_merge(admin(), () => {
       wait(20s)
-      expect home.adjuster.with_timeout(1s).get(home.path).end is :status(200)
+      expect admin().with_timeout(1s).get(home.path).end is :status(200)
     }),
   )
   statuses
@@ -165,6 +169,26 @@ test "reads go on while many regroupings are asked for" {
       struck_twice(),
       i => admin().post("/events", event_json("Fog {i}", ["S9"], 1, 1)),
     )
+  })
+}
+
+// Each is valid until the merge retires event 1, apart from the definition, which stays valid.
+fn regrouping_requests() -> List<Request> {
+  (early, late) = (event_json("Early", ["N1"], 1, 1), event_json("Late", ["N1"], 2, 2))
+  [
+    request("POST /events", 201, early),
+    request("POST /events/merge", 409, `{"event_ids":[1,2],"name":"Week"}`),
+    request("POST /events/1/split", 409, "\{\"parts\":[{early},{late}]}"),
+    request("POST /events/1/redefine", 409, "\{\"event\":{early}}"),
+    request("POST /events/1/withdraw", 409),
+  ]
+}
+
+test "during a regrouping, no route lets a crowd keep others from reading" {
+  wanted = each(regrouping_requests() + other_requests())
+  with_server_after([pause_regroupings], () => {
+    (home, _) = (struck_twice(), add_person("mia", "manager"))
+    expect read_beside_crowd(home, _ => wanted.send()).has(wanted.status)
   })
 }
 
