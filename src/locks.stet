@@ -10,19 +10,27 @@ import ./access { Manager, User }
 // stream of claims can't keep a regrouping waiting. `check_filing` in database.stet has it too.
 const events_lock = 0x53746F726D
 
+// A large regrouping takes a while. If any number of writers could wait for it, they would hold
+// every connection to the database, and then nobody could even read.
+fn regrouping_in_progress() -> error.Error {
+  busy = error.unavailable("Events are being regrouped.", code: "regrouping_in_progress")
+  error.with_retry_after(busy, 1s)
+}
+
+// Fails if a regrouping is running or waiting, and otherwise keeps one from starting.
+pub fn hold_off_regroupings(edit tx: Tx) {
+  if not row.required(tx.one<Bool>("select pg_try_advisory_xact_lock_shared({events_lock})")) {
+    fail regrouping_in_progress()
+  }
+}
+
 // Shows that this transaction may change a policy, that no other can, and that the events will
 // stay as they are.
 pub check LockedPolicy { pub readonly id: Int, pub readonly user: User }
 
 // Another adjuster's policy gets 404, as if it didn't exist.
 pub fn lock_policy(edit tx: Tx, user: User, id: Int) -> LockedPolicy {
-  // A large regrouping takes a while. Writers that waited for it would hold every connection to the
-  // database, and then nobody could even read.
-  if not row.required(tx.one<Bool>("select pg_try_advisory_xact_lock_shared({events_lock})")) {
-    busy = error.unavailable("Events are being regrouped.", code: "regrouping_in_progress")
-    fail error.with_retry_after(busy, 1s)
-  }
-
+  hold_off_regroupings(edit tx)
   found = tx.one<Int>("select id from {access.policies(user)} where id = {id} for update")
   LockedPolicy { id: error.found(found), user }
 }
@@ -36,7 +44,21 @@ pub fn lock_policy_of_claim(edit tx: Tx, user: User, claim_id: Int) -> LockedPol
 // Shows that no other transaction is changing the events or has a policy locked.
 pub check LockedEvents { pub readonly manager: Manager }
 
+// One regrouping runs, and three may wait for it. Each place is an advisory lock after
+// `events_lock`.
+const places_in_line = 4
+
 pub fn lock_events(edit tx: Tx, manager: Manager) -> LockedEvents {
+  take_place_in_line(edit tx)
   tx.execute("select pg_advisory_xact_lock({events_lock})")
   LockedEvents { manager }
+}
+
+fn take_place_in_line(edit tx: Tx) {
+  for place in 1..=places_in_line {
+    is_free = tx.one<Bool>("select pg_try_advisory_xact_lock({events_lock + place})")
+    if row.required(is_free) { return }
+  }
+
+  fail regrouping_in_progress()
 }

@@ -163,12 +163,14 @@ fn read_beside_crowd(home: Home, send: concurrent fn(Int) -> Reply) -> List<Int>
   statuses
 }
 
-test "reads go on while many regroupings are asked for" {
+test "reads go on while many regroupings are asked for, and three of those wait their turn" {
   with_server_after([pause_regroupings], () => {
-    _ = read_beside_crowd(
-      struck_twice(),
-      i => admin().post("/events", event_json("Fog {i}", ["S9"], 1, 1)),
-    )
+    statuses = read_beside_crowd(struck_twice(), i => {
+      admin().post("/events", event_json("Fog {i}", ["S9"], 1, 1))
+    })
+
+    expect statuses.sorted() == List.filled(3, 201) + List.filled(crowd - 3, 503)
+    expect admin().post("/events", event_json("Ice", ["S9"], 1, 1)).status() == 201
   })
 }
 
@@ -216,7 +218,7 @@ fn import_policies(prefix: Int) -> Reply {
 
 test "reads go on while many policies are added during a large regrouping" {
   with_server_after([pause_regroupings, many_policies], () => {
-    _ = read_beside_crowd(struck_twice(), import_policies)
+    expect read_beside_crowd(struck_twice(), import_policies) == List.filled(crowd, 503)
   })
 }
 

@@ -39,6 +39,8 @@ data Policy is Json, Row {
 }
 
 fn add_policy(manager: Manager, edit tx: Tx, new: Terms) -> Created<Policy> {
+  // Without this, the database's rules could keep the commit waiting for a large regrouping's.
+  locks.hold_off_regroupings(edit tx)
   check_adjuster(edit tx, manager, new.adjuster_id)
   added = tx.execute_one<Policy>("""
     insert into {access.policies(manager.user)} (number, number_key, holder, deductible_cents, adjuster_id)
