@@ -27,6 +27,14 @@ test "a new token ends the last one, and so does revoking it" {
   })
 }
 
+test "the admin isn't told that ADMIN_TOKEN was revoked or replaced" {
+  with_server(() => {
+    for refused in [admin().delete("/accounts/1/token"), admin().post("/accounts/1/token", "")] {
+      expect refused.status() == 409 and refused.text_at("code") == "token_is_a_setting"
+    }
+  })
+}
+
 test "a manager can list the accounts, to choose an adjuster" {
   with_server(() => {
     (ann, mia) = (add_person("ann"), add_person("mia", "manager"))
