@@ -1,5 +1,5 @@
 import server/scenarios { anonymous }
-import ./scenes { add_person, admin, with_server, with_token }
+import ./scenes { Person, add_person, admin, with_server, with_token }
 
 with scenarios
 
@@ -32,6 +32,22 @@ test "the admin isn't told that ADMIN_TOKEN was revoked or replaced" {
     for refused in [admin().delete("/accounts/1/token"), admin().post("/accounts/1/token", "")] {
       expect refused.status() == 409 and refused.text_at("code") == "token_is_a_setting"
     }
+  })
+}
+
+test "whoever's it is, a token stops working just if revoking or replacing it succeeds" {
+  (at, method) = (each(0..4), each("DELETE", "POST"))
+  with_server(() => {
+    people =
+      [Person { id: 1, client: admin() }] + Role.all.map(role => add_person("pat", role.name))
+    (whose, other_admin) = (people[at], add_person("root", "admin").client)
+    has_ended = other_admin.call(method, "/accounts/{whose.id}/token", "").status() < 300
+    for person in people {
+      expect person.client.get("/policies").status()
+        == if has_ended and person.id == whose.id { 401 } else { 200 }
+    }
+
+    expect has_ended or whose.id == 1
   })
 }
 
