@@ -1,4 +1,5 @@
 // The admin adds accounts, and hands out their tokens.
+import error
 import json { Json }
 import sql { Row }
 import server/auth
@@ -36,6 +37,7 @@ fn list_accounts(manager: Manager, edit tx: Tx, paging: Paging) -> Page<Account>
 
 // The account's last token stops working.
 fn replace_token(admin: Admin, edit tx: Tx, id: Int) -> http.Response {
+  check_token_is_stored(id)
   token = auth.new_token()
   tx.must_change(
     "update {access.accounts_to_manage(admin)} set token_hash = {token.hash} where id = {id}"
@@ -45,5 +47,12 @@ fn replace_token(admin: Admin, edit tx: Tx, id: Int) -> http.Response {
 
 // For someone who has left. Their account stays, since claims and payments name it.
 fn revoke_token(admin: Admin, edit tx: Tx, id: Int) {
+  check_token_is_stored(id)
   tx.must_change("update {access.accounts_to_manage(admin)} set token_hash = null where id = {id}")
+}
+
+fn check_token_is_stored(account_id: Int) {
+  if account_id == access.admin_id {
+    fail error.conflict("Change ADMIN_TOKEN, and restart the service.", code: "token_is_a_setting")
+  }
 }

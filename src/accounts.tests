@@ -1,5 +1,5 @@
 import server/scenarios { anonymous }
-import ./scenes { Person, add_person, admin, with_server, with_token }
+import ./scenes { Person, add_person, admin, refusal, with_server, with_token }
 
 with scenarios
 
@@ -32,6 +32,8 @@ test "the admin isn't told that ADMIN_TOKEN was revoked or replaced" {
     for refused in [admin().delete("/accounts/1/token"), admin().post("/accounts/1/token", "")] {
       expect refused.status() == 409 and refused.text_at("code") == "token_is_a_setting"
     }
+
+    expect refusal("update account set token_hash = 'x' where id = 1") == "admin_token_is_a_setting"
   })
 }
 

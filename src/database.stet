@@ -310,5 +310,13 @@ pub Migrations is db.Schema {
         create unique index account_token_hash_key on account (token_hash) where token_hash is not null
         """,
     ),
+    // The first account's token is ADMIN_TOKEN. A stored one would outlast a change of that.
+    db.step(
+      "admin_token_is_a_setting",
+      """
+        update account set token_hash = null where id = 1;
+        alter table account add constraint admin_token_is_a_setting check (id <> 1 or token_hash is null)
+        """,
+    ),
   ]
 }
