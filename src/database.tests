@@ -130,6 +130,14 @@ test "writers that take no lock still can't slip a claim and an event past each 
   })
 }
 
+test "an area can't be added to an event over a claim that isn't refiled" {
+  with_server(() => {
+    _ = struck_twice().with_property("The Cabin", "S9").report(1, "grounds", 1)
+    expect refusal("insert into event_area values (1, 'S9')") == "area_is_refiled"
+    expect refusal("insert into event_area values (2, 'S9')") is none
+  })
+}
+
 // A 400 would blame the caller, and the request search would take it for an honest refusal.
 test "a regrouping that misses a policy gets 500, and changes nothing" {
   // Once two events cover a claim, this loses every update to it.

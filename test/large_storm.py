@@ -1,25 +1,19 @@
 #!/usr/bin/env python3
 """Merges and splits a storm that struck many policies, which takes several batches."""
 import os
-import shutil
-import subprocess
-import sys
 import time
 
-from service import event, running
+from service import event, running, skip_without_psql, sql
 
 POLICIES = int(os.environ.get("POLICIES", 10_000))
 AREAS = [f"Z{n}" for n in range(1000)]
 
-if not shutil.which("psql"):
-    with open(os.environ["SKIP_FILE"], "w") as skip:
-        skip.write("psql isn't installed")
-    sys.exit(0)
+skip_without_psql()
 
 
 def load_claims(adjuster_id):
     """Gives each policy a $5,000 claim on the 1st and a $3,000 one on the 5th, with no event yet."""
-    subprocess.run(["psql", os.environ["DATABASE_URL"], "-q", "-v", "ON_ERROR_STOP=1"], check=True, text=True, input=f"""
+    sql(f"""
         insert into policy (number, number_key, holder, deductible_cents, adjuster_id)
           select 'HO-' || n, 'ho-' || n, 'A. Holder', 100000, {adjuster_id} from generate_series(1, {POLICIES}) n;
         insert into property (policy_id, address, address_key, area)

@@ -2,7 +2,9 @@
 import contextlib
 import json
 import os
+import shutil
 import subprocess
+import sys
 import time
 import urllib.error
 import urllib.request
@@ -72,6 +74,27 @@ def is_up(server):
         return True
     except OSError:
         return False
+
+
+def skip_without_psql():
+    if not shutil.which("psql"):
+        with open(os.environ["SKIP_FILE"], "w") as skip:
+            skip.write("psql isn't installed")
+        sys.exit(0)
+
+
+def start_psql():
+    """A session on the server's database, which ends at its first error."""
+    command = ["psql", os.environ["DATABASE_URL"], "-XqAt", "-v", "ON_ERROR_STOP=1"]
+    return subprocess.Popen(command, text=True, stdin=subprocess.PIPE, stdout=subprocess.PIPE, stderr=subprocess.STDOUT)
+
+
+def sql(statements):
+    """Returns what the statements printed."""
+    session = start_psql()
+    output, _ = session.communicate(statements)
+    assert session.returncode == 0, output
+    return output.strip()
 
 
 def event(name, areas, first, last):
