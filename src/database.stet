@@ -318,5 +318,45 @@ pub Migrations is db.Schema {
         alter table account add constraint admin_token_is_a_setting check (id <> 1 or token_hash is null)
         """,
     ),
+    // An area may be added to an event without a write to the event's own row.
+    db.step(
+      "area_is_refiled",
+      """
+        create function check_added_area() returns trigger language plpgsql as $$
+        begin
+          perform pg_advisory_xact_lock(x'53746F726D'::bigint);
+          if exists (
+            select 1 from event, property join claim on claim.property_id = property.id
+            where event.id = new.event_id and event.retired_in is null and property.area = new.area
+              and claim.loss_date between event.first_day and event.last_day
+              and event.id <> all (claim.candidates))
+          then
+            raise using errcode = '23R01', constraint = tg_name, message = 'a claim is misfiled';
+          end if;
+
+          return null;
+        end $$;
+
+        create constraint trigger area_is_refiled after insert on event_area
+          initially deferred for each row execute function check_added_area()
+        """,
+    ),
+    // Writers of claims and of properties share the lock on events, so neither's check would see
+    // the other. The first lock here makes them take turns over a new claim, and the second over
+    // the rest.
+    db.step(
+      "property_moves_alone",
+      """
+        create function lock_moved_property() returns trigger language plpgsql as $$
+        begin
+          perform 1 from property where id = new.id for update;
+          perform 1 from claim where property_id = new.id for share;
+          return null;
+        end $$;
+
+        create trigger property_moves_alone after update of area on property
+          for each row when (new.area <> old.area) execute function lock_moved_property()
+        """,
+    ),
   ]
 }

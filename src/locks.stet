@@ -7,7 +7,7 @@ import server/row
 import ./access { Manager, User }
 
 // This names an advisory lock, which unlike a row's is granted in the order of asking. So a steady
-// stream of claims can't keep a regrouping waiting. `check_filing` in database.stet has it too.
+// stream of claims can't keep a regrouping waiting. The triggers in database.stet take it too.
 const events_lock = 0x53746F726D
 
 // A large regrouping takes a while. If any number of writers could wait for it, they would hold
