@@ -358,5 +358,15 @@ pub Migrations is db.Schema {
           for each row when (new.area <> old.area) execute function lock_moved_property()
         """,
     ),
+    // A trigger keeps its plans, and a table that was tiny when those were made may grow within one
+    // regrouping. JIT is off too, since a scan that can't be avoided would now look costly enough
+    // for it.
+    db.step(
+      "checks_use_indexes",
+      """
+        alter function check_filing set enable_seqscan = off set jit = off;
+        alter function check_added_area set enable_seqscan = off set jit = off
+        """,
+    ),
   ]
 }
