@@ -191,8 +191,9 @@ fn split(manager: Manager, edit tx: Tx, id: Int, wanted: Split) -> Done {
       and cover_its_claims(wanted.parts, id)
   }
 
-  // Such a split is never turned away before that, unless the database fails.
-  claim events.current_footprint(_, _, id) called
+  // Such a split is never turned away before that, unless the line is full or the database fails.
+  claim locks.lock_events called
+  claim after locks.lock_events(_, _) returned _ { events.current_footprint(_, _, id) called }
   claim not are_inside_event(wanted.parts, id) or losses_filed_under(_, _, id) called
   claim not cover_its_claims(wanted.parts, id) or regroup called
 
