@@ -21,11 +21,17 @@ spec fn is_refiled(before: Claim, after: Claim, events: [Event]) -> Bool {
     and (if after.filing.event_id is some(id) {
       any event in events { event.id == id and fits(before, event) }
     })
+    // It records just the events that fit, since the next refiling judges a choice by those.
+    and (every event in events {
+      if fits(before, event) { after.filing.candidates.has(event.id) }
+    })
+    and after.filing.candidates.size == events.count(event => fits(before, event))
     // If just one fits, it's filed.
     and (if events.count(event => fits(before, event)) == 1 { after.filing.event_id is not none })
     // If several do, it waits, unless a person had chosen that event from among them all.
     and (if events.count(event => fits(before, event)) > 1 and after.filing.event_id is not none {
       before.filing.chosen_by is not none
+        and after.filing.chosen_by == before.filing.chosen_by
         and after.filing.event_id == before.filing.event_id
         and every event in events {
           if fits(before, event) { before.filing.candidates.has(event.id) }
@@ -57,6 +63,15 @@ pub fn assess(policy_deductible: Cents, claims: [Claim], events: [Event]) -> Ass
     if later.status() is :flagged {
       any earlier in result.claims { may_repeat(later, earlier) }
     }
+  }
+
+  // Nor is a filed claim left out for any other reason than a person's.
+  claim every later in result.claims {
+    later.status() is :counted
+      or later.filing.event_id is none
+      or later.loss.is_withdrawn
+      or later.review.repeat_of is not none
+      or any earlier in result.claims { may_repeat(later, earlier) }
   }
 
   filed = claims.map(report => refile(report, events))

@@ -51,6 +51,7 @@ data Origin is Row { cause: Cause, claim_id: Int? = none, regrouping_id: Int? = 
 pub fn reassess(edit tx: Tx, policy: LockedPolicy, cause: Cause, claim_id: Int? = none) {
   // A batch writes to whole tables, so it's given just the policy that the caller has locked.
   claim before reassess_batch(_, user, ids, _) { user == policy.user and ids == [policy.id] }
+  claim if succeeds { reassess_batch returned _ }
 
   reassess_batch(edit tx, policy.user, [policy.id], Origin { cause, claim_id })
 }

@@ -130,6 +130,8 @@ fn merge(manager: Manager, edit tx: Tx, wanted: Merge) -> Done {
     every id in wanted.event_ids { events.current_footprint(_, _, id) returned _ }
   }
 
+  claim if succeeds { regroup returned result }
+
   locked = locks.lock_events(edit tx, manager)
   var merged = events.current_footprint(edit tx, locked, wanted.event_ids[0])
   for at, id in wanted.event_ids[1..] {
@@ -196,6 +198,7 @@ fn split(manager: Manager, edit tx: Tx, id: Int, wanted: Split) -> Done {
   claim after locks.lock_events(_, _) returned _ { events.current_footprint(_, _, id) called }
   claim not are_inside_event(wanted.parts, id) or losses_filed_under(_, _, id) called
   claim not cover_its_claims(wanted.parts, id) or regroup called
+  claim if succeeds { regroup returned result }
 
   locked = locks.lock_events(edit tx, manager)
   whole = events.current_footprint(edit tx, locked, id)
