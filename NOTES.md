@@ -3,6 +3,8 @@
 ## Open questions about the spec
 SPEC.md is a short brief. Each of these was decided as it says here, and the owner may want otherwise.
 - **May an adjuster tell how busy the others are?** Today they can. Ids count up across all adjusters, so gaps in their own show how many policies, properties, claims, payments and adjustments were added elsewhere, though not whose or what. Hiding that would change every id, and claims are ordered by theirs.
+- **When are two references or addresses the same?** Only case and spaces at either end are ignored. So "check 1001" with two spaces, a non-breaking space or an invisible character is another payment, and is recorded if that much is still owed. An address that's typed so is another property, whose claims aren't compared with the first's. Ignoring more would refuse some that really differ, and stored rows might clash.
+- **Should a confirmed repeat count once its original is withdrawn?** Today it doesn't, so that damage is paid on neither report and nothing is flagged, until a person changes the verdict. It could be flagged again instead.
 - **What is "the same damage"?** Two claims for the same kind of damage to the same property, which are in the same event or have the same loss date. Claims on different policies are never compared.
 - **Does a flagged claim count before someone has looked at it?** No. The later report is held until a person says that it's a repeat or separate damage, since money is easier to pay late than to get back.
 - **Does a waiting claim count?** No. So if it was paid before it began to wait, the policy shows as overpaid until someone chooses.
@@ -12,7 +14,7 @@ SPEC.md is a short brief. Each of these was decided as it says here, and the own
 - **Are there other terms in a policy?** No. The deductible is a fixed amount, and there is no limit of cover, no policy period and one currency.
 
 ## Rules that must always hold
-1. A household bears its deductible at most once per event, exact to the cent, however many claims and properties it has.
+1. A policy bears its deductible at most once per event, exact to the cent, however many claims and properties it has.
 2. A claim is only filed under an event that covers its area and loss date. If two do, it waits for a person to choose.
 3. The same damage isn't counted twice unless a person has said that the reports are separate.
 4. A recorded payment is never changed or removed. Every change in what's payable is a separate adjustment, and those add up to what's payable.
@@ -21,7 +23,8 @@ SPEC.md is a short brief. Each of these was decided as it says here, and the own
 7. An adjuster sees and changes only their own policies, and only a catastrophe manager changes events.
 8. A split never leaves a claim that had an event to fit, and isn't withdrawn, with none.
 9. A split never takes a claim that's filed under the storm, and isn't withdrawn, out of all its parts.
-10. A split that's otherwise valid, and whose parts cover the claims in rule 9, is accepted.
+10. A split that's otherwise valid, and whose parts cover the claims in rule 9, is accepted, though it may be told to retry.
+11. A regrouping never keeps anyone from reading, or the admin from revoking a token. Once revoking or replacing a token has succeeded, the old one starts no more requests.
 
 ## Other rules
 - A choice of event lapses, and the claim waits again, when a new event covers the claim or the chosen one no longer does, unless just one event is left. Every regrouping makes new events, so that includes redefining one of the claim's events. Correcting its date or its property's area counts too: an event is new if it didn't cover the claim just before. A person can choose again at any time.
@@ -33,5 +36,7 @@ SPEC.md is a short brief. Each of these was decided as it says here, and the own
 - Correcting a deductible changes it for all of the policy's events. For a renewal on new terms, add a new policy.
 - A loss date can't be in the future, which is judged in the first time zone to reach it. An event's days can.
 - Policy numbers, current events' names, and a policy's addresses and payment references are each unique, ignoring case and spaces at either end.
+- A request that has begun isn't stopped when its token is revoked, even a regrouping that's waiting its turn.
+- An adjuster who repeats a write under its Idempotency-Key gets the first reply, even if the policy has since been handed over.
 - A payment can't be reversed, even if it was recorded by mistake.
-- Limits: an amount is at most $1 billion. A policy has at most 500 properties and 500 claims, counting withdrawn ones. An event has at most 50,000 areas, and a merge or a split has 2 to 100 events. A name has at most 200 characters, and a description or a reason 2,000. A request is at most 64 KiB, or 4 MiB if it changes events, and a regrouping may take 10 minutes.
+- Limits: an amount is at most $1 billion. A policy has at most 500 properties and 500 claims, counting withdrawn ones. An event has at most 50,000 areas, and a merge or a split has 2 to 100 events. A name has at most 200 characters, and a description or a reason 2,000. A request is at most 64 KiB, or 4 MiB if it changes events, and a regrouping may take 10 minutes, counting its wait.
