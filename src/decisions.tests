@@ -1,6 +1,7 @@
 import server/scenarios
 import ./scenes {
-  Home, add_home, add_person, define, event_json, merge, split, status_of, with_server,
+  Home, add_home, add_person, admin, define, event_json, merge, show_claim, split, status_of,
+  with_server,
 }
 
 with scenarios
@@ -72,5 +73,90 @@ test "a verdict is about earlier claims for the same property" {
     for body in [`{}`, `{"repeat_of":2,"separate_from":[2]}`] {
       expect home.adjuster.post("/claims/{second}/review", body).status() == 400
     }
+  })
+}
+
+// A $5,000 roof is reported again at $8,000 and confirmed as a repeat, and then the first report is
+// withdrawn. The event's id is 1, and the claims' are 1 and 2.
+fn with_original_withdrawn() -> Home {
+  (home, _) = (add_home(add_person("ann"), "HO-1"), define("Week", ["N1"], 1, 6))
+  (first, second) = (home.report(1, "roof", 500_000), home.report(2, "roof", 800_000))
+  expect home.call_repeat(second, first).text_at("status") == "repeat" and home.payable() == 400_000
+  expect home.set_withdrawn(first, true).status() == 200
+  home
+}
+
+// A claim's status, `possible_repeat_of` and `repeat_of`.
+fn standing(claim_id: Int) -> Text {
+  shown = show_claim(claim_id)
+  "{shown.text_at("status")} {shown.json_at("possible_repeat_of")} {shown.json_at("repeat_of")}"
+}
+
+test "a confirmed repeat is flagged once its original is withdrawn" {
+  with_server(() => {
+    home = with_original_withdrawn()
+    expect standing(2) == "flagged [1] 1"
+    expect home.adjuster.get("/claims?status=flagged").int_at("items.0.id") == 2
+    expect home.payable() == 0 and home.adjustments() == [400_000, -400_000]
+  })
+}
+
+test "it's a repeat again if the original is reinstated, and counts if it's called separate" {
+  with_server(() => {
+    home = with_original_withdrawn()
+    _ = home.set_withdrawn(1, false)
+    expect standing(2) == "repeat [1] 1" and home.payable() == 400_000
+    _ = [home.set_withdrawn(1, true), home.call_separate(2, [1])]
+    expect standing(2) == "counted [] null" and home.payable() == 700_000
+  })
+}
+
+test "it's flagged even if it looks unlike its original, which can't be named in a new verdict" {
+  with_server(() => {
+    (home, _) = (add_home(add_person("ann"), "HO-1"), define("Week", ["N1"], 1, 6))
+    (roof, interior) = (home.report(1, "roof", 500_000), home.report(2, "interior", 200_000))
+    last = home.report(3, "roof", 600_000)
+    _ = [home.call_repeat(interior, roof), home.call_repeat(last, interior)]
+    _ = home.set_withdrawn(roof, true)
+    expect [interior, last].map(standing) == ["flagged [1] 1", "repeat [] 2"]
+    expect home.payable() == 0
+
+    before = admin().get("/claims").body
+    for id in [interior, last] {
+      refused = Home { ..home, adjuster: admin() }.call_repeat(id, roof)
+      expect refused.status() == 409 and refused.text_at("code") == "original_withdrawn"
+    }
+
+    expect home.call_repeat(roof, roof).text_at("code") == "not_comparable"
+    expect admin().get("/claims").body == before
+  })
+}
+
+test "it's unmatched, waiting or withdrawn as any flagged claim would be" {
+  with_server(() => {
+    home = with_original_withdrawn()
+    expect admin().post("/events/1/withdraw", `{}`).json_at("changed_policies") == "[]"
+    expect standing(2) == "unmatched [1] 1"
+    again = admin().post("/events", event_json("Week", ["N1"], 1, 6))
+    expect again.json_at("changed_policies") == "[]" and again.int_at("claims.flagged") == 1
+    expect standing(2) == "flagged [1] 1"
+
+    _ = define("Hail", ["N1"], 2, 2)
+    expect standing(2) == "waiting [1] 1"
+    _ = home.set_withdrawn(2, true)
+    expect standing(2) == "withdrawn [1] 1"
+  })
+}
+
+test "its other flags are listed in order, and only a verdict on the original settles it" {
+  with_server(() => {
+    (home, _) = (add_home(add_person("ann"), "HO-1"), define("Week", ["N1"], 1, 6))
+    for day in 1..=4 { _ = home.report(day, "roof", 500_000) }
+    _ = [home.call_repeat(4, 2), home.set_withdrawn(2, true)]
+    expect standing(4) == "flagged [1,2,3] 2"
+    _ = home.call_separate(4, [1, 3])
+    expect standing(4) == "flagged [2] 2"
+    _ = home.call_repeat(4, 3)
+    expect standing(4) == "repeat [3] 3"
   })
 }

@@ -168,6 +168,10 @@ pub fn Home.call_separate(self, claim_id: Int, others: [Int]) -> Reply {
   @adjuster.post("/claims/{claim_id}/review", json.object().put("separate_from", others).finish())
 }
 
+pub fn Home.set_withdrawn(self, claim_id: Int, is_withdrawn: Bool) -> Reply {
+  @adjuster.patch("/claims/{claim_id}", json.object().put("is_withdrawn", is_withdrawn).finish())
+}
+
 pub fn Home.pay(self, amount_cents: Int, reference: Str) -> Reply {
   body = json.object().put("amount_cents", amount_cents).put("reference", reference).finish()
   @adjuster.post("{@path}/payments", body)
