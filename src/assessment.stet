@@ -58,6 +58,14 @@ pub fn assess(policy_deductible: Cents, claims: [Claim], events: [Event]) -> Ass
     if later.status() is :counted { not may_repeat(later, earlier) }
   }
 
+  // A household isn't left unpaid, with nobody told, on account of a report that's withdrawn.
+  claim every later in result.claims, original in result.claims {
+    if later.review.repeat_of == original.id and original.loss.is_withdrawn {
+      later.possible_repeat_of.has(original.id)
+        and later.status() is :flagged | :waiting | :unmatched | :withdrawn
+    }
+  }
+
   // No claim is held as a possible repeat without a reason.
   claim every later in result.claims {
     if later.status() is :flagged {

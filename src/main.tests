@@ -220,13 +220,12 @@ fn Week.decide(edit self) {
     chosen = fitting[@rng.below(fitting.size)]
     expect home.choose(report.id, chosen).status() == 200
     report = Report { ..report, chosen, offered: fitting }
-  } else if alike.is_empty() or report.is_repeat {
+  } else if alike.is_empty() or report.repeat_of is not none {
     report.is_withdrawn = not report.is_withdrawn
-    body = json.object().put("is_withdrawn", report.is_withdrawn).finish()
-    expect home.adjuster.patch("/claims/{report.id}", body).status() == 200
+    expect home.set_withdrawn(report.id, report.is_withdrawn).status() == 200
   } else if @rng.below(3) == 0 {
     expect home.call_repeat(report.id, alike[0]).status() == 200
-    report.is_repeat = true
+    report.repeat_of = alike[0]
   } else {
     expect home.call_separate(report.id, [alike[0]]).status() == 200
     report.separate_from.push(alike[0])
@@ -234,6 +233,37 @@ fn Week.decide(edit self) {
 
   at = report.id - 1
   @model.reports[at] = report
+  @note_adjustments()
+}
+
+// Gives any claim a verdict on any earlier one for its property, most often that it's a repeat.
+fn Week.review(edit self) {
+  var report = copy @rng.choice(@model.reports) else return
+  earlier = @model.reports[..report.id - 1].filter(other => other.property == report.property)
+  other = @rng.choice(earlier) else return
+  home = @homes[report.property]
+  if @rng.below(3) == 0 {
+    expect home.call_separate(report.id, [other.id]).status() == 200
+    report.separate_from.push(other.id)
+    if report.repeat_of == other.id { report.repeat_of = none }
+  } else if other.is_withdrawn {
+    expect home.call_repeat(report.id, other.id).text_at("code") == "original_withdrawn"
+  } else {
+    expect home.call_repeat(report.id, other.id).status() == 200
+    report.separate_from.retain(id => id != other.id)
+    report.repeat_of = other.id
+  }
+
+  at = report.id - 1
+  @model.reports[at] = report
+  @note_adjustments()
+}
+
+fn Week.withdraw_or_reinstate(edit self) {
+  at = @rng.below(@model.reports.size)
+  edit report = @model.reports[at]
+  report.is_withdrawn = not report.is_withdrawn
+  expect @homes[report.property].set_withdrawn(report.id, report.is_withdrawn).status() == 200
   @note_adjustments()
 }
 
@@ -314,6 +344,7 @@ data Shown is Json {
   event_id: Int?,
   candidates: List<Int>,
   possible_repeat_of: List<Int>,
+  repeat_of: Int?,
 }
 
 fn shown_by(model: Model, report: Report) -> Shown {
@@ -321,7 +352,8 @@ fn shown_by(model: Model, report: Report) -> Shown {
     status: model.status(report),
     event_id: model.event_of(report),
     candidates: model.fitting(report),
-    possible_repeat_of: model.lookalikes(report),
+    possible_repeat_of: model.flags(report),
+    repeat_of: report.repeat_of,
   }
 }
 
@@ -410,6 +442,40 @@ test "a split is refused just when it leaves out a claim of its own, and strands
       week.define()
       for _ in 0..3 { week.decide() }
       for _ in 0..3 { week.split_with_gaps() }
+      week.expect_agreement()
+    }
+  })
+}
+
+// What a withdrawal must never do to a household's other claims, judged without the model.
+fn expect_no_repeat_of_withdrawn(claims: [Shown]) {
+  for shown in claims {
+    if shown.status == "repeat" and shown.repeat_of is some(original) {
+      expect claims[original - 1].status != "withdrawn"
+    }
+  }
+}
+
+test "whatever is withdrawn, reinstated or reviewed, no claim stays a repeat of a withdrawn one" {
+  set_time_limit(5m)
+  seed = each(1..=6)
+  with_server(() => {
+    var week = new_week(seed)
+    for _ in 0..10 { week.report() }
+    for _ in 0..3 { week.define() }
+    for _ in 0..70 {
+      match week.rng.below(16) {
+        0..=5 => week.review()
+        6..=9 => week.withdraw_or_reinstate()
+        10 => week.decide()
+        11 => week.correct_claim()
+        12 => week.correct_area()
+        13 => week.define()
+        14 => week.merge()
+        else => week.redefine()
+      }
+
+      expect_no_repeat_of_withdrawn(shown_claims())
       week.expect_agreement()
     }
   })

@@ -13,7 +13,7 @@ pub data Report {
   damage: Text,
   cents: Int,
   is_withdrawn: Bool = false,
-  is_repeat: Bool = false,
+  repeat_of: Int? = none,
   separate_from: List<Int> = [],
   chosen: Int? = none,
   offered: List<Int> = [],  // The storms that it was chosen from, and that still fit.
@@ -47,12 +47,23 @@ pub fn Model.lookalikes(self, report: Report) -> List<Int> {
   found
 }
 
+fn Model.withdrawn_original(self, report: Report) -> Int? {
+  original = try report.repeat_of
+  @reports.first_where(other => other.id == original and other.is_withdrawn)?.id
+}
+
+pub fn Model.flags(self, report: Report) -> List<Int> {
+  var flags = @lookalikes(report)
+  if @withdrawn_original(report) is some(original) { flags.push(original) }
+  flags.sorted()
+}
+
 pub fn Model.status(self, report: Report) -> Text {
   if report.is_withdrawn { return "withdrawn" }
-  if report.is_repeat { return "repeat" }
+  if report.repeat_of is not none and @withdrawn_original(report) is none { return "repeat" }
   if @fitting(report).is_empty() { return "unmatched" }
   if @event_of(report) is none { return "waiting" }
-  if @lookalikes(report).is_empty() { "counted" } else { "flagged" }
+  if @flags(report).is_empty() { "counted" } else { "flagged" }
 }
 
 pub data Share is Json { event_id: Int, loss_cents: Int, deductible_cents: Int, payable_cents: Int }
