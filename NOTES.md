@@ -4,7 +4,6 @@
 SPEC.md is a short brief. Each of these was decided as it says here, and the owner may want otherwise.
 - **May an adjuster tell how busy the others are?** Today they can. Ids count up across all adjusters, so gaps in their own show how many policies, properties, claims, payments and adjustments were added elsewhere, though not whose or what. Hiding that would change every id, and claims are ordered by theirs.
 - **When are two references or addresses the same?** Only case and spaces at either end are ignored. So "check 1001" with two spaces, a non-breaking space or an invisible character is another payment, and is recorded if that much is still owed. An address that's typed so is another property, whose claims aren't compared with the first's. Ignoring more would refuse some that really differ, and stored rows might clash.
-- **Should a confirmed repeat count once its original is withdrawn?** Today it doesn't, so that damage is paid on neither report and nothing is flagged, until a person changes the verdict. It could be flagged again instead.
 - **What is "the same damage"?** Two claims for the same kind of damage to the same property, which are in the same event or have the same loss date. Claims on different policies are never compared.
 - **Does a flagged claim count before someone has looked at it?** No. The later report is held until a person says that it's a repeat or separate damage, since money is easier to pay late than to get back.
 - **Does a waiting claim count?** No. So if it was paid before it began to wait, the policy shows as overpaid until someone chooses.
@@ -25,12 +24,13 @@ SPEC.md is a short brief. Each of these was decided as it says here, and the own
 9. A split never takes a claim that's filed under the storm, and isn't withdrawn, out of all its parts.
 10. A split that's otherwise valid, and whose parts cover the claims in rule 9, is accepted, though it may be told to retry.
 11. A regrouping never keeps anyone from reading, or the admin from revoking a token. Once revoking or replacing a token has succeeded, the old one starts no more requests.
+12. A claim that isn't withdrawn is never shown as a settled repeat of one that is.
 
 ## Other rules
 - A choice of event lapses, and the claim waits again, when a new event covers the claim or the chosen one no longer does, unless just one event is left. Every regrouping makes new events, so that includes redefining one of the claim's events. Correcting its date or its property's area counts too: an event is new if it didn't cover the claim just before. A person can choose again at any time.
 - A flag is lifted when a split or a correction means that the claims no longer look alike. A person's verdict lasts until a person changes it.
-- Withdrawing a claim releases those that were only flagged against it. A confirmed repeat of it still doesn't count.
-- A verdict may name any earlier claim for the same property, whether or not it was flagged.
+- Withdrawing a claim releases those that were only flagged against it.
+- A verdict may name any earlier claim for the same property, whether or not it was flagged, though `repeat_of` can't name a withdrawn one.
 - A policy's first payable amount is an adjustment too. A change that leaves the amount as it was writes none, and that policy isn't in a regrouping's `changed_policies`.
 - A regrouping's result keeps the amounts and the adjuster of that moment.
 - Correcting a deductible changes it for all of the policy's events. For a renewal on new terms, add a new policy.

@@ -2,7 +2,7 @@
 // Every change to a policy goes through `assess`, so its claims are the service's main promises.
 import ./claim_file { Cents, Claim }
 import ./deductible { Settlement, is_settled }
-import ./duplicates { may_repeat }
+import ./duplicates { has_outlived, may_repeat }
 import ./filing { Event }
 
 pub data Assessment { claims: List<Claim>, settlements: List<Settlement> }
@@ -69,7 +69,17 @@ pub fn assess(policy_deductible: Cents, claims: [Claim], events: [Event]) -> Ass
   // No claim is held as a possible repeat without a reason.
   claim every later in result.claims {
     if later.status() is :flagged {
-      any earlier in result.claims { may_repeat(later, earlier) }
+      any earlier in result.claims { may_repeat(later, earlier) or has_outlived(later, earlier) }
+    }
+  }
+
+  // A confirmed repeat never counts, and it's settled for as long as its original stands.
+  claim every later in result.claims {
+    if later.review.repeat_of is not none {
+      later.status() is not :counted
+        and (later.status() is :repeat
+          or later.loss.is_withdrawn
+          or any earlier in result.claims { has_outlived(later, earlier) })
     }
   }
 
@@ -83,10 +93,7 @@ pub fn assess(policy_deductible: Cents, claims: [Claim], events: [Event]) -> Ass
   }
 
   filed = claims.map(report => refile(report, events))
-  flagged = filed.map(report => {
-    Claim { ..report, possible_repeat_of: duplicates.possible_originals(report, filed) }
-  })
-
+  flagged = filed.map(report => duplicates.flagged(report, filed))
   settlements = deductible.settle(policy_deductible, flagged)
   Assessment { claims: flagged, settlements }
 }

@@ -71,13 +71,13 @@ test "correcting a claim refiles it, and adjusts what's payable" {
   })
 }
 
-test "withdrawing a claim releases one that was flagged against it, but not a confirmed repeat" {
+test "withdrawing a claim releases one that was flagged against it, and flags its confirmed repeat" {
   with_server(() => {
     (home, _) = (add_home(add_person("ann"), "HO-1"), define("Gale", ["N1"], 1, 2))
     ids = [500_000, 450_000, 400_000].map(cents => home.report(1, "roof", cents))
     _ = home.call_repeat(ids[2], ids[0])
     _ = home.adjuster.patch("/claims/{ids[0]}", `{"is_withdrawn":true}`)
-    expect ids.map(status_of) == ["withdrawn", "counted", "repeat"] and home.payable() == 350_000
+    expect ids.map(status_of) == ["withdrawn", "counted", "flagged"] and home.payable() == 350_000
     _ = home.adjuster.patch("/claims/{ids[0]}", `{"is_withdrawn":false}`)
     expect ids.map(status_of) == ["counted", "flagged", "repeat"] and home.payable() == 400_000
   })

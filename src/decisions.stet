@@ -4,6 +4,7 @@ import json { Json }
 import sql { Row }
 import server/db { Tx }
 import server/http
+import server/row
 import server/verbs { Verbs }
 import ./access { User }
 import ./books
@@ -56,6 +57,11 @@ fn review_repeat(user: User, edit tx: Tx, id: Int, verdict: Verdict) -> ClaimVie
       "That isn't an earlier claim for the same property.",
       code: "not_comparable",
     )
+  }
+
+  if verdict.repeat_of is some(original)
+      and row.required(tx.one<Bool>("select is_withdrawn from {rows} where id = {original}")) {
+    fail error.conflict("Claim {original} is withdrawn.", code: "original_withdrawn")
   }
 
   review = match verdict.repeat_of {

@@ -14,22 +14,43 @@ pub spec fn may_repeat(later: Claim, earlier: Claim) -> Bool {
     and not later.review.separate_from.has(earlier.id)
 }
 
-// Returns the ids of the claims that `later` is flagged against.
-pub fn possible_originals(later: Claim, claims: [Claim]) -> List<Int> {
+// Whether a person said that `later` repeats `earlier`, which has since been withdrawn.
+pub spec fn has_outlived(later: Claim, earlier: Claim) -> Bool {
+  later.review.repeat_of == earlier.id and earlier.loss.is_withdrawn
+}
+
+// Returns `later` with the flags that its policy's claims give it.
+pub fn flagged(later: Claim, claims: [Claim]) -> Claim {
+  Claim {
+    ..later,
+    possible_repeat_of: possible_originals(later, claims),
+    is_original_withdrawn: claims.any(other => is_withdrawn_original(later, other)),
+  }
+}
+
+// Returns the ids of the claims that `later` is flagged against, in the order that they're given.
+fn possible_originals(later: Claim, claims: [Claim]) -> List<Int> {
   claim every earlier in claims {
-    if may_repeat(later, earlier) { result.has(earlier.id) }
+    if may_repeat(later, earlier) or has_outlived(later, earlier) { result.has(earlier.id) }
   }
 
   claim every id in result {
-    any earlier in claims { earlier.id == id and may_repeat(later, earlier) }
+    any earlier in claims {
+      earlier.id == id and (may_repeat(later, earlier) or has_outlived(later, earlier))
+    }
   }
 
   cleared = Set.of(later.review.separate_from)
   claims
-    .filter(
-      other => other.id < later.id and looks_alike(later, other) and not cleared.has(other.id)
-    )
+    .filter(other => {
+      is_withdrawn_original(later, other)
+        or (other.id < later.id and looks_alike(later, other) and not cleared.has(other.id))
+    })
     .map(earlier => earlier.id)
+}
+
+fn is_withdrawn_original(later: Claim, other: Claim) -> Bool {
+  other.loss.is_withdrawn and later.review.repeat_of == other.id
 }
 
 fn looks_alike(later: Claim, earlier: Claim) -> Bool {
