@@ -368,5 +368,46 @@ pub Migrations is db.Schema {
         alter function check_added_area set enable_seqscan = off set jit = off
         """,
     ),
+    // No claim is a settled repeat of a withdrawn one. The lock makes a verdict and a withdrawal
+    // take turns. The status isn't tested in `where`, for the same reason as in `losses_add_up`.
+    db.step(
+      "original_stands",
+      """
+        create function check_original() returns trigger language plpgsql
+          set enable_seqscan = off set jit = off as $$
+        begin
+          perform 1 from claim where id = new.repeat_of for share;
+          if (select bool_or(status = 'repeat'
+                and (select is_withdrawn from claim where id = later.repeat_of))
+              from claim later where policy_id = new.policy_id and new.id in (id, repeat_of))
+          then
+            raise using errcode = '23R01', constraint = tg_name,
+              message = 'a claim repeats one that is withdrawn';
+          end if;
+
+          return null;
+        end $$;
+
+        create constraint trigger original_stands after insert or update on claim
+          initially deferred for each row when (new.is_withdrawn or new.status = 'repeat')
+          execute function check_original()
+        """,
+    ),
+    // This takes the lock on events, since an older copy of the server may still be writing.
+    db.step(
+      "flag_repeats_of_withdrawn",
+      """
+        select pg_advisory_xact_lock(x'53746F726D'::bigint);
+        update claim set
+          possible_repeat_of =
+            array(select distinct unnest(possible_repeat_of || repeat_of) order by 1),
+          status = case
+            when is_withdrawn then 'withdrawn'
+            when event_id is not null then 'flagged'
+            when cardinality(candidates) > 0 then 'waiting'
+            else 'unmatched' end
+        where repeat_of in (select id from claim where is_withdrawn)
+        """,
+    ),
   ]
 }

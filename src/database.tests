@@ -4,7 +4,7 @@ import tasks
 import server/scenarios { wait }
 import server/test_db
 import ./scenes {
-  Home, add_home, add_person, admin, define, refusal, show_claim, status_of, with_server,
+  Home, add_home, add_person, admin, define, refusal, show_claim, standing, status_of, with_server,
 }
 
 with scenarios
@@ -152,5 +152,97 @@ test "a regrouping that misses a policy gets 500, and changes nothing" {
     expect admin().post("/events", scenes.event_json("Flood", ["N1"], 5, 5)).status() == 500
     expect scenes.merge([2, 3]).status() == 500
     expect [home.show().body, admin().get("/events").body] == before
+  })
+}
+
+// Claims 1 and 2 are for the same roof, and are in no event.
+fn reported_twice() -> Home {
+  home = add_home(add_person("ann"), "HO-1")
+  _ = [home.report(1, "roof", 500), home.report(2, "roof", 800)]
+  home
+}
+
+const withdraw_first: Sql =
+  "update claim set is_withdrawn = true, status = 'withdrawn' where id = 1"
+
+const settle_second: Sql = "update claim set repeat_of = 1, status = 'repeat' where id = 2"
+
+test "a claim can't be left as a settled repeat of a withdrawn one" {
+  with_server(() => {
+    home = reported_twice()
+    expect refusal("{settle_second}") is none
+    expect refusal("{withdraw_first}") == "original_stands"
+    expect home.set_withdrawn(1, true).status() == 200
+    expect refusal("{settle_second}") == "original_stands"
+    expect refusal("""
+      insert into claim (policy_id, property_id, loss_date, damage, amount_cents, description,
+        recorded_by, repeat_of, status)
+      values (1, 1, '2027-02-03', 'roof', 1, '', 1, 1, 'repeat')
+      """)
+      == "original_stands"
+  })
+}
+
+test "writers that take no lock can't slip a verdict and a withdrawal past each other" {
+  is_withdrawal_first = each(true, false)
+  with_server(() => {
+    _ = reported_twice()
+    refused = if is_withdrawal_first {
+      beside_uncommitted("{withdraw_first}", () => refusal("{settle_second}"))
+    } else {
+      beside_uncommitted("{settle_second}", () => refusal("{withdraw_first}"))
+    }
+
+    expect refused == "original_stands"
+  })
+}
+
+// A policy as the release with 31 migrations left it. Claim 2 is withdrawn, and 3 to 7 were
+// confirmed as its repeats. Claim 8 repeats 3, which stands.
+const repeats_of_withdrawn: Sql = """
+  do $$ begin
+  insert into account values (2, 'Ann', 'adjuster');
+  insert into policy values (1, 'HO-1', 'ho-1', 'A. Holder', 100000, 2);
+  insert into property values (1, 1, '1 Elm Road', '1 elm road', 'N1');
+  insert into regrouping values (1, 'define', '', 1);
+  insert into event values
+    (1, 'Week', 'week', '2027-02-01', '2027-02-06', 1), (2, 'Hail', 'hail', '2027-02-06', '2027-02-06', 1);
+  insert into event_area values (1, 'N1'), (2, 'N1');
+  insert into claim (id, policy_id, property_id, loss_date, damage, amount_cents, description,
+    recorded_by, is_withdrawn, candidates, event_id, repeat_of, possible_repeat_of, status)
+  select id, 1, 1, date '2027-01-31' + day, damage, cents, '', 2, status = 'withdrawn',
+    candidates::int8[], event_id, repeat_of, alike::int8[], status
+  from (values
+    (1, 1, 'walls', 300000, '\{1}', 1, null, '\{}', 'counted'),
+    (2, 1, 'roof', 500000, '\{1}', 1, null, '\{}', 'withdrawn'),
+    (3, 2, 'walls', 800000, '\{1}', 1, 2, '\{1}', 'repeat'),
+    (4, 3, 'walls', 800000, '\{1}', 1, 2, '\{1,3}', 'repeat'),
+    (5, 6, 'roof', 800000, '\{1,2}', null, 2, '\{}', 'repeat'),
+    (6, 9, 'roof', 800000, '\{}', null, 2, '\{}', 'repeat'),
+    (7, 2, 'roof', 800000, '\{1}', 1, 2, '\{}', 'withdrawn'),
+    (8, 2, 'other', 800000, '\{1}', 1, 3, '\{}', 'repeat')
+  ) stored (id, day, damage, cents, candidates, event_id, repeat_of, alike, status);
+  insert into settlement values (1, 1, 300000, 100000, 200000);
+  insert into adjustment values (1, 1, 'claim_recorded', 1, null, 0, 200000, 200000, 2, 2);
+  end $$
+  """
+
+test "an upgrade flags the stored repeats of withdrawn claims, and changes no amount" {
+  scenes.with_upgrade(31, [repeats_of_withdrawn], () => {
+    expect [3, 4, 5, 6, 7, 8].map(standing) == [
+      "flagged [1,2] 2",
+      "flagged [1,2,3] 2",
+      "waiting [2] 2",
+      "unmatched [2] 2",
+      "withdrawn [2] 2",
+      "repeat [] 3",
+    ]
+
+    // An assessment finds nothing left to change.
+    upgraded = admin().get("/claims").body
+    expect admin().patch("/claims/1", `{}`).status() == 200
+    expect admin().get("/claims").body == upgraded
+    expect admin().get("/policies/1").int_at("payable_cents") == 200_000
+    expect admin().get("/adjustments").int_at("items.size") == 1
   })
 }

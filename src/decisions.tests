@@ -1,6 +1,6 @@
 import server/scenarios
 import ./scenes {
-  Home, add_home, add_person, admin, define, event_json, merge, show_claim, split, status_of,
+  Home, add_home, add_person, admin, define, event_json, merge, split, standing, status_of,
   with_server,
 }
 
@@ -84,12 +84,6 @@ fn with_original_withdrawn() -> Home {
   expect home.call_repeat(second, first).text_at("status") == "repeat" and home.payable() == 400_000
   expect home.set_withdrawn(first, true).status() == 200
   home
-}
-
-// A claim's status, `possible_repeat_of` and `repeat_of`.
-fn standing(claim_id: Int) -> Text {
-  shown = show_claim(claim_id)
-  "{shown.text_at("status")} {shown.json_at("possible_repeat_of")} {shown.json_at("repeat_of")}"
 }
 
 test "a confirmed repeat is flagged once its original is withdrawn" {

@@ -12,9 +12,14 @@ const admin_token: Str = "the admin's token for tests"
 pub fn with_server(scene: fn()) { with_server_after([], scene) }
 
 pub fn with_server_after(statements: [Sql], scene: fn()) {
+  with_upgrade(database.Migrations.steps.size, statements, scene)
+}
+
+// The statements run after the first `steps` migrations, and the server runs the rest as it starts.
+pub fn with_upgrade(steps: Int, statements: [Sql], scene: fn()) {
   test_db.run(
     main.main,
-    database.Migrations.steps,
+    database.Migrations.steps[..steps],
     settings: ["ADMIN_TOKEN={admin_token}"],
     inserts: statements,
     scene,
@@ -102,6 +107,12 @@ pub fn Home.report(self, day: Int, damage: Str, amount_cents: Int) -> Int {
 
 pub fn show_claim(id: Int) -> Reply { admin().get("/claims/{id}") }
 pub fn status_of(claim_id: Int) -> Text { show_claim(claim_id).text_at("status") }
+
+// A claim's status, `possible_repeat_of` and `repeat_of`.
+pub fn standing(claim_id: Int) -> Text {
+  shown = show_claim(claim_id)
+  "{shown.text_at("status")} {shown.json_at("possible_repeat_of")} {shown.json_at("repeat_of")}"
+}
 
 // An event's JSON, for some days of February.
 pub fn event_json(name: Str, areas: [Text], first: Int, last: Int) -> Text {
