@@ -70,6 +70,42 @@ test "a payment is recorded once, and for no more than is owed" {
   })
 }
 
+test "a reference that only differs in spacing or invisible characters is the same payment" {
+  with_server(() => {
+    (home, _) = (add_home(add_person("ann"), "HO-1"), define("Week", ["N1"], 1, 6))
+    _ = home.report(1, "roof", 5_000_000)
+    expect home.pay(100_000, "check 1001").status() == 201
+    for reference in [
+      "check  1001",
+      "check\u{a0}1001",
+      "check\t1001",
+      "CHECK 1001\u{200b}",
+      "\u{feff}check 1001",
+      "check \u{200b} 1001",
+    ] {
+      refused = home.pay(100_000, reference)
+      expect refused.status() == 409 and refused.text_at("code") == "already_recorded"
+    }
+
+    expect home.pay(100_000, "\u{200b}").status() == 400
+    expect home.pay(100_000, "check1001").status() == 201
+    expect home.show().int_at("paid_cents") == 200_000
+  })
+}
+
+test "payments that were stored with older keys stay, and new ones are compared with them" {
+  with_server(() => {
+    (home, _) = (add_home(add_person("ann"), "HO-1"), define("Week", ["N1"], 1, 6))
+    _ = home.report(1, "roof", 5_000_000)
+    stored: List<Text> = ["check  1001", "check\u{a0}1001", "\u{200b}"]
+    for reference in stored { home.store_old_payment(reference) }
+    before = admin().get("/payments")
+    expect [0, 1, 2].map(at => before.text_at("items.{at}.reference")) == stored
+    expect home.pay(100_000, "check 1001").text_at("code") == "already_recorded"
+    expect admin().get("/payments").body == before.body
+  })
+}
+
 test "a split leaves a payment as it was, and the overpayment is set against later claims" {
   with_server(() => {
     (home, week) = (add_home(add_person("ann"), "HO-1"), define("Week", ["N1"], 1, 7))

@@ -40,6 +40,37 @@ test "a policy has each address once" {
   })
 }
 
+test "an address that only differs in spacing is taken, except by the property that has it" {
+  with_server(() => {
+    first = add_home(add_person("ann"), "Elm")
+    expect first.post_property("1  Elm Road").text_at("code") == "address_taken"
+    second = first.with_property("2 Elm Road", "N1")
+    expect second.correct_address("1\u{a0}Elm Road").text_at("code") == "address_taken"
+    expect first.correct_address("1  Elm Road").text_at("address") == "1  Elm Road"
+    expect first.post_property("\u{200b}").status() == 400
+    expect first.correct_address("\u{200b} \u{ad}").status() == 400
+  })
+}
+
+test "stored properties stay even if their addresses now match, and their areas can be corrected" {
+  with_server(() => {
+    first = add_home(add_person("ann"), "Elm")
+    (twin, blank) = (first.with_old_property("1  Elm Road"), first.with_old_property("\u{200b}"))
+    for home in [first, twin, blank] {
+      moved = home.adjuster.patch(home.property_path(), `{"area":"N2"}`)
+      expect moved.text_at("area") == "N2"
+
+      // A client may send the address back as it was.
+      expect home.correct_address(moved.text_at("address")).body == moved.body
+    }
+
+    expect twin.correct_address("1 ELM  ROAD").text_at("code") == "address_taken"
+    expect first.correct_address("2 Elm Road").status() == 200
+    expect first.post_property("1 Elm Road").text_at("code") == "address_taken"
+    expect twin.correct_address("1 Elm Road").status() == 200
+  })
+}
+
 test "a manager corrects a deductible, or hands a policy to another adjuster" {
   with_server(() => {
     (ann, bo, _) = (add_person("ann"), add_person("bo"), define("Gale", ["N1"], 1, 2))

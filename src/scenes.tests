@@ -1,7 +1,9 @@
 // Helpers for the tests that run the real server beside an empty database.
 import json
 import sql
+import unicode
 import server/db { Schema }
+import server/row
 import server/scenarios { Reply, TestClient, as_user }
 import server/test_db
 import ./database
@@ -77,10 +79,31 @@ pub fn add_home(
   home.with_property("1 {number} Road", area)
 }
 
+pub fn Home.post_property(self, address: Str, area: Str = "N1") -> Reply {
+  body = json.object().put("address", address).put("area", area).finish()
+  @adjuster.post("{@path}/properties", body)
+}
+
 // Adds a property to the policy, and returns the policy with that one.
 pub fn Home.with_property(self, address: Str, area: Str) -> Home {
-  body = json.object().put("address", address).put("area", area).finish()
-  Home { ..self, property_id: @adjuster.post("{@path}/properties", body).int_at("id") }
+  Home { ..self, property_id: @post_property(address, area).int_at("id") }
+}
+
+// Like `with_property`, with a key as older releases made them, which keeps the spacing.
+pub fn Home.with_old_property(self, address: Str) -> Home {
+  with db.Pool = db.new_pool(), db.Db = test_db.of_scene() {
+    id = db.execute_one<Int>("""
+      insert into property (policy_id, address, address_key, area)
+      values ({@policy_id}, {address}, {unicode.name_key(address)}, 'N1') returning id
+      """)
+    Home { ..self, property_id: row.required(id) }
+  }
+}
+
+pub fn Home.property_path(self) -> Text { "{@path}/properties/{@property_id}" }
+
+pub fn Home.correct_address(self, address: Str) -> Reply {
+  @adjuster.patch(@property_path(), json.object().put("address", address).finish())
 }
 
 pub fn Home.show(self) -> Reply { @adjuster.get(@path) }
@@ -186,4 +209,14 @@ pub fn Home.set_withdrawn(self, claim_id: Int, is_withdrawn: Bool) -> Reply {
 pub fn Home.pay(self, amount_cents: Int, reference: Str) -> Reply {
   body = json.object().put("amount_cents", amount_cents).put("reference", reference).finish()
   @adjuster.post("{@path}/payments", body)
+}
+
+// Stores a payment of one cent, with a key as older releases made them.
+pub fn Home.store_old_payment(self, reference: Str) {
+  with db.Pool = db.new_pool(), db.Db = test_db.of_scene() {
+    _ = db.execute("""
+      insert into payment (policy_id, amount_cents, reference, reference_key, recorded_by)
+      values ({@policy_id}, 1, {reference}, {unicode.name_key(reference)}, 1)
+      """)
+  }
 }
