@@ -240,6 +240,14 @@ test "two payments at once can't both take the balance" {
   })
 }
 
+test "one check that's sent twice at once, spaced differently, is recorded once" {
+  with_server(() => {
+    (home, references) = (struck_twice(), ["check 1", "check\u{a0}1"])
+    statuses = simulate(only: [], () => tasks.map_index(2, i => home.pay(1, references[i]).status()))
+    expect statuses.sorted() == [201, 409]
+  })
+}
+
 test "of two managers who merge the same events at once, one is refused" {
   with_server(() => {
     home = struck_twice()
