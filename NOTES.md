@@ -3,7 +3,6 @@
 ## Open questions about the spec
 SPEC.md is a short brief. Each of these was decided as it says here, and the owner may want otherwise.
 - **May an adjuster tell how busy the others are?** Today they can. Ids count up across all adjusters, so gaps in their own show how many policies, properties, claims, payments and adjustments were added elsewhere, though not whose or what. Hiding that would change every id, and claims are ordered by theirs.
-- **When are two references or addresses the same?** Only case and spaces at either end are ignored. So "check 1001" with two spaces, a non-breaking space or an invisible character is another payment, and is recorded if that much is still owed. An address that's typed so is another property, whose claims aren't compared with the first's. Ignoring more would refuse some that really differ, and stored rows might clash.
 - **What is "the same damage"?** Two claims for the same kind of damage to the same property, which are in the same event or have the same loss date. Claims on different policies are never compared.
 - **Does a flagged claim count before someone has looked at it?** No. The later report is held until a person says that it's a repeat or separate damage, since money is easier to pay late than to get back.
 - **Does a waiting claim count?** No. So if it was paid before it began to wait, the policy shows as overpaid until someone chooses.
@@ -35,7 +34,8 @@ SPEC.md is a short brief. Each of these was decided as it says here, and the own
 - A regrouping's result keeps the amounts and the adjuster of that moment.
 - Correcting a deductible changes it for all of the policy's events. For a renewal on new terms, add a new policy.
 - A loss date can't be in the future, which is judged in the first time zone to reach it. An event's days can.
-- Policy numbers, current events' names, and a policy's addresses and payment references are each unique, ignoring case and spaces at either end.
+- Policy numbers and current events' names are each unique, ignoring case and spaces at either end.
+- Payments and properties that an older release stored stay, even if two match or one's text is blank. A correction that leaves such an address exactly as it is, or sends it back unchanged, is accepted. Any other text is a new address, and is compared with the policy's other properties.
 - A request that has begun isn't stopped when its token is revoked, even a regrouping that's waiting its turn.
 - An adjuster who repeats a write under its Idempotency-Key gets the first reply, even if the policy has since been handed over.
 - A payment can't be reversed, even if it was recorded by mistake.

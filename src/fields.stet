@@ -6,6 +6,38 @@ pub type Name = Text
   where it.char_count() <= 200 and not unicode.trim(it).is_empty(),
     "must have 1 to 200 characters, and not be blank"
 
+// A payment's reference or a property's address. A policy has each just once, going by its key.
+pub type Label = Name where not label_key(it).is_empty(), "must not be blank"
+
+pub fn label_key(label: Str) -> Text {
+  var visible = Text()
+  for char in label.chars {
+    if not is_ignored(char) { visible.push_char(char) }
+  }
+
+  unicode.name_key(unicode.words(visible).join(" "))
+}
+
+// The invisible characters that come along when text is pasted.
+fn is_ignored(char: Char) -> Bool {
+  Int(char) is 0xAD | 0x200B..=0x200F | 0x202A..=0x202E | 0x2060 | 0xFEFF
+}
+
+// Older releases stored a label's `unicode.name_key`, and those rows stay as they are. Where that
+// isn't its `label_key`, a unique index misses a match, so compare the labels themselves. This
+// regular expression finds such keys, by the characters that no `label_key` has.
+pub const outdated_key: Text = "  |[{chars_in_no_key()}]"
+
+fn chars_in_no_key() -> Text {
+  var found = Text()
+  for code in u32(0)..0x10000 {
+    char = Char.of(code) else continue
+    if is_ignored(char) or (char.is_space() and char != ' ') { found.push_char(char) }
+  }
+
+  found
+}
+
 pub type Remark = Text where it.char_count() <= 2000, "must have at most 2000 characters"
 
 // Reads a list's `after` and `limit` from the query string.

@@ -88,3 +88,37 @@ test "however it's typed, a policy takes each reference and each address just on
     }
   })
 }
+
+test "just the listed characters are ignored, or taken as a space" {
+  for code in u32(0)..0x110000 {
+    char = Char.of(code) else continue
+    (text, key) = ("{char}", label_key("1{char}2"))
+    expect (key == "12") == invisible.contains(text)
+    expect (key == "1 2") == white_space.contains(text)
+  }
+}
+
+test "a stored reference is found whichever of those characters its older key has" with scenarios {
+  with_server(() => {
+    (home, _) = (add_home(add_person("ann"), "HO-1"), define("Gale", ["N1"], 1, 2))
+    _ = home.report(1, "roof", 500_000)
+    for at, char in (invisible + white_space).char_list() {
+      home.store_old_payment("check {char}{at}")
+      expect home.pay(1, "check {at}").text_at("code") == "already_recorded"
+    }
+  })
+}
+
+test "an accent is the same whether it's typed with its letter or after an ignored character" {
+  expect label_key("Cafe\u{200b}\u{301}") == label_key("caf\u{e9}")
+}
+
+test "a policy's number and an event's name keep their spacing" with scenarios {
+  with_server(() => {
+    ann = add_person("ann")
+    for name in ["No 1", "No  1", "No\u{a0}1", "No 1\u{200b}"] {
+      expect scenes.post_policy(scenes.admin(), name, ann.id).status() == 201
+      expect scenes.admin().post("/events", scenes.event_json(name, ["N1"], 1, 2)).status() == 201
+    }
+  })
+}

@@ -2,7 +2,6 @@
 import error
 import json { Json }
 import sql { Row }
-import unicode
 import server/db { Page, Tx }
 import server/http { Created }
 import server/row
@@ -11,7 +10,7 @@ import server/verbs { Verbs }
 import ./access { Payments, User }
 import ./books { Cause }
 import ./claim_file { Cents }
-import ./fields { Name, Paging }
+import ./fields { Label, Paging, label_key, outdated_key }
 import ./locks
 
 pub fn add_routes(edit router: http.Router<Text>) {
@@ -23,7 +22,7 @@ pub fn add_routes(edit router: http.Router<Text>) {
 type Amount = Cents where it > 0
 
 // The reference is the payment's own, such as a check's number.
-data NewPayment is Json { amount_cents: Amount, reference: Name }
+data NewPayment is Json { amount_cents: Amount, reference: Label }
 
 data Payment is Json, Row {
   id: Id<Payments>,
@@ -37,13 +36,15 @@ data Payment is Json, Row {
 fn record_payment(user: User, edit tx: Tx, id: Int, new: NewPayment) -> Created<Payment> {
   policy = locks.lock_policy(edit tx, user, id)
   owed = row.required(tx.find<books.Policy>(books.with_totals(user), policy.id)).balance_cents()
+  (payments, key) = (access.payments(user).under_parent(policy.id), label_key(new.reference))
+  older = tx.all<Text>("select reference from {payments} where reference_key ~ {outdated_key}")
+  if older.any(reference => label_key(reference) == key) { fail already_recorded() }
   payment = tx.execute_one<Payment>("""
-    insert into {access.payments(user).under_parent(policy.id)}
-      (amount_cents, reference, reference_key, recorded_by)
-    values ({new.amount_cents}, {new.reference}, {unicode.name_key(new.reference)}, {user.id})
+    insert into {payments} (amount_cents, reference, reference_key, recorded_by)
+    values ({new.amount_cents}, {new.reference}, {key}, {user.id})
     on conflict (policy_id, reference_key) do nothing returning *
     """)
-    else fail error.conflict("That payment is already recorded.", code: "already_recorded")
+    else fail already_recorded()
 
   // This comes second, so that a payment that's sent twice is told that it's been recorded.
   if new.amount_cents > owed {
@@ -51,6 +52,10 @@ fn record_payment(user: User, edit tx: Tx, id: Int, new: NewPayment) -> Created<
   }
 
   Created(payment)
+}
+
+fn already_recorded() -> error.Error {
+  error.conflict("That payment is already recorded.", code: "already_recorded")
 }
 
 data PaymentFilter is http.Query { policy_id: Int? }

@@ -243,7 +243,8 @@ test "two payments at once can't both take the balance" {
 test "one check that's sent twice at once, spaced differently, is recorded once" {
   with_server(() => {
     (home, references) = (struck_twice(), ["check 1", "check\u{a0}1"])
-    statuses = simulate(only: [], () => tasks.map_index(2, i => home.pay(1, references[i]).status()))
+    statuses =
+      simulate(only: [], () => tasks.map_index(2, i => home.pay(1, references[i]).status()))
     expect statuses.sorted() == [201, 409]
   })
 }

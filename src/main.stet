@@ -9,7 +9,8 @@
 // - A claim stays a settled repeat of one that's withdrawn, so that neither is paid and nobody is
 //   told. `assessment.assess` is proved to flag it, and the database refuses such a commit.
 // - A payment is rewritten, recorded twice or larger than what's owed, or a payable amount changes
-//   with no adjustment. The constraints and rules in database.stet refuse those.
+//   with no adjustment. The constraints and rules in database.stet refuse those. References are
+//   compared by `fields.label_key`, and fields.tests tries the ways to type one.
 // - A regrouping is half done, or misses a claim that's recorded meanwhile. It's one transaction,
 //   and books.stet can only be called with a lock from locks.stet.
 // - A split leaves out a claim that's filed under its event. regroupings.stet is proved to refuse

@@ -13,9 +13,9 @@ import ./access { Manager, Policies, Properties, Role, User }
 import ./books
 import ./claim_file { Cents }
 import ./deductible { Settlement }
-import ./fields { Name, Paging }
+import ./fields { Label, Name, Paging, label_key, outdated_key }
 import ./footprint { Area }
-import ./locks
+import ./locks { LockedPolicy }
 
 pub fn add_routes(edit router: http.Router<Text>) {
   router.change("POST /policies", add_policy)
@@ -115,11 +115,11 @@ fn show_policy(user: User, edit tx: Tx, id: Int) -> PolicyInFull {
   }
 }
 
-data Place is Json, Row { address: Name, area: Area }
+data NewPlace is Json { address: Label, area: Area }
 data Property is Json, Row { id: Id<Properties>, policy_id: Int, address: Text, area: Text }
 
 // One house can't be on a policy twice, or its repeated reports wouldn't be compared.
-fn add_property(user: User, edit tx: Tx, id: Int, new: Place) -> Created<Property> {
+fn add_property(user: User, edit tx: Tx, id: Int, new: NewPlace) -> Created<Property> {
   policy = locks.lock_policy(edit tx, user, id)
   properties = access.properties(user)
   count =
@@ -131,13 +131,17 @@ fn add_property(user: User, edit tx: Tx, id: Int, new: Place) -> Created<Propert
     )
   }
 
+  check_older_addresses(edit tx, policy, new.address)
   added = tx.execute_one<Property>("""
     insert into {properties.under_parent(policy.id)} (address, address_key, area)
-    values ({new.address}, {unicode.name_key(new.address)}, {new.area})
+    values ({new.address}, {label_key(new.address)}, {new.area})
     on conflict (policy_id, address_key) do nothing returning *
     """)
   Created(added else fail address_taken())
 }
+
+// An address that an older release stored may not be a Label, or may match another's.
+data Place is Json, Row { address: Name, area: Area }
 
 fn correct_property(
   user: User,
@@ -150,16 +154,36 @@ fn correct_property(
   properties = access.properties(user).under_parent(policy.id)
   current = error.found(tx.one<Place>("select * from {properties} where id = {property_id}"))
   place = patch.applied_to(current)
+  var changes: sql.Assign<Properties> = "area = {place.area}"
+  if place.address != current.address {
+    address = error.check_field("address", Label.of(place.address), "must not be blank")
+    check_older_addresses(edit tx, policy, address, other_than: property_id)
+    changes.add("address = {address}, address_key = {label_key(address)}")
+  }
+
   corrected = tx.execute_one<Property>("""
-    update {properties} set address = {place.address},
-      address_key = {unicode.name_key(place.address)}, area = {place.area}
-    where id = {property_id} returning *
+    update {properties} set {changes} where id = {property_id} returning *
     """) catch error.Error { cause: :duplicate(_), .. } {
     fail address_taken()
   }
 
   books.reassess(edit tx, policy, :property_corrected)
   row.required(corrected)
+}
+
+// The table's unique index compares an address with the rest.
+fn check_older_addresses(
+  edit tx: Tx,
+  policy: LockedPolicy,
+  address: Label,
+  other_than: Int? = none,
+) {
+  older = tx.all<Text>("""
+    select address from {access.properties(policy.user).under_parent(policy.id)}
+    where address_key ~ {outdated_key} and id is distinct from {other_than}
+    """)
+  key = label_key(address)
+  if older.any(stored => label_key(stored) == key) { fail address_taken() }
 }
 
 fn address_taken() -> error.Error {
