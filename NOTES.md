@@ -21,7 +21,7 @@ SPEC.md is a short brief. Each of these was decided as it says here, and the own
 7. An adjuster sees and changes only their own policies, and only a catastrophe manager changes events.
 8. A split never leaves a claim that had an event to fit, and isn't withdrawn, with none.
 9. A split never takes a claim that's filed under the storm, and isn't withdrawn, out of all its parts.
-10. A split that's otherwise valid, and whose parts cover the claims in rule 9, is accepted, though it may be told to retry.
+10. A split that's otherwise valid, and whose parts cover the claims in rule 9, is accepted, or told to retry because the line of regroupings is full.
 11. A regrouping never keeps anyone from reading, or the admin from revoking a token. Once revoking or replacing a token has succeeded, the old one starts no more requests.
 12. A claim that isn't withdrawn is never shown as a settled repeat of one that is.
 

@@ -49,6 +49,18 @@ pub check LockedEvents { pub readonly manager: Manager }
 const places_in_line = 4
 
 pub fn lock_events(edit tx: Tx, manager: Manager) -> LockedEvents {
+  // Unless the database fails, a regrouping is only turned away if all four places are taken, and
+  // is then told to retry.
+  claim if fails problem {
+    Tx.one<Bool> failed problem
+      or Tx.one<Bool> returned none
+      or (problem.status == 503
+        and problem.code == "regrouping_in_progress"
+        and every place in 1..=4 { try_take_place(_, place) returned false })
+  }
+
+  claim never panics except ["deep recursion"]  // The recursion is in server/db.
+
   take_place_in_line(edit tx)
   tx.execute("select pg_advisory_xact_lock({events_lock})")
   LockedEvents { manager }
@@ -56,9 +68,14 @@ pub fn lock_events(edit tx: Tx, manager: Manager) -> LockedEvents {
 
 fn take_place_in_line(edit tx: Tx) {
   for place in 1..=places_in_line {
-    is_free = tx.one<Bool>("select pg_try_advisory_xact_lock({events_lock + place})")
-    if row.required(is_free) { return }
+    if try_take_place(edit tx, place) { return }
   }
 
   fail regrouping_in_progress()
+}
+
+fn try_take_place(edit tx: Tx, place: Int) -> Bool {
+  claim if succeeds { Tx.one<Bool> returned some(result) }
+
+  row.required(tx.one<Bool>("select pg_try_advisory_xact_lock({events_lock + place})"))
 }

@@ -4,8 +4,8 @@ import tasks
 import server/scenarios { Reply, TestClient, wait }
 import server/test_db
 import ./scenes {
-  Home, add_home, add_person, admin, define, event_json, february, merge, post_policy, with_server,
-  with_server_after,
+  Home, add_home, add_person, admin, define, event_json, february, merge, post_policy, split,
+  with_server, with_server_after,
 }
 
 with scenarios
@@ -171,6 +171,39 @@ test "reads go on while many regroupings are asked for, and three of those wait 
 
     expect statuses.sorted() == List.filled(3, 201) + List.filled(crowd - 3, 503)
     expect admin().post("/events", event_json("Ice", ["S9"], 1, 1)).status() == 201
+  })
+}
+
+fn halves() -> List<Text> {
+  [event_json("Gale", ["N1"], 1, 3), event_json("Hail", ["N1"], 4, 6)]
+}
+
+test "a manager whose id is over 1000 can split an event while nothing else is running" {
+  with_server_after(["select setval('account_id_seq', 1000)"], () => {
+    (mia, week) = (add_person("mia", "manager"), define("Week", ["N1"], 1, 6))
+    expect mia.id > 1000 and split(week, halves(), by: mia.client).status() == 201
+  })
+}
+
+test "a valid split is told to retry just if every place in the line is taken" {
+  free_place = each(0..=4)  // No place is numbered 0.
+  with_server(() => {
+    week = define("Week", ["N1"], 1, 6)
+    reply = with db.Pool = db.new_pool(), db.Db = patient_database() {
+      db.transaction_no_retry(tx => {
+        _ = tx.execute_and_count("""
+          select pg_advisory_xact_lock({events_lock}::bigint + place)
+          from generate_series(1, 4) place where place <> {free_place}
+          """)
+        split(week, halves())
+      })
+    }
+
+    if free_place == 0 {
+      expect reply.status() == 503 and reply.text_at("code") == "regrouping_in_progress"
+    } else {
+      expect reply.status() == 201
+    }
   })
 }
 

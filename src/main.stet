@@ -15,6 +15,8 @@
 //   and books.stet can only be called with a lock from locks.stet.
 // - A split leaves out a claim that's filed under its event. regroupings.stet is proved to refuse
 //   that, for the claims that its query finds.
+// - A valid split is turned away. Before its event is read, that's proved to happen only if the
+//   line of regroupings in locks.stet is full, or the database fails.
 // - A regrouping keeps people from reading, or a token from being revoked. locks.stet lets only a
 //   few requests wait for one, and locks.tests tries each route during a merge.
 // - An adjuster reaches another's policy. A statement can only name a table through access.stet,

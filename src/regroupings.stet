@@ -194,8 +194,13 @@ fn split(manager: Manager, edit tx: Tx, id: Int, wanted: Split) -> Done {
   }
 
   // Such a split is never turned away before that, unless the line is full or the database fails.
+  // `lock_events` claims that it only fails for those reasons.
   claim locks.lock_events called
-  claim after locks.lock_events(_, _) returned _ { events.current_footprint(_, _, id) called }
+  claim every locks.lock_events(_, _) failed problem { fails problem }
+  claim after locks.lock_events(_, _) returned _ {
+    events.current_footprint(_, _, id) called and Tx.find<events.Summary> called
+  }
+
   claim not are_inside_event(wanted.parts, id) or losses_filed_under(_, _, id) called
   claim not cover_its_claims(wanted.parts, id) or regroup called
   claim if succeeds { regroup returned result }
