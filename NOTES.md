@@ -1,15 +1,7 @@
 # Notes
 
 ## Open questions about the spec
-SPEC.md is a short brief. Each of these was decided as it says here, and the owner may want otherwise.
-- **May an adjuster tell how busy the others are?** Today they can. Ids count up across all adjusters, so gaps in their own show how many policies, properties, claims, payments and adjustments were added elsewhere, though not whose or what. Hiding that would change every id, and claims are ordered by theirs.
-- **What is "the same damage"?** Two claims for the same kind of damage to the same property, which are in the same event or have the same loss date. Claims on different policies are never compared.
-- **Does a flagged claim count before someone has looked at it?** No. The later report is held until a person says that it's a repeat or separate damage, since money is easier to pay late than to get back.
-- **Does a waiting claim count?** No. So if it was paid before it began to wait, the policy shows as overpaid until someone chooses.
-- **What about a claim that fits no event?** It's kept, and nothing is payable on it here. It's filed as soon as an event covers it.
-- **Is an overpayment recovered?** The service only shows it, as a negative balance, and sets it against what becomes payable later. It has no way to record money coming back.
-- **What does a merged event cover?** Every area of the originals, from the earliest day to the latest, including any days between them. A claim that only the merged event covers is filed under it, so splitting it back into the originals is refused unless a part covers that claim too.
-- **Are there other terms in a policy?** No. The deductible is a fixed amount, and there is no limit of cover, no policy period and one currency.
+None.
 
 ## Rules that must always hold
 1. A policy bears its deductible at most once per event, exact to the cent, however many claims and properties it has.
@@ -26,6 +18,14 @@ SPEC.md is a short brief. Each of these was decided as it says here, and the own
 12. A claim that isn't withdrawn is never shown as a settled repeat of one that is.
 
 ## Other rules
+- "The same damage" is two claims for the same kind of damage to the same property, which are in the same event or have the same loss date. Claims on different policies are never compared.
+- Of two such reports, the later is held until a person says that it's a repeat or separate damage, since money is easier to pay late than to get back.
+- A waiting claim doesn't count. So if it was paid before it began to wait, the policy shows as overpaid until someone chooses.
+- A claim that fits no event is kept, and nothing is payable on it here. It's filed as soon as an event covers it.
+- An overpayment is only shown, as a negative balance, and set against what becomes payable later. There's no way to record money coming back.
+- A merged event covers every area of the originals, from the earliest day to the latest, including any days between them. A claim that only the merged event covers is filed under it, so the merge can't be undone by a split while that claim lies in no part.
+- A policy's only term is its deductible, a fixed amount. There is no limit of cover, no policy period and one currency.
+- Ids count up across all adjusters, so gaps in their own show how many policies, properties, claims, payments and adjustments were added elsewhere, though not whose or what.
 - A choice of event lapses, and the claim waits again, when a new event covers the claim or the chosen one no longer does, unless just one event is left. Every regrouping makes new events, so that includes redefining one of the claim's events. Correcting its date or its property's area counts too: an event is new if it didn't cover the claim just before. A person can choose again at any time.
 - A flag is lifted when a split or a correction means that the claims no longer look alike. A person's verdict lasts until a person changes it.
 - Withdrawing a claim releases those that were only flagged against it.
