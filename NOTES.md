@@ -35,7 +35,7 @@ None.
 - Correcting a deductible changes it for all of the policy's events. For a renewal on new terms, add a new policy.
 - A loss date can't be in the future, which is judged in the first time zone to reach it. An event's days can.
 - Policy numbers and current events' names are each unique, ignoring case and spaces at either end.
-- Payments and properties that an older release stored stay, even if two match or one's text is blank. A correction that leaves such an address exactly as it is, or sends it back unchanged, is accepted. Any other text is a new address, and is compared with the policy's other properties.
+- Payments and properties that an older release stored stay, even if two match or one's text is blank. A correction may leave out such an address, or send it back unchanged. Any other text is a new address, and is compared with the policy's other properties.
 - A request that has begun isn't stopped when its token is revoked, even a regrouping that's waiting its turn.
 - An adjuster who repeats a write under its Idempotency-Key gets the first reply, even if the policy has since been handed over.
 - A payment can't be reversed, even if it was recorded by mistake.
