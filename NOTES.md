@@ -16,6 +16,9 @@ None.
 10. A split that's otherwise valid, and whose parts cover the claims in rule 9, is accepted, or told to retry because the line of regroupings is full.
 11. A regrouping never keeps anyone from reading, or the admin from revoking a token. Once revoking or replacing a token has succeeded, the old one starts no more requests.
 12. A claim that isn't withdrawn is never shown as a settled repeat of one that is.
+13. If nothing is written in between, a regrouping's counts, changed policies and totals are exactly those of its preview.
+14. A preview changes nothing, and keeps nobody from reading or writing.
+15. No regrouping is saved that exceeds its limits, or files a claim under one of several events without a person's choice.
 
 ## Other rules
 - "The same damage" is two claims for the same kind of damage to the same property, which are in the same event or have the same loss date. Claims on different policies are never compared.
@@ -26,12 +29,17 @@ None.
 - A merged event covers every area of the originals, from the earliest day to the latest, including any days between them. A claim that only the merged event covers is filed under it, so the merge can't be undone by a split while that claim lies in no part.
 - A policy's only term is its deductible, a fixed amount. There is no limit of cover, no policy period and one currency.
 - Ids count up across all adjusters, so gaps in their own show how many policies, properties, claims, payments and adjustments were added elsewhere, though not whose or what.
-- A choice of event lapses, and the claim waits again, when a new event covers the claim or the chosen one no longer does, unless just one event is left. Every regrouping makes new events, so that includes redefining one of the claim's events. Correcting its date or its property's area counts too: an event is new if it didn't cover the claim just before. A person can choose again at any time.
+- A choice of event lapses, and the claim waits again, when a new event covers the claim or the chosen one no longer does, unless just one event is left or the regrouping's `choices` settle it. Every regrouping makes new events, so that includes redefining one of the claim's events. Correcting its date or its property's area counts too: an event is new if it didn't cover the claim just before. A person can choose again at any time.
 - A flag is lifted when a split or a correction means that the claims no longer look alike. A person's verdict lasts until a person changes it.
 - Withdrawing a claim releases those that were only flagged against it.
 - A verdict may name any earlier claim for the same property, whether or not it was flagged, though `repeat_of` can't name a withdrawn one.
 - A policy's first payable amount is an adjustment too. A change that leaves the amount as it was writes none, and that policy isn't in a regrouping's `changed_policies`.
-- A regrouping's result keeps the amounts and the adjuster of that moment.
+- A regrouping's result keeps the amounts and the adjuster of that moment, and its totals go by what had been paid then.
+- A regrouping's `choices` aren't kept as rules. Each becomes the manager's ordinary choice on the claims that it applies to, even a withdrawn one or a confirmed repeat.
+- A name in `choices` has to be one that an event could have, so a blank or overlong one gets 400 and not `unknown_event`. A limit that's null gets 400 too.
+- The limits `waiting` and `flagged` are on the result's counts, so they leave out claims that the regrouping doesn't refile.
+- A regrouping that's over a limit is worked out in full before it's refused. So it holds up writes for as long as any other, and leaves gaps in the ids.
+- A preview reserves nothing, not even a name.
 - Correcting a deductible changes it for all of the policy's events. For a renewal on new terms, add a new policy.
 - A loss date can't be in the future, which is judged in the first time zone to reach it. An event's days can.
 - Policy numbers and current events' names are each unique, ignoring case and spaces at either end.
@@ -39,4 +47,4 @@ None.
 - A request that has begun isn't stopped when its token is revoked, even a regrouping that's waiting its turn.
 - An adjuster who repeats a write under its Idempotency-Key gets the first reply, even if the policy has since been handed over.
 - A payment can't be reversed, even if it was recorded by mistake.
-- Limits: an amount is at most $1 billion. A policy has at most 500 properties and 500 claims, counting withdrawn ones. An event has at most 50,000 areas, and a merge or a split has 2 to 100 events. A name has at most 200 characters, and a description or a reason 2,000. A request is at most 64 KiB, or 4 MiB if it changes events, and a regrouping may take 10 minutes, counting its wait.
+- Limits: an amount is at most $1 billion. A policy has at most 500 properties and 500 claims, counting withdrawn ones. An event has at most 50,000 areas, and a merge or a split has 2 to 100 events. A name has at most 200 characters, and a description or a reason 2,000. A request is at most 64 KiB, or 4 MiB if it's a regrouping or a preview. Those may have 1,000 choices, and take 10 minutes, counting any wait.
