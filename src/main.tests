@@ -58,9 +58,24 @@ fn Week.expect_regrouped(edit self, result: Reply, retired: [Int], added: [Storm
 
   expect json.decode<List<Change>>(result.json_at("changed_policies"))
     == changes.filter(change => change.adjustment_cents != 0)
+  expect scenes.totals(result) == model_totals(changes)
   expect_refiled(result, before, @model)
   for storm in added { expect_stored(storm) }
   @note_adjustments()
+}
+
+fn model_totals(changes: [Change]) -> List<Int> {
+  amounts = changes.map(change => change.adjustment_cents)
+  growths = changes.map(change => {
+    max(change.paid_cents - change.payable_after_cents, 0)
+      - max(change.paid_cents - change.payable_before_cents, 0)
+  })
+
+  [
+    amounts.filter(cents => cents > 0).sum(),
+    -amounts.filter(cents => cents < 0).sum(),
+    growths.filter(cents => cents > 0).sum(),
+  ]
 }
 
 data Move is Json {

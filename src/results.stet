@@ -48,12 +48,54 @@ data ChangedPolicy is Json, Row {
 // How many claims were refiled, and how many of those it left for a person.
 data ClaimCounts is Json, Row { refiled: Int, waiting: Int, flagged: Int }
 
+// None of these is negative.
+pub data Totals { increase_cents: Int = 0, decrease_cents: Int = 0, newly_overpaid_cents: Int = 0 }
+pub Totals is Json
+
+spec fn overpayment(paid_cents: Int, payable_cents: Int) -> Int {
+  if paid_cents > payable_cents { paid_cents - payable_cents } else { 0 }
+}
+
+spec fn growth(before: Int, after: Int) -> Int {
+  if after > before { after - before } else { 0 }
+}
+
+fn totals_of(changes: [ChangedPolicy]) -> Totals {
+  claim result.increase_cents == changes.sum(change => growth(0, change.adjustment_cents))
+  claim result.decrease_cents == changes.sum(change => growth(change.adjustment_cents, 0))
+  claim result.newly_overpaid_cents == changes.sum(change => {
+    growth(
+      overpayment(change.paid_cents, change.payable_before_cents),
+      overpayment(change.paid_cents, change.payable_after_cents),
+    )
+  })
+
+  var totals = Totals {}
+  for change in changes {
+    totals.increase_cents += max(change.adjustment_cents, 0)
+    totals.decrease_cents += max(-change.adjustment_cents, 0)
+
+    // Whatever was paid beyond the old amount was overpaid already.
+    rightly_paid = min(change.paid_cents, change.payable_before_cents)
+    totals.newly_overpaid_cents += max(rightly_paid - change.payable_after_cents, 0)
+  }
+
+  totals
+}
+
+// What a regrouping does to claims and to money.
+pub data Figures { claims: ClaimCounts, changed_policies: List<ChangedPolicy>, totals: Totals }
+pub Figures is Json
+
+fn Figures.new(claims: ClaimCounts, take changed_policies: List<ChangedPolicy>) -> Figures {
+  Figures { claims, totals: totals_of(changed_policies), changed_policies }
+}
+
 pub data Result {
   regrouping: format.Flat<Regrouping>,
   retired_events: List<events.Summary>,
   new_events: List<events.Summary>,
-  claims: ClaimCounts,
-  changed_policies: List<ChangedPolicy>,
+  figures: format.Flat<Figures>,
 }
 
 pub Result is Json
@@ -67,6 +109,16 @@ pub fn show_regrouping(manager: Manager, edit tx: Tx, id: Int) -> Result {
   new_events = tx.all<events.Summary>(
     "select * from {access.events(user)} where defined_in = {id} order by id"
   )
+  Result {
+    regrouping: format.Flat(regrouping),
+    retired_events,
+    new_events,
+    figures: format.Flat(stored_figures(edit tx, manager, id)),
+  }
+}
+
+fn stored_figures(edit tx: Tx, manager: Manager, id: Int) -> Figures {
+  user = manager.user
   claims = row.required(tx.one<ClaimCounts>("""
     select count(*) as refiled, count(*) filter (where status_after = {Status.waiting}) as waiting,
       count(*) filter (where status_after = {Status.flagged}) as flagged
@@ -82,13 +134,7 @@ pub fn show_regrouping(manager: Manager, edit tx: Tx, id: Int) -> Result {
       join {access.accounts(user)} on account.id = adjustment.adjuster_id
     where adjustment.regrouping_id = {id} order by adjustment.policy_id
     """)
-  Result {
-    regrouping: format.Flat(regrouping),
-    retired_events,
-    new_events,
-    claims,
-    changed_policies,
-  }
+  Figures(claims, changed_policies)
 }
 
 data RefilingFilter is http.Query { status: Status? }

@@ -220,3 +220,45 @@ pub fn Home.store_old_payment(self, reference: Str) {
       """)
   }
 }
+
+// Gale, Hail and Wind have the ids 1 to 3. Hail lies between the others, so a merge of those two
+// covers Q's walls as well. Both homes have been paid in full.
+pub data Book { adjuster: Person, manager: Person, p: Home, q: Home, walls: Int }
+
+pub fn three_storms() -> Book {
+  (adjuster, manager) = (add_person("ann"), add_person("mia", "manager"))
+  _ = [define("Gale", ["A"], 1, 2), define("Hail", ["B"], 3, 4), define("Wind", ["A", "B"], 5, 6)]
+  (p, q) = (add_home_like_p(adjuster, "P"), add_home(adjuster, "Q", "B"))
+  walls = q.report(3, "walls", 400_000)
+  expect q.pay(300_000, "first").status() == 201
+  Book { adjuster, manager, p, q, walls }
+}
+
+pub fn add_home_like_p(adjuster: Person, number: Str) -> Home {
+  home = add_home(adjuster, number, "A")
+  _ = [home.report(1, "roof", 500_000), home.report(5, "windows", 300_000)]
+  expect home.pay(600_000, "first").status() == 201
+  home
+}
+
+// The body that merges Gale and Wind. `more` is any other fields, as JSON.
+pub fn big_json(more: Str = "") -> Text { with_fields(`{"event_ids":[1,3],"name":"Big"}`, more) }
+
+pub fn with_fields(object: Str, more: Str) -> Text {
+  if more.is_empty() { return object }
+  if object == `{}` { "\{{more}}" } else { "\{{more},{object[1..]}" }
+}
+
+pub fn Book.merge(self, more: Str = "") -> Reply {
+  @manager.client.post("/events/merge", big_json(more))
+}
+
+pub fn Book.correct_walls(self, amount_cents: Int) {
+  body = json.object().put("amount_cents", amount_cents).finish()
+  expect @q.adjuster.patch("/claims/{@walls}", body).status() == 200
+}
+
+// A result's increase, its decrease and what it newly overpays.
+pub fn totals(result: Reply) -> List<Int> {
+  ["increase", "decrease", "newly_overpaid"].map(name => result.int_at("totals.{name}_cents"))
+}
