@@ -52,3 +52,11 @@ test "a claim that was filed goes back to waiting when a second event covers it"
     expect show_claim(id).json_at("candidates") == "[{gale},{hail}]"
   })
 }
+
+test "a bad definition is told which field is at fault" {
+  with_server(() => {
+    expect admin().post("/events", event_json("A", ["N1"], 2, 1)).body
+      == `{"error":"can't end before it begins"}`
+    expect admin().post("/events", event_json(" ", ["N1"], 1, 2)).text_at("field") == "name"
+  })
+}

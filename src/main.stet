@@ -13,6 +13,8 @@
 //   compared by `fields.label_key`, and fields.tests tries the ways to type one.
 // - A regrouping is half done, or misses a claim that's recorded meanwhile. It's one transaction,
 //   and books.stet can only be called with a lock from locks.stet.
+// - A regrouping is saved though it exceeds its limits. `regroupings.regroup` is proved to fail
+//   then, going by the rows that its result is read from.
 // - A split leaves out a claim that's filed under its event. regroupings.stet is proved to refuse
 //   that, for the claims that its query finds.
 // - A valid split is turned away. Before its event is read, that's proved to happen only if the

@@ -1,6 +1,7 @@
 // The routes that change events. Each is a regrouping: in one transaction, it replaces some events
 // with others, and reassesses every policy that has a claim in any of them.
 import error
+import format
 import json { Json }
 import sql { Row }
 import time { Date }
@@ -10,6 +11,7 @@ import server/row
 import server/verbs { Verbs }
 import ./access { Manager }
 import ./books
+import ./caps { Caps }
 import ./events { Definition }
 import ./fields { Name, Remark }
 import ./footprint { Area, Day, Footprint }
@@ -34,7 +36,16 @@ fn reply(manager: Manager, edit tx: Tx, id: Int) -> Created<results.Result>? {
   Created(results.show_regrouping(manager, edit tx, id))
 }
 
-data Plan { kind: Kind, reason: Text = "", retired: List<Int> = [], added: List<Definition> = [] }
+// What the body of any regrouping may add.
+data Terms is Json { at_most: Caps = Caps {} }
+
+data Plan {
+  kind: Kind,
+  reason: Text = "",
+  retired: List<Int> = [],
+  added: List<Definition> = [],
+  terms: Terms,
+}
 
 spec fn is_added(new: Definition, regrouping_id: Int) -> Bool {
   any events.add(_, _, added, added_in) returned _ {
@@ -56,6 +67,17 @@ fn regroup(edit tx: Tx, locked: LockedEvents, plan: Plan) -> Done {
 
   claim if succeeds { books.reassess_regrouped(_, _, result.reply) returned _ }
 
+  // It only succeeds, and so is only saved, if its result is within any limits that were set.
+  claim if succeeds and plan.terms.at_most != (Caps {}) {
+    any results.stored_figures(_, _, asked) returned figures {
+      asked == result.reply and caps.are_within(figures.claims, figures.totals, plan.terms.at_most)
+    }
+  }
+
+  claim before results.stored_figures(_, _, asked) {
+    books.reassess_regrouped(_, _, asked) returned _
+  }
+
   id = row.required(tx.execute_one<Int>("""
     insert into {access.regroupings(locked.manager)} (kind, reason, made_by)
     values ({plan.kind}, {plan.reason}, {locked.manager.user.id}) returning id
@@ -65,6 +87,11 @@ fn regroup(edit tx: Tx, locked: LockedEvents, plan: Plan) -> Done {
   for event_id in plan.retired { events.retire(edit tx, locked, event_id, id) }
   for new in plan.added { events.add(edit tx, locked, new, id) }
   books.reassess_regrouped(edit tx, locked, id)
+  if plan.terms.at_most != (Caps {}) {
+    figures = results.stored_figures(edit tx, locked.manager, id)
+    plan.terms.at_most.enforce(figures.claims, figures.totals)
+  }
+
   http.Noted { note: (), reply: id }
 }
 
@@ -89,15 +116,26 @@ fn NewEvent.definition(self) -> Definition {
   }
 }
 
-fn define(manager: Manager, edit tx: Tx, new: NewEvent) -> Done {
+data Addition is Json { event: format.Flat<NewEvent>, terms: format.Flat<Terms> }
+
+fn define(manager: Manager, edit tx: Tx, wanted: Addition) -> Done {
   locked = locks.lock_events(edit tx, manager)
-  regroup(edit tx, locked, Plan { kind: :define, added: [new.definition()] })
+  regroup(edit tx, locked, Plan {
+    kind: :define,
+    added: [wanted.event.value.definition()],
+    terms: wanted.terms.value,
+  })
 }
 
 type EventIds = List<Int>
   where 2 <= it.size <= 100 and Set.of(it).size == it.size, "must be 2 to 100 different ids"
 
-data Merge is Json { event_ids: EventIds, name: Name, reason: Remark = "" }
+data Merge is Json {
+  event_ids: EventIds,
+  name: Name,
+  reason: Remark = "",
+  terms: format.Flat<Terms>,
+}
 
 // Of the events that have been read, it has every area and no other, the first day and the last.
 spec fn spans_those_read(merged: Footprint) -> Bool {
@@ -152,11 +190,12 @@ fn merge(manager: Manager, edit tx: Tx, wanted: Merge) -> Done {
     reason: wanted.reason,
     retired: wanted.event_ids,
     added: [added],
+    terms: wanted.terms.value,
   })
 }
 
 type Parts = List<NewEvent> where 2 <= it.size <= 100
-data Split is Json { parts: Parts, reason: Remark = "" }
+data Split is Json { parts: Parts, reason: Remark = "", terms: format.Flat<Terms> }
 
 data Struck is Row { claim_id: Int, area: Text, loss_date: Date }
 
@@ -230,6 +269,7 @@ fn split(manager: Manager, edit tx: Tx, id: Int, wanted: Split) -> Done {
     reason: wanted.reason,
     retired: [id],
     added: parts,
+    terms: wanted.terms.value,
   })
 }
 
@@ -244,7 +284,7 @@ fn losses_filed_under(edit tx: Tx, locked: LockedEvents, event_id: Int) -> List<
     """)
 }
 
-data Redefinition is Json { event: NewEvent, reason: Remark = "" }
+data Redefinition is Json { event: NewEvent, reason: Remark = "", terms: format.Flat<Terms> }
 
 // For a storm that turns out to have been larger or smaller than was thought.
 fn redefine(manager: Manager, edit tx: Tx, id: Int, wanted: Redefinition) -> Done {
@@ -255,14 +295,20 @@ fn redefine(manager: Manager, edit tx: Tx, id: Int, wanted: Redefinition) -> Don
     reason: wanted.reason,
     retired: [id],
     added: [wanted.event.definition()],
+    terms: wanted.terms.value,
   })
 }
 
-data Withdrawal is Json { reason: Remark = "" }
+data Withdrawal is Json { reason: Remark = "", terms: format.Flat<Terms> }
 
 // For an event that was defined by mistake.
 fn withdraw(manager: Manager, edit tx: Tx, id: Int, wanted: Withdrawal) -> Done {
   locked = locks.lock_events(edit tx, manager)
   _ = events.current_footprint(edit tx, locked, id)
-  regroup(edit tx, locked, Plan { kind: :withdraw, reason: wanted.reason, retired: [id] })
+  regroup(edit tx, locked, Plan {
+    kind: :withdraw,
+    reason: wanted.reason,
+    retired: [id],
+    terms: wanted.terms.value,
+  })
 }

@@ -1,6 +1,6 @@
 import server/scenarios { Reply }
 import ./scenes {
-  Home, add_home, add_person, admin, event_json, show_claim, status_of, with_server,
+  Home, add_home, add_person, admin, all_records, event_json, show_claim, status_of, with_server,
 }
 
 with scenarios
@@ -194,11 +194,6 @@ fn split_around_hail(event_id: Int, resumes: Int = 5) -> Reply {
     event_json("Early", ["N1"], 1, 2),
     event_json("Late", ["N1"], resumes, 6),
   ])
-}
-
-fn all_records() -> List<Text> {
-  paths = ["/events?with_retired=true", "/regroupings", "/claims", "/adjustments", "/policies/1"]
-  paths.map(path => admin().get(path).body)
 }
 
 fn expect_left_out(claim_id: Int, split: fn() -> Reply) {

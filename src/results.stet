@@ -46,7 +46,9 @@ data ChangedPolicy is Json, Row {
 }
 
 // How many claims were refiled, and how many of those it left for a person.
-data ClaimCounts is Json, Row { refiled: Int, waiting: Int, flagged: Int }
+pub data ClaimCounts { refiled: Int, waiting: Int, flagged: Int }
+pub ClaimCounts is Json
+pub ClaimCounts is Row
 
 // None of these is negative.
 pub data Totals { increase_cents: Int = 0, decrease_cents: Int = 0, newly_overpaid_cents: Int = 0 }
@@ -117,7 +119,7 @@ pub fn show_regrouping(manager: Manager, edit tx: Tx, id: Int) -> Result {
   }
 }
 
-fn stored_figures(edit tx: Tx, manager: Manager, id: Int) -> Figures {
+pub fn stored_figures(edit tx: Tx, manager: Manager, id: Int) -> Figures {
   user = manager.user
   claims = row.required(tx.one<ClaimCounts>("""
     select count(*) as refiled, count(*) filter (where status_after = {Status.waiting}) as waiting,

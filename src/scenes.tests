@@ -262,3 +262,20 @@ pub fn Book.correct_walls(self, amount_cents: Int) {
 pub fn totals(result: Reply) -> List<Int> {
   ["increase", "decrease", "newly_overpaid"].map(name => result.int_at("totals.{name}_cents"))
 }
+
+pub fn all_records() -> List<Text> {
+  paths = ["/events?with_retired=true", "/regroupings", "/claims", "/adjustments", "/policies/1"]
+  paths.map(path => admin().get(path).body)
+}
+
+// The path and the body of each kind of regrouping of `three_storms`. Each lowers what's payable.
+pub fn regrouping_bodies() -> List<(Text, Text)> {
+  (first, second) = (event_json("Sleet", ["B"], 3, 3), event_json("Ice", ["B"], 3, 4))
+  [
+    ("/events", first),
+    ("/events/merge", big_json()),
+    ("/events/2/split", "\{\"parts\":[{first},{second}]}"),
+    ("/events/1/redefine", "\{\"event\":{second}}"),
+    ("/events/2/withdraw", `{}`),
+  ]
+}
