@@ -74,8 +74,10 @@ fn set_up_regroupings(name: Str) -> Customer {
   halves = split(week, parts, by: manager)
   (early, late) = (halves.int_at("new_events.0.id"), halves.int_at("new_events.1.id"))
   moved = redefine(early, event_json("{name} squall", [area], 1, 2), by: manager)
+  choices = scenes.choosing([scenes.choice_json(["{name} gale", "{name} hail"], "{name} gale")])
   for id in [late, moved.int_at("new_events.0.id")] {
-    expect manager.post("/events/{id}/withdraw", `{}`).status() == 201
+    body = scenes.with_fields(`{"at_most":{"waiting":9}}`, choices)
+    expect manager.post("/events/{id}/withdraw", body).status() == 201
   }
 
   for word in ["snow", "sleet"] { _ = define_spare(manager, "{name} {word}", area) }

@@ -3,7 +3,7 @@
 import ./claim_file { Cents, Claim }
 import ./deductible { Settlement, is_settled }
 import ./duplicates { has_outlived, may_repeat }
-import ./filing { Event }
+import ./filing { Choices, Event, Filing }
 
 pub data Assessment { claims: List<Claim>, settlements: List<Settlement> }
 
@@ -12,7 +12,15 @@ spec fn fits(report: Claim, event: Event) -> Bool {
     and event.footprint.first_day <= report.loss.loss_date <= event.footprint.last_day
 }
 
-spec fn is_refiled(before: Claim, after: Claim, events: [Event]) -> Bool {
+// Its candidates have just changed to those of one of the choices, and it's filed as that says.
+spec fn follows_choice(before: Filing, after: Filing, choices: Choices) -> Bool {
+  after.candidates != before.candidates
+    and choices.get(after.candidates) is some(choice)
+    and after.event_id == choice.event_id
+    and after.chosen_by == choice.chosen_by
+}
+
+spec fn is_refiled(before: Claim, after: Claim, events: [Event], choices: Choices) -> Bool {
   // What people reported and said of it is kept.
   after.id == before.id
     and after.loss == before.loss
@@ -28,15 +36,21 @@ spec fn is_refiled(before: Claim, after: Claim, events: [Event]) -> Bool {
     and after.filing.candidates.size == events.count(event => fits(before, event))
     // If just one fits, it's filed.
     and (if events.count(event => fits(before, event)) == 1 { after.filing.event_id is not none })
-    // If several do, it waits, unless a person had chosen that event from among them all.
+    // If several do, it waits, unless a person chose that event from among them all, now or before.
     and (if events.count(event => fits(before, event)) > 1 and after.filing.event_id is not none {
-      before.filing.chosen_by is not none
-        and after.filing.chosen_by == before.filing.chosen_by
-        and after.filing.event_id == before.filing.event_id
-        and every event in events {
-          if fits(before, event) { before.filing.candidates.has(event.id) }
-        }
+      follows_choice(before.filing, after.filing, choices)
+        or (before.filing.chosen_by is not none
+          and after.filing.chosen_by == before.filing.chosen_by
+          and after.filing.event_id == before.filing.event_id
+          and every event in events {
+            if fits(before, event) { before.filing.candidates.has(event.id) }
+          })
     })
+    // It isn't left waiting if its candidates have just changed to those of a choice.
+    and (if after.filing.candidates != before.filing.candidates
+        and choices.has(after.filing.candidates) {
+          after.filing.event_id is not none
+        })
     // It stays where a person filed it, while that event fits and no new one does.
     and (if before.filing.chosen_by is not none
         and (any event in events { fits(before, event) and before.filing.event_id == event.id })
@@ -47,10 +61,15 @@ spec fn is_refiled(before: Claim, after: Claim, events: [Event]) -> Bool {
         })
 }
 
-// `events` has to have every current event that covers one of the claims.
-pub fn assess(policy_deductible: Cents, claims: [Claim], events: [Event]) -> Assessment {
+// `events` has to have every current event that covers one of the claims, in order of id.
+pub fn assess(
+  policy_deductible: Cents,
+  claims: [Claim],
+  events: [Event],
+  choices: Choices = Map(),
+) -> Assessment {
   claim result.claims.size == claims.size
-  claim every i in 0..claims.size { is_refiled(claims[i], result.claims[i], events) }
+  claim every i in 0..claims.size { is_refiled(claims[i], result.claims[i], events, choices) }
   claim is_settled(result.settlements, policy_deductible, result.claims)
 
   // The same damage isn't counted twice.
@@ -92,15 +111,15 @@ pub fn assess(policy_deductible: Cents, claims: [Claim], events: [Event]) -> Ass
       or any earlier in result.claims { may_repeat(later, earlier) }
   }
 
-  filed = claims.map(report => refile(report, events))
+  filed = claims.map(report => refile(report, events, choices))
   flagged = filed.map(report => duplicates.flagged(report, filed))
   settlements = deductible.settle(policy_deductible, flagged)
   Assessment { claims: flagged, settlements }
 }
 
-fn refile(report: Claim, events: [Event]) -> Claim {
-  claim is_refiled(report, result, events)
+fn refile(report: Claim, events: [Event], choices: Choices) -> Claim {
+  claim is_refiled(report, result, events, choices)
 
   candidates = filing.events_covering(events, report.loss.area, report.loss.loss_date)
-  Claim { ..report, filing: report.filing.refiled(candidates) }
+  Claim { ..report, filing: report.filing.regrouped(candidates, choices) }
 }

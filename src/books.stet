@@ -8,7 +8,7 @@ import ./assessment
 import ./claim_file { Cents, Claim, Status }
 import ./deductible { Settlement }
 import ./events
-import ./filing { Filing }
+import ./filing { Choices, Filing }
 import ./locks { LockedEvents, LockedPolicy }
 
 pub type Cause =
@@ -50,10 +50,11 @@ data Origin is Row { cause: Cause, claim_id: Int? = none, regrouping_id: Int? = 
 // Call this after any change to a policy's claims, properties or deductible.
 pub fn reassess(edit tx: Tx, policy: LockedPolicy, cause: Cause, claim_id: Int? = none) {
   // A batch writes to whole tables, so it's given just the policy that the caller has locked.
-  claim before reassess_batch(_, user, ids, _) { user == policy.user and ids == [policy.id] }
+  claim before reassess_batch(_, user, ids, _, _) { user == policy.user and ids == [policy.id] }
+  claim before reassess_batch(_, _, _, _, choices) { choices.is_empty() }
   claim if succeeds { reassess_batch returned _ }
 
-  reassess_batch(edit tx, policy.user, [policy.id], Origin { cause, claim_id })
+  reassess_batch(edit tx, policy.user, [policy.id], Origin { cause, claim_id }, Choices())
 }
 
 data Workload is Row { policy_id: Int, claims: Int }
@@ -62,7 +63,7 @@ data Workload is Row { policy_id: Int, claims: Int }
 const batch_claims = 2000
 
 // Reassesses each policy that has a claim within an event that the regrouping defined or retired.
-pub fn reassess_regrouped(edit tx: Tx, locked: LockedEvents, regrouping_id: Int) {
+pub fn reassess_regrouped(edit tx: Tx, locked: LockedEvents, regrouping_id: Int, choices: Choices) {
   // No policy that was found is skipped, however the batches fall.
   claim if succeeds {
     any affected_by(_, _, asked) returned affected {
@@ -70,6 +71,8 @@ pub fn reassess_regrouped(edit tx: Tx, locked: LockedEvents, regrouping_id: Int)
         and every workload in affected { is_reassessed(workload.policy_id, regrouping_id) }
     }
   }
+
+  claim before reassess_batch(_, _, _, _, given) { identical(given, choices) }
 
   user = locked.manager.user
   affected = affected_by(edit tx, user, regrouping_id)
@@ -84,7 +87,7 @@ pub fn reassess_regrouped(edit tx: Tx, locked: LockedEvents, regrouping_id: Int)
     batch.push(workload.policy_id)
     claims += workload.claims
     if claims >= batch_claims or at == affected.size - 1 {
-      reassess_batch(edit tx, user, batch, Origin { cause: :regrouping, regrouping_id })
+      reassess_batch(edit tx, user, batch, Origin { cause: :regrouping, regrouping_id }, choices)
       batch.clear()
       claims = 0
     }
@@ -92,7 +95,7 @@ pub fn reassess_regrouped(edit tx: Tx, locked: LockedEvents, regrouping_id: Int)
 }
 
 spec fn is_reassessed(policy_id: Int, regrouping_id: Int) -> Bool {
-  any reassess_batch(_, _, ids, origin) returned _ {
+  any reassess_batch(_, _, ids, origin, _) returned _ {
     ids.has(policy_id) and origin.regrouping_id == regrouping_id
   }
 }
@@ -223,7 +226,7 @@ fn Entries.add_settlements(edit self, policy: Policy, settlements: [Settlement])
   })
 }
 
-fn reassess_batch(edit tx: Tx, user: User, ids: [Int], origin: Origin) {
+fn reassess_batch(edit tx: Tx, user: User, ids: [Int], origin: Origin, choices: Choices) {
   policies =
     tx.all<Policy>("select * from {with_totals(user)} totaled where id = any({ids}) order by id")
   stored = tx.all<StoredClaim>("""
@@ -237,7 +240,8 @@ fn reassess_batch(edit tx: Tx, user: User, ids: [Int], origin: Origin) {
   var entries = Entries { origin, made_by: user.id }
   for policy in policies {
     rows = by_policy.get(policy.id) else continue  // With no claims, it has nothing to settle.
-    assessed = assessment.assess(policy.deductible_cents, rows.map(row => row.report), current)
+    assessed =
+      assessment.assess(policy.deductible_cents, rows.map(row => row.report), current, choices)
     for at, row in rows { entries.add_claim(row, assessed.claims[at]) }
     entries.add_settlements(policy, assessed.settlements)
   }

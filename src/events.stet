@@ -57,6 +57,15 @@ pub fn current_in(edit tx: Tx, user: User, areas: Set<Text>) -> List<Event> {
     """)
 }
 
+pub data Named { id: Int, name: Text, name_key: Text }
+pub Named is Row
+
+pub fn current_names(edit tx: Tx, user: User) -> List<Named> {
+  tx.all<Named>(
+    "select id, name, name_key from {access.events(user)} where retired_in is null order by id"
+  )
+}
+
 pub data Definition { name: Text, footprint: Footprint }
 data EventArea is Row { event_id: Int, area: Text }
 

@@ -14,6 +14,12 @@ pub data Filing {
 
 pub Filing is Row
 
+pub data Choice { event_id: Int, chosen_by: Int }
+
+// What a manager chose along with a regrouping. Each key is the ids that a choice is between, from
+// the lowest up.
+pub type Choices = Map<List<Int>, Choice>
+
 pub fn events_covering(events: [Event], area: Str, loss_date: Date) -> List<Int> {
   claim every event in events {
     result.has(event.id) or not event.footprint.covers(area, loss_date)
@@ -58,6 +64,16 @@ pub fn Filing.refiled(self, candidates: [Int]) -> Filing {
     _ if @choice_stands(candidates) => Filing { ..self, candidates }
     _ => Filing { candidates }
   }
+}
+
+// Like `refiled`, but a manager's choice settles a claim that's left with other candidates than it
+// had, and with no event.
+pub fn Filing.regrouped(self, candidates: [Int], choices: Choices) -> Filing {
+  filing = @refiled(candidates)
+  if filing.event_id is not none or candidates == @candidates { return filing }
+  choice = choices.get(candidates) else return filing
+  filing.with_choice(choice.event_id, choice.chosen_by)
+    else panic("a choice is one of the several events that it's between")
 }
 
 fn Filing.choice_stands(self, candidates: [Int]) -> Bool {

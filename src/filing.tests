@@ -36,3 +36,13 @@ test "a person can only choose among several events that cover the claim" {
   expect chosen.with_choice(4, ann) is none
   expect Filing { candidates: [1], event_id: 1 }.with_choice(1, ann) is none
 }
+
+test "a manager's choice settles only a claim that's left with new candidates and no event" {
+  choices: Choices = Map.of_pairs([([1, 2], Choice { event_id: 1, chosen_by: 9 })])
+  settled = Filing { candidates: [1, 2], event_id: 1, chosen_by: 9 }
+  expect Filing { candidates: [1, 2, 3] }.regrouped([1, 2], choices) == settled
+  expect Filing { candidates: [2], event_id: 2 }.regrouped([1, 2], choices) == settled
+  expect chosen.regrouped([1, 2], choices) == Filing { ..chosen, candidates: [1, 2] }
+  expect Filing { candidates: [1, 2] }.regrouped([1, 2], choices).event_id is none
+  expect Filing {}.regrouped([1, 2, 3], choices).event_id is none
+}

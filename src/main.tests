@@ -2,7 +2,7 @@
 import json { Json }
 import random { Rng }
 import server/scenarios { Reply }
-import ./model { Model, Report, Share, Storm }
+import ./model { Model, Pick, Report, Share, Storm }
 import ./scenes { Home, Person, add_home, add_person, admin, event_json, february, with_server }
 
 with scenarios
@@ -19,6 +19,7 @@ type Week {
   model: Model,
   area_of_home: List<Text> = ["N1", "N2", "N1"],
   next_event: Int = 1,
+  sends_choices: Bool = false,
   paid: [Int; 2] = [0, 0],
   adjustments: [List<Int>; 2] = [[], []],
 }
@@ -40,9 +41,38 @@ data Change is Json {
   balance_cents: Int,
 }
 
-fn Week.expect_regrouped(edit self, result: Reply, retired: [Int], added: [Storm]) {
+// Chooses for most of the sets of storms that a claim would fit, in any order.
+fn Week.draw_picks(edit self, retired: [Int], added: [Storm]) -> List<Pick> {
+  if not @sends_choices { return [] }
+  var after = copy @model, picks = List<Pick>()
+  after.regroup(retired, added)
+  for fitting in Set.of(after.reports.map(report => after.fitting(report))) {
+    if fitting.size < 2 or @rng.below(4) == 0 { continue }
+    var between = copy fitting
+    @rng.shuffle(edit between)
+    picks.push(Pick { choose: between[@rng.below(between.size)], between })
+  }
+
+  picks
+}
+
+fn Pick.json(self) -> Text {
+  scenes.choice_json(@between.map(id => "storm {id}"), "STORM {@choose}")
+}
+
+fn send_regrouping(path: Str, body: Str, picks: [Pick]) -> Reply {
+  more = if picks.is_empty() { "" } else { scenes.choosing(picks.map(pick => pick.json())) }
+  admin().post(path, scenes.with_fields(body, more))
+}
+
+fn Week.regroup(edit self, path: Str, body: Str, retired: [Int], added: [Storm]) {
+  picks = @draw_picks(retired, added)
+  @expect_regrouped(send_regrouping(path, body, picks), retired, added, picks)
+}
+
+fn Week.expect_regrouped(edit self, result: Reply, retired: [Int], added: [Storm], picks: [Pick]) {
   before = copy @model
-  @model.regroup(retired, added)
+  @model.regroup(retired, added, picks)
   changes = [0, 1].map(policy => {
     (was, now) = (before.payable(policy), @model.payable(policy))
     Change {
@@ -126,7 +156,7 @@ fn Week.define(edit self) {
   (areas, first) = (all_areas.filter(_ => @rng.below(4) > 0), 1 + @rng.below(7))
   if areas.is_empty() or @model.storms.size >= 4 { return }
   storm = @new_storm(areas, first, first + @rng.below(3))
-  @expect_regrouped(admin().post("/events", storm.json()), [], [storm])
+  @regroup("/events", storm.json(), [], [storm])
 }
 
 // The storms are named in any order.
@@ -138,7 +168,7 @@ fn Week.merge(edit self, count: Int = 2) {
   days = storms.flat_map(storm => [storm.first, storm.last]).sorted()
   merged = @new_storm(storms.flat_map(storm => storm.areas), days[0], days[days.size - 1])
   ids = storms.map(storm => storm.id)
-  @expect_regrouped(scenes.merge(ids, "Storm {merged.id}"), ids, [merged])
+  @regroup("/events/merge", scenes.merge_json(ids, "Storm {merged.id}"), ids, [merged])
 }
 
 // The new storm needn't share a day or an area with the old one.
@@ -147,7 +177,7 @@ fn Week.redefine(edit self) {
   (areas, first) = (all_areas.filter(_ => @rng.below(4) > 0), 1 + @rng.below(7))
   if areas.is_empty() { return }
   storm = @new_storm(areas, first, first + @rng.below(5))
-  @expect_regrouped(scenes.redefine(id, storm.json()), [id], [storm])
+  @regroup("/events/{id}/redefine", scenes.redefine_json(storm.json()), [id], [storm])
 }
 
 fn Week.split(edit self) {
@@ -175,8 +205,9 @@ fn Week.new_part(edit self, whole: Storm) -> Storm {
 }
 
 fn Week.try_split(edit self, id: Int, parts: [Storm]) {
-  before = shown_claims()
-  result = scenes.split(id, parts.map(storm => storm.json()))
+  (before, picks) = (shown_claims(), @draw_picks([id], parts))
+  body = scenes.split_json(parts.map(storm => storm.json()))
+  result = send_regrouping("/events/{id}/split", body, picks)
   if @model.left_out(id, parts) is some(claim_id) {
     expect result.status() == 409 and result.text_at("error") == "No part covers claim {claim_id}."
     @next_event -= parts.size
@@ -185,7 +216,7 @@ fn Week.try_split(edit self, id: Int, parts: [Storm]) {
 
   expect result.status() == 201
   expect_none_stranded(before, shown_claims(), id, parts)
-  @expect_regrouped(result, [id], parts)
+  @expect_regrouped(result, [id], parts, picks)
 }
 
 fn shown_claims() -> List<Shown> {
@@ -204,7 +235,7 @@ fn expect_none_stranded(before: [Shown], after: [Shown], id: Int, parts: [Storm]
 
 fn Week.withdraw(edit self) {
   id = @rng.choice(@model.storms)?.id else return
-  @expect_regrouped(admin().post("/events/{id}/withdraw", `{}`), [id], [])
+  @regroup("/events/{id}/withdraw", `{}`, [id], [])
 }
 
 fn Week.report(edit self) {
@@ -457,6 +488,31 @@ test "a split is refused just when it leaves out a claim of its own, and strands
       week.define()
       for _ in 0..3 { week.decide() }
       for _ in 0..3 { week.split_with_gaps() }
+      week.expect_agreement()
+    }
+  })
+}
+
+test "the server agrees with the model when regroupings come with choices" {
+  set_time_limit(5m)
+  seed = each(1..=10)
+  with_server(() => {
+    var week = Week { ..new_week(seed), sends_choices: true }
+    for _ in 0..12 { week.report() }
+    for step in 0..40 {
+      while week.model.storms.size < 3 { week.define() }
+      match week.rng.below(12) {
+        0..=1 => week.define()
+        2..=3 => week.merge()
+        4..=5 => week.split()
+        6 => week.redefine()
+        7 => week.withdraw()
+        8 => week.decide()
+        9 => week.review()
+        10 => week.withdraw_or_reinstate()
+        else => week.pay("check {step}")
+      }
+
       week.expect_agreement()
     }
   })

@@ -102,10 +102,20 @@ pub fn Model.left_out(self, storm_id: Int, parts: [Storm]) -> Int? {
     .min()
 }
 
-pub fn Model.regroup(edit self, retired: [Int], added: [Storm]) {
+pub data Pick { between: List<Int>, choose: Int }
+
+pub fn Model.regroup(edit self, retired: [Int], added: [Storm], picks: [Pick] = []) {
+  before = @reports.map(report => @fitting(report))
   @storms.retain(storm => not retired.has(storm.id))
   @storms.extend(added)
   @lapse_choices()
+  for at in 0..@reports.size {
+    fitting = @fitting(@reports[at])
+    if fitting == before[at] or @event_of(@reports[at]) is not none { continue }
+    pick = picks.first_where(pick => Set.of(pick.between) == Set.of(fitting)) else continue
+    @reports[at].chosen = pick.choose
+    @reports[at].offered = fitting
+  }
 }
 
 // Call this after any change in which storms a report fits.

@@ -12,6 +12,7 @@ import server/verbs { Verbs }
 import ./access { Manager }
 import ./books
 import ./caps { Caps }
+import ./choices { NamedChoices }
 import ./events { Definition }
 import ./fields { Name, Remark }
 import ./footprint { Area, Day, Footprint }
@@ -37,7 +38,7 @@ fn reply(manager: Manager, edit tx: Tx, id: Int) -> Created<results.Result>? {
 }
 
 // What the body of any regrouping may add.
-data Terms is Json { at_most: Caps = Caps {} }
+data Terms is Json { choices: NamedChoices = [], at_most: Caps = Caps {} }
 
 data Plan {
   kind: Kind,
@@ -60,12 +61,21 @@ fn regroup(edit tx: Tx, locked: LockedEvents, plan: Plan) -> Done {
     any new in plan.added { identical(new, added) }
   }
 
-  claim before books.reassess_regrouped(_, _, regrouping_id) {
+  claim before books.reassess_regrouped(_, _, regrouping_id, _) {
     (every event_id in plan.retired { events.retire(_, _, event_id, regrouping_id) returned _ })
       and every new in plan.added { is_added(new, regrouping_id) }
   }
 
-  claim if succeeds { books.reassess_regrouped(_, _, result.reply) returned _ }
+  claim if succeeds { books.reassess_regrouped(_, _, result.reply, _) returned _ }
+
+  // The only choices that it makes are those of its body, in its manager's name.
+  claim before books.reassess_regrouped(_, _, _, made) {
+    any choices.resolve(named, _, chosen_by) returned resolved {
+      identical(made, resolved)
+        and named == plan.terms.choices
+        and chosen_by == locked.manager.user.id
+    }
+  }
 
   // It only succeeds, and so is only saved, if its result is within any limits that were set.
   claim if succeeds and plan.terms.at_most != (Caps {}) {
@@ -75,7 +85,7 @@ fn regroup(edit tx: Tx, locked: LockedEvents, plan: Plan) -> Done {
   }
 
   claim before results.stored_figures(_, _, asked) {
-    books.reassess_regrouped(_, _, asked) returned _
+    books.reassess_regrouped(_, _, asked, _) returned _
   }
 
   id = row.required(tx.execute_one<Int>("""
@@ -86,7 +96,9 @@ fn regroup(edit tx: Tx, locked: LockedEvents, plan: Plan) -> Done {
   // Retiring comes first, so that a new event can take an old one's name.
   for event_id in plan.retired { events.retire(edit tx, locked, event_id, id) }
   for new in plan.added { events.add(edit tx, locked, new, id) }
-  books.reassess_regrouped(edit tx, locked, id)
+  user = locked.manager.user
+  chosen = choices.resolve(plan.terms.choices, events.current_names(edit tx, user), user.id)
+  books.reassess_regrouped(edit tx, locked, id, chosen)
   if plan.terms.at_most != (Caps {}) {
     figures = results.stored_figures(edit tx, locked.manager, id)
     plan.terms.at_most.enforce(figures.claims, figures.totals)

@@ -178,16 +178,31 @@ pub fn refusal(statement: sql.Statement) -> Text? {
 }
 
 pub fn merge(event_ids: [Int], name: Str = "Merged", by: TestClient = admin()) -> Reply {
-  by.post("/events/merge", json.object().put("event_ids", event_ids).put("name", name).finish())
+  by.post("/events/merge", merge_json(event_ids, name))
+}
+
+pub fn merge_json(event_ids: [Int], name: Str) -> Text {
+  json.object().put("event_ids", event_ids).put("name", name).finish()
 }
 
 // Each part is an `event_json`.
 pub fn split(event_id: Int, parts: [Text], by: TestClient = admin()) -> Reply {
-  by.post("/events/{event_id}/split", "\{\"parts\":[{parts.join(",")}]}")
+  by.post("/events/{event_id}/split", split_json(parts))
 }
 
+pub fn split_json(parts: [Text]) -> Text { "\{\"parts\":[{parts.join(",")}]}" }
+
 pub fn redefine(event_id: Int, event: Str, by: TestClient = admin()) -> Reply {
-  by.post("/events/{event_id}/redefine", "\{\"event\":{event}}")
+  by.post("/events/{event_id}/redefine", redefine_json(event))
+}
+
+pub fn redefine_json(event: Str) -> Text { "\{\"event\":{event}}" }
+
+// A body's field `choices`. Each entry is a `choice_json`.
+pub fn choosing(entries: [Text]) -> Text { "\"choices\":[{entries.join(",")}]" }
+
+pub fn choice_json(between: [Text], choose: Str) -> Text {
+  json.object().put("between", between).put("choose", choose).finish()
 }
 
 pub fn Home.choose(self, claim_id: Int, event_id: Int) -> Reply {
@@ -274,8 +289,8 @@ pub fn regrouping_bodies() -> List<(Text, Text)> {
   [
     ("/events", first),
     ("/events/merge", big_json()),
-    ("/events/2/split", "\{\"parts\":[{first},{second}]}"),
-    ("/events/1/redefine", "\{\"event\":{second}}"),
+    ("/events/2/split", split_json([first, second])),
+    ("/events/1/redefine", redefine_json(second)),
     ("/events/2/withdraw", `{}`),
   ]
 }
