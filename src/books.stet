@@ -2,13 +2,14 @@
 // that changes what's payable. Nothing else writes settlements or adjustments.
 import json { Json }
 import sql { Row }
+import time { Date }
 import server/db { Tx }
 import ./access { User }
 import ./assessment
 import ./claim_file { Cents, Claim, Status }
 import ./deductible { Settlement }
-import ./events
-import ./filing { Choices, Filing }
+import ./events { Replacement }
+import ./filing { Choices, Event, Filing }
 import ./locks { LockedEvents, LockedPolicy }
 
 pub type Cause =
@@ -62,12 +63,18 @@ data Workload is Row { policy_id: Int, claims: Int }
 // A large storm is assessed a few thousand claims at a time, to keep memory small.
 const batch_claims = 2000
 
-// Reassesses each policy that has a claim within an event that the regrouping defined or retired.
-pub fn reassess_regrouped(edit tx: Tx, locked: LockedEvents, regrouping_id: Int, choices: Choices) {
+// Reassesses each policy that has a claim within an event that the regrouping retired or added.
+pub fn reassess_regrouped(
+  edit tx: Tx,
+  locked: LockedEvents,
+  regrouping_id: Int,
+  change: Replacement,
+  choices: Choices,
+) {
   // No policy that was found is skipped, however the batches fall.
   claim if succeeds {
     any affected_by(_, _, asked) returned affected {
-      asked == regrouping_id
+      identical(asked, change)
         and every workload in affected { is_reassessed(workload.policy_id, regrouping_id) }
     }
   }
@@ -75,22 +82,11 @@ pub fn reassess_regrouped(edit tx: Tx, locked: LockedEvents, regrouping_id: Int,
   claim before reassess_batch(_, _, _, _, given) { identical(given, choices) }
 
   user = locked.manager.user
-  affected = affected_by(edit tx, user, regrouping_id)
-  var batch = List<Int>(), claims = 0
-  for at, workload in affected {
-    invariant every done in affected[..at] {
-      batch.has(done.policy_id) or is_reassessed(done.policy_id, regrouping_id)
-    }
+  batches = in_batches(affected_by(edit tx, user, change))
+  for at, ids in batches {
+    invariant every done in batches[..at], id in done { is_reassessed(id, regrouping_id) }
 
-    invariant at < affected.size or batch.is_empty()
-
-    batch.push(workload.policy_id)
-    claims += workload.claims
-    if claims >= batch_claims or at == affected.size - 1 {
-      reassess_batch(edit tx, user, batch, Origin { cause: :regrouping, regrouping_id }, choices)
-      batch.clear()
-      claims = 0
-    }
+    reassess_batch(edit tx, user, ids, Origin { cause: :regrouping, regrouping_id }, choices)
   }
 }
 
@@ -100,16 +96,53 @@ spec fn is_reassessed(policy_id: Int, regrouping_id: Int) -> Bool {
   }
 }
 
-fn affected_by(edit tx: Tx, user: User, regrouping_id: Int) -> List<Workload> {
+// Returns the policies' ids, in the order given.
+fn in_batches(affected: [Workload]) -> List<List<Int>> {
+  claim every workload in affected {
+    any ids in result { ids.has(workload.policy_id) }
+  }
+
+  var batches = List<List<Int>>(), batch = List<Int>(), claims = 0
+  for at, workload in affected {
+    invariant every done in affected[..at] {
+      batch.has(done.policy_id) or any ids in batches { ids.has(done.policy_id) }
+    }
+
+    batch.push(workload.policy_id)
+    claims += workload.claims
+    if claims >= batch_claims {
+      batches.push(replace(edit batch, []))
+      claims = 0
+    }
+  }
+
+  if not batch.is_empty() { batches.push(batch) }
+  batches
+}
+
+// The answer is the same before the change is stored as after.
+fn affected_by(edit tx: Tx, user: User, change: Replacement) -> List<Workload> {
+  var areas = List<Text>(), first_days = List<Date>(), last_days = List<Date>()
+  for new in change.added {
+    for area in new.footprint.areas {
+      areas.push(area)
+      first_days.push(new.footprint.first_day)
+      last_days.push(new.footprint.last_day)
+    }
+  }
+
   tx.all<Workload>("""
     select policy_id, count(*) as claims from {access.claims(user)}
     where policy_id in (
-      select inside.policy_id from {access.events(user)}
-        join {access.event_areas(user)} on event_area.event_id = event.id
-        join {access.properties(user)} on property.area = event_area.area
+      select inside.policy_id from (
+          select event_area.area, event.first_day, event.last_day from {access.events(user)}
+            join {access.event_areas(user)} on event_area.event_id = event.id
+          where event.id = any({change.retired})
+          union all
+          select * from unnest({areas}::text[], {first_days}::date[], {last_days}::date[])) struck
+        join {access.properties(user)} on property.area = struck.area
         join {access.claims(user)} inside on inside.property_id = property.id
-      where (event.defined_in = {regrouping_id} or event.retired_in = {regrouping_id})
-        and inside.loss_date between event.first_day and event.last_day)
+      where inside.loss_date between struck.first_day and struck.last_day)
     group by policy_id order by policy_id
     """)
 }
@@ -226,25 +259,37 @@ fn Entries.add_settlements(edit self, policy: Policy, settlements: [Settlement])
   })
 }
 
-fn reassess_batch(edit tx: Tx, user: User, ids: [Int], origin: Origin, choices: Choices) {
+// Some policies and all of their claims, as they're stored.
+data Batch { policies: List<Policy>, claims: List<StoredClaim> }
+
+fn load_batch(edit tx: Tx, user: User, ids: [Int]) -> Batch {
   policies =
     tx.all<Policy>("select * from {with_totals(user)} totaled where id = any({ids}) order by id")
-  stored = tx.all<StoredClaim>("""
+  claims = tx.all<StoredClaim>("""
     select claim.*, property.area
     from {access.claims(user)} join {access.properties(user)} on property.id = claim.property_id
     where claim.policy_id = any({ids}) order by claim.id
     """)
-  current = events.current_in(edit tx, user, Set.of(stored.map(row => row.report.loss.area)))
-  by_policy = stored.group_by(row => row.policy_id)
+  Batch { policies, claims }
+}
 
-  var entries = Entries { origin, made_by: user.id }
-  for policy in policies {
+fn Batch.areas(self) -> Set<Text> { Set.of(@claims.map(row => row.report.loss.area)) }
+
+fn Entries.add_batch(edit self, batch: Batch, current: [Event], choices: Choices) {
+  by_policy = batch.claims.group_by(row => row.policy_id)
+  for policy in batch.policies {
     rows = by_policy.get(policy.id) else continue  // With no claims, it has nothing to settle.
     assessed =
       assessment.assess(policy.deductible_cents, rows.map(row => row.report), current, choices)
-    for at, row in rows { entries.add_claim(row, assessed.claims[at]) }
-    entries.add_settlements(policy, assessed.settlements)
+    for at, row in rows { @add_claim(row, assessed.claims[at]) }
+    @add_settlements(policy, assessed.settlements)
   }
+}
+
+fn reassess_batch(edit tx: Tx, user: User, ids: [Int], origin: Origin, choices: Choices) {
+  batch = load_batch(edit tx, user, ids)
+  var entries = Entries { origin, made_by: user.id }
+  entries.add_batch(batch, events.current_in(edit tx, user, batch.areas()), choices)
 
   for new, claim_ids in entries.standings { store_standing(edit tx, user, claim_ids, new) }
   tx.execute("delete from {access.all_settlements()} where policy_id = any({ids})")

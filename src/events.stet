@@ -12,7 +12,7 @@ import ./access { User }
 import ./fields { Paging }
 import ./filing { Event }
 import ./footprint { Footprint }
-import ./locks { LockedEvents }
+import ./locks { LockedEvents, SteadyEvents }
 
 pub fn add_routes(edit router: http.Router<Text>) {
   router.query("GET /events", list_events)
@@ -67,6 +67,10 @@ pub fn current_names(edit tx: Tx, user: User) -> List<Named> {
 }
 
 pub data Definition { name: Text, footprint: Footprint }
+
+// What a regrouping does to the events.
+pub data Replacement { retired: List<Int> = [], added: List<Definition> = [] }
+
 data EventArea is Row { event_id: Int, area: Text }
 
 // The name has to be free, so that a request that's sent twice can't make twin events and leave all
@@ -85,8 +89,8 @@ pub fn add(edit tx: Tx, locked: LockedEvents, new: Definition, regrouping_id: In
 }
 
 // Fails with 409 if the event has been retired, as when another manager regrouped it first.
-pub fn current_footprint(edit tx: Tx, locked: LockedEvents, id: Int) -> Footprint {
-  EventInFull { summary, areas } = show_event(locked.manager.user, edit tx, id)
+pub fn current_footprint(edit tx: Tx, steady: SteadyEvents, id: Int) -> Footprint {
+  EventInFull { summary, areas } = show_event(steady.manager.user, edit tx, id)
   event = summary.value
   if event.retired_in is some(regrouping_id) {
     fail error.conflict("Regrouping {regrouping_id} retired event {id}.", code: "event_retired")

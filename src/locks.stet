@@ -44,6 +44,11 @@ pub fn lock_policy_of_claim(edit tx: Tx, user: User, claim_id: Int) -> LockedPol
 // Shows that no other transaction is changing the events or has a policy locked.
 pub check LockedEvents { pub readonly manager: Manager }
 
+// Shows that the events won't change while this transaction reads them.
+pub check SteadyEvents { pub readonly manager: Manager }
+
+pub fn LockedEvents.steady(self) -> SteadyEvents { SteadyEvents { manager: @manager } }
+
 // One regrouping runs, and three may wait for it. Each place is an advisory lock after
 // `events_lock`.
 const places_in_line = 4

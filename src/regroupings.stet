@@ -13,10 +13,10 @@ import ./access { Manager }
 import ./books
 import ./caps { Caps }
 import ./choices { NamedChoices }
-import ./events { Definition }
+import ./events { Replacement, Definition }
 import ./fields { Name, Remark }
 import ./footprint { Area, Day, Footprint }
-import ./locks { LockedEvents }
+import ./locks { LockedEvents, SteadyEvents }
 import ./results { Kind }
 
 pub fn add_routes(edit router: http.Router<Text>) {
@@ -40,13 +40,8 @@ fn reply(manager: Manager, edit tx: Tx, id: Int) -> Created<results.Result>? {
 // What the body of any regrouping may add.
 data Terms is Json { choices: NamedChoices = [], at_most: Caps = Caps {} }
 
-data Plan {
-  kind: Kind,
-  reason: Text = "",
-  retired: List<Int> = [],
-  added: List<Definition> = [],
-  terms: Terms,
-}
+// A body's `plan` checks it against the events that it names, and stores nothing.
+data Plan { kind: Kind, reason: Text = "", change: Replacement, terms: Terms }
 
 spec fn is_added(new: Definition, regrouping_id: Int) -> Bool {
   any events.add(_, _, added, added_in) returned _ {
@@ -56,20 +51,25 @@ spec fn is_added(new: Definition, regrouping_id: Int) -> Bool {
 
 fn regroup(edit tx: Tx, locked: LockedEvents, plan: Plan) -> Done {
   // It carries out the plan and nothing else, and only then reassesses.
-  claim before events.retire(_, _, retired, _) { plan.retired.has(retired) }
+  claim before events.retire(_, _, retired, _) { plan.change.retired.has(retired) }
   claim before events.add(_, _, added, _) {
-    any new in plan.added { identical(new, added) }
+    any new in plan.change.added { identical(new, added) }
   }
 
-  claim before books.reassess_regrouped(_, _, regrouping_id, _) {
-    (every event_id in plan.retired { events.retire(_, _, event_id, regrouping_id) returned _ })
-      and every new in plan.added { is_added(new, regrouping_id) }
+  claim before books.reassess_regrouped(_, _, regrouping_id, change, _) {
+    identical(change, plan.change)
+      and (every event_id in plan.change.retired {
+        events.retire(_, _, event_id, regrouping_id) returned _
+      })
+      and every new in plan.change.added { is_added(new, regrouping_id) }
   }
 
-  claim if succeeds { books.reassess_regrouped(_, _, result.reply, _) returned _ }
+  claim if succeeds {
+    books.reassess_regrouped(_, _, result.reply, _, _) returned _
+  }
 
   // The only choices that it makes are those of its body, in its manager's name.
-  claim before books.reassess_regrouped(_, _, _, made) {
+  claim before books.reassess_regrouped(_, _, _, _, made) {
     any choices.resolve(named, _, chosen_by) returned resolved {
       identical(made, resolved)
         and named == plan.terms.choices
@@ -85,7 +85,7 @@ fn regroup(edit tx: Tx, locked: LockedEvents, plan: Plan) -> Done {
   }
 
   claim before results.stored_figures(_, _, asked) {
-    books.reassess_regrouped(_, _, asked, _) returned _
+    books.reassess_regrouped(_, _, asked, _, _) returned _
   }
 
   id = row.required(tx.execute_one<Int>("""
@@ -94,11 +94,11 @@ fn regroup(edit tx: Tx, locked: LockedEvents, plan: Plan) -> Done {
     """))
 
   // Retiring comes first, so that a new event can take an old one's name.
-  for event_id in plan.retired { events.retire(edit tx, locked, event_id, id) }
-  for new in plan.added { events.add(edit tx, locked, new, id) }
+  for event_id in plan.change.retired { events.retire(edit tx, locked, event_id, id) }
+  for new in plan.change.added { events.add(edit tx, locked, new, id) }
   user = locked.manager.user
   chosen = choices.resolve(plan.terms.choices, events.current_names(edit tx, user), user.id)
-  books.reassess_regrouped(edit tx, locked, id, chosen)
+  books.reassess_regrouped(edit tx, locked, id, plan.change, chosen)
   if plan.terms.at_most != (Caps {}) {
     figures = results.stored_figures(edit tx, locked.manager, id)
     plan.terms.at_most.enforce(figures.claims, figures.totals)
@@ -132,11 +132,15 @@ data Addition is Json { event: format.Flat<NewEvent>, terms: format.Flat<Terms> 
 
 fn define(manager: Manager, edit tx: Tx, wanted: Addition) -> Done {
   locked = locks.lock_events(edit tx, manager)
-  regroup(edit tx, locked, Plan {
+  regroup(edit tx, locked, wanted.plan())
+}
+
+fn Addition.plan(self) -> Plan {
+  Plan {
     kind: :define,
-    added: [wanted.event.value.definition()],
-    terms: wanted.terms.value,
-  })
+    change: Replacement { added: [@event.value.definition()] },
+    terms: @terms.value,
+  }
 }
 
 type EventIds = List<Int>
@@ -170,9 +174,9 @@ spec fn spans_those_read(merged: Footprint) -> Bool {
 fn merge(manager: Manager, edit tx: Tx, wanted: Merge) -> Done {
   // It retires the events that were named, and adds one that spans them all and nothing more.
   claim before regroup(_, _, plan) {
-    plan.retired == wanted.event_ids
-      and plan.added.size == 1
-      and spans_those_read(plan.added[0].footprint)
+    plan.change.retired == wanted.event_ids
+      and plan.change.added.size == 1
+      and spans_those_read(plan.change.added[0].footprint)
   }
 
   claim before events.current_footprint(_, _, id) { wanted.event_ids.has(id) }
@@ -183,27 +187,28 @@ fn merge(manager: Manager, edit tx: Tx, wanted: Merge) -> Done {
   claim if succeeds { regroup returned result }
 
   locked = locks.lock_events(edit tx, manager)
-  var merged = events.current_footprint(edit tx, locked, wanted.event_ids[0])
-  for at, id in wanted.event_ids[1..] {
-    invariant spans_those_read(merged)
-    invariant every done in wanted.event_ids[..at + 1] {
-      events.current_footprint(_, _, done) returned _
-    }
+  plan = wanted.plan(edit tx, locked.steady())
+  regroup(edit tx, locked, plan)
+}
 
-    merged = merged.merged_with(events.current_footprint(edit tx, locked, id))
+fn Merge.plan(self, edit tx: Tx, steady: SteadyEvents) -> Plan {
+  var merged = events.current_footprint(edit tx, steady, @event_ids[0])
+  for at, id in @event_ids[1..] {
+    invariant spans_those_read(merged)
+    invariant every done in @event_ids[..at + 1] { events.current_footprint(_, _, done) returned _ }
+
+    merged = merged.merged_with(events.current_footprint(edit tx, steady, id))
     if merged.areas.size > max_areas {
       fail error.conflict("An event can have {max_areas} areas.", code: "too_many_areas")
     }
   }
 
-  added = Definition { name: wanted.name, footprint: merged }
-  regroup(edit tx, locked, Plan {
-    kind: :merge,
-    reason: wanted.reason,
-    retired: wanted.event_ids,
-    added: [added],
-    terms: wanted.terms.value,
-  })
+  change = Replacement {
+    retired: @event_ids,
+    added: [Definition { name: @name, footprint: merged }],
+  }
+
+  Plan { kind: :merge, reason: @reason, change, terms: @terms.value }
 }
 
 type Parts = List<NewEvent> where 2 <= it.size <= 100
@@ -238,8 +243,8 @@ spec fn cover_its_claims(parts: [NewEvent], id: Int) -> Bool {
 fn split(manager: Manager, edit tx: Tx, id: Int, wanted: Split) -> Done {
   // It only goes ahead if the parts are inside the event, and leave none of its claims out.
   claim before regroup(_, _, plan) {
-    plan.retired == [id]
-      and identical(plan.added, wanted.parts.map(new => new.definition()))
+    plan.change.retired == [id]
+      and identical(plan.change.added, wanted.parts.map(new => new.definition()))
       and are_inside_event(wanted.parts, id)
       and cover_its_claims(wanted.parts, id)
   }
@@ -257,8 +262,13 @@ fn split(manager: Manager, edit tx: Tx, id: Int, wanted: Split) -> Done {
   claim if succeeds { regroup returned result }
 
   locked = locks.lock_events(edit tx, manager)
-  whole = events.current_footprint(edit tx, locked, id)
-  parts = wanted.parts.map(new => new.definition())
+  plan = wanted.plan(edit tx, locked.steady(), id)
+  regroup(edit tx, locked, plan)
+}
+
+fn Split.plan(self, edit tx: Tx, steady: SteadyEvents, id: Int) -> Plan {
+  whole = events.current_footprint(edit tx, steady, id)
+  parts = @parts.map(new => new.definition())
   if not parts.all(new => new.footprint.is_within(whole)) {
     fail error.conflict(
       "A part has an area or a day that the event doesn't.",
@@ -267,27 +277,22 @@ fn split(manager: Manager, edit tx: Tx, id: Int, wanted: Split) -> Done {
   }
 
   // A slip in a part's dates mustn't quietly take a household's claim out of the storm.
-  losses = losses_filed_under(edit tx, locked, id)
+  losses = losses_filed_under(edit tx, steady, id)
   for at, loss in losses {
-    invariant every done in losses[..at] { is_covered(done, wanted.parts) }
+    invariant every done in losses[..at] { is_covered(done, @parts) }
 
     if not parts.any(new => new.footprint.covers(loss.area, loss.loss_date)) {
       fail error.conflict("No part covers claim {loss.claim_id}.", code: "claim_left_out")
     }
   }
 
-  regroup(edit tx, locked, Plan {
-    kind: :split,
-    reason: wanted.reason,
-    retired: [id],
-    added: parts,
-    terms: wanted.terms.value,
-  })
+  change = Replacement { retired: [id], added: parts }
+  Plan { kind: :split, reason: @reason, change, terms: @terms.value }
 }
 
 // A claim that's waiting, or is filed elsewhere, needs no part, since another event covers it.
-fn losses_filed_under(edit tx: Tx, locked: LockedEvents, event_id: Int) -> List<Struck> {
-  user = locked.manager.user
+fn losses_filed_under(edit tx: Tx, steady: SteadyEvents, event_id: Int) -> List<Struck> {
+  user = steady.manager.user
   tx.all<Struck>("""
     select min(claim.id) as claim_id, property.area, claim.loss_date
     from {access.claims(user)} join {access.properties(user)} on property.id = claim.property_id
@@ -301,14 +306,14 @@ data Redefinition is Json { event: NewEvent, reason: Remark = "", terms: format.
 // For a storm that turns out to have been larger or smaller than was thought.
 fn redefine(manager: Manager, edit tx: Tx, id: Int, wanted: Redefinition) -> Done {
   locked = locks.lock_events(edit tx, manager)
-  _ = events.current_footprint(edit tx, locked, id)
-  regroup(edit tx, locked, Plan {
-    kind: :redefine,
-    reason: wanted.reason,
-    retired: [id],
-    added: [wanted.event.definition()],
-    terms: wanted.terms.value,
-  })
+  plan = wanted.plan(edit tx, locked.steady(), id)
+  regroup(edit tx, locked, plan)
+}
+
+fn Redefinition.plan(self, edit tx: Tx, steady: SteadyEvents, id: Int) -> Plan {
+  _ = events.current_footprint(edit tx, steady, id)
+  change = Replacement { retired: [id], added: [@event.definition()] }
+  Plan { kind: :redefine, reason: @reason, change, terms: @terms.value }
 }
 
 data Withdrawal is Json { reason: Remark = "", terms: format.Flat<Terms> }
@@ -316,11 +321,16 @@ data Withdrawal is Json { reason: Remark = "", terms: format.Flat<Terms> }
 // For an event that was defined by mistake.
 fn withdraw(manager: Manager, edit tx: Tx, id: Int, wanted: Withdrawal) -> Done {
   locked = locks.lock_events(edit tx, manager)
-  _ = events.current_footprint(edit tx, locked, id)
-  regroup(edit tx, locked, Plan {
+  plan = wanted.plan(edit tx, locked.steady(), id)
+  regroup(edit tx, locked, plan)
+}
+
+fn Withdrawal.plan(self, edit tx: Tx, steady: SteadyEvents, id: Int) -> Plan {
+  _ = events.current_footprint(edit tx, steady, id)
+  Plan {
     kind: :withdraw,
-    reason: wanted.reason,
-    retired: [id],
-    terms: wanted.terms.value,
-  })
+    reason: @reason,
+    change: Replacement { retired: [id] },
+    terms: @terms.value,
+  }
 }
