@@ -54,10 +54,38 @@ fn set_up_adjuster(name: Str) -> Customer {
   }
 }
 
+// Adds each kind of preview, and bodies with choices and limits. The search below does without
+// these, since it replays its set-up for each of its runs.
+fn set_up_previews(name: Str) -> Customer {
+  (customer, area) = (set_up_adjuster(name), Text(name.upper_ascii()))
+  choice = scenes.choosing([scenes.choice_json(["{name} gale", "{name} hail"], "{name} gale")])
+  counts = `"waiting":9,"flagged":9`
+  cents = `"increase_cents":9,"decrease_cents":9,"newly_overpaid_cents":9`
+  terms = "{choice},\"at_most\":\{{counts},{cents}}"
+  spares = ["fog", "mist"].map(word => {
+    body = scenes.with_fields(event_json("{name} {word}", [area], 7, 9), terms)
+    admin().post("/events", body).int_at("new_events.0.id")
+  })
+
+  (early, late) = (event_json("{name} sleet", [area], 7, 8), event_json("{name} ice", [area], 8, 9))
+  for (path, body) in [
+    ("/events/preview", early),
+    ("/events/merge/preview", scenes.merge_json(spares, "{name} week")),
+    ("/events/{spares[0]}/split/preview", scenes.split_json([early, late])),
+    ("/events/{spares[0]}/redefine/preview", scenes.redefine_json(late)),
+    ("/events/{spares[0]}/withdraw/preview", `{}`),
+    ("/events/{spares[1]}/withdraw", `{}`),
+  ] {
+    expect admin().post(path, scenes.with_fields(body, terms)).status() is 200 | 201
+  }
+
+  customer
+}
+
 // This finds each route by itself, including any that's added later.
 test "each route keeps adjusters apart" {
   set_time_limit(5m)
-  access_test.run(with_server, set_up_adjuster, [
+  access_test.run(with_server, set_up_previews, [
     :shared("GET /events/*"),
     :untested("POST DELETE /accounts/*"),  // Only the admin can call these: see accounts.tests.
   ])
@@ -88,13 +116,22 @@ fn define_spare(manager: TestClient, name: Str, area: Text) -> Int {
   manager.post("/events", event_json(name, [area], 1, 5)).int_at("new_events.0.id")
 }
 
-// A search takes about three minutes, so trying every seed would take hours of CPU time.
+// A search takes about four minutes, so trying every seed would take hours of CPU time.
 type SomeSeed = request_search.Seed where it < 8
 
 test "no sequence of requests breaks a rule or gets a 500" (seed: SomeSeed) {
   set_time_limit(15m)
 
-  // Only the admin can make these save. Unless they're listed, the search goes on trying to.
-  admin_only = ["POST /accounts", "POST /accounts/:id/token", "DELETE /accounts/:id/token"]
-  request_search.run(with_server, seed, set_up_regroupings, except: admin_only)
+  // Only the admin can make the first three save, and a preview never does. Unless they're listed,
+  // the search goes on trying to.
+  request_search.run(with_server, seed, set_up_regroupings, except: [
+    "POST /accounts",
+    "POST /accounts/:id/token",
+    "DELETE /accounts/:id/token",
+    "POST /events/preview",
+    "POST /events/merge/preview",
+    "POST /events/:id/split/preview",
+    "POST /events/:id/redefine/preview",
+    "POST /events/:id/withdraw/preview",
+  ])
 }

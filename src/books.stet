@@ -8,7 +8,7 @@ import ./access { User }
 import ./assessment
 import ./claim_file { Cents, Claim, Status }
 import ./deductible { Settlement }
-import ./events { Replacement }
+import ./events { Draft, Replacement }
 import ./filing { Choices, Event, Filing }
 import ./locks { LockedEvents, LockedPolicy }
 
@@ -46,7 +46,7 @@ pub fn with_totals(user: User) -> sql.Rows<Policy> {
     """
 }
 
-data Origin is Row { cause: Cause, claim_id: Int? = none, regrouping_id: Int? = none }
+pub data Origin is Row { cause: Cause, claim_id: Int? = none, regrouping_id: Int? = none }
 
 // Call this after any change to a policy's claims, properties or deductible.
 pub fn reassess(edit tx: Tx, policy: LockedPolicy, cause: Cause, claim_id: Int? = none) {
@@ -58,7 +58,7 @@ pub fn reassess(edit tx: Tx, policy: LockedPolicy, cause: Cause, claim_id: Int? 
   reassess_batch(edit tx, policy.user, [policy.id], Origin { cause, claim_id }, Choices())
 }
 
-data Workload is Row { policy_id: Int, claims: Int }
+pub data Workload is Row { policy_id: Int, claims: Int }
 
 // A large storm is assessed a few thousand claims at a time, to keep memory small.
 const batch_claims = 2000
@@ -97,7 +97,7 @@ spec fn is_reassessed(policy_id: Int, regrouping_id: Int) -> Bool {
 }
 
 // Returns the policies' ids, in the order given.
-fn in_batches(affected: [Workload]) -> List<List<Int>> {
+pub fn in_batches(affected: [Workload]) -> List<List<Int>> {
   claim every workload in affected {
     any ids in result { ids.has(workload.policy_id) }
   }
@@ -121,7 +121,7 @@ fn in_batches(affected: [Workload]) -> List<List<Int>> {
 }
 
 // The answer is the same before the change is stored as after.
-fn affected_by(edit tx: Tx, user: User, change: Replacement) -> List<Workload> {
+pub fn affected_by(edit tx: Tx, user: User, change: Replacement) -> List<Workload> {
   var areas = List<Text>(), first_days = List<Date>(), last_days = List<Date>()
   for new in change.added {
     for area in new.footprint.areas {
@@ -183,7 +183,7 @@ pub data Refiling is Row {
 
 pub Refiling is Json { writes_null = true }
 
-data NewAdjustment is Row {
+pub data NewAdjustment is Row {
   policy_id: Int,
   origin: Origin,
   payable_before_cents: Int,
@@ -296,4 +296,30 @@ fn reassess_batch(edit tx: Tx, user: User, ids: [Int], origin: Origin, choices: 
   _ = tx.insert_all(access.all_settlements(), entries.settlements)
   _ = tx.insert_all(access.all_adjustments(), entries.adjustments)
   _ = tx.insert_all(access.all_refilings(), entries.refilings)
+}
+
+pub data Refiled { id: Int, amount_cents: Cents, status: Status, candidates: List<Int> }
+pub data Forecast { refiled: List<Refiled>, adjustments: List<NewAdjustment> }
+
+// What `reassess_batch` would store for these policies, if the events were as drafted.
+pub fn forecast(edit tx: Tx, user: User, ids: [Int], draft: Draft, choices: Choices) -> Forecast {
+  batch = load_batch(edit tx, user, ids)
+  var entries = Entries { origin: Origin { cause: :regrouping }, made_by: user.id }
+  entries.add_batch(batch, draft.current_in(edit tx, user, batch.areas()), choices)
+
+  amounts = Map.of(batch.claims, row => (row.report.id, row.report.loss.amount_cents))
+  var refiled = List<Refiled>()
+  for new, claim_ids in entries.standings {
+    for id in claim_ids {
+      amount_cents = amounts.get(id) else panic("the claim is in the batch")
+      refiled.push(Refiled {
+        id,
+        amount_cents,
+        status: new.status,
+        candidates: new.filing.candidates,
+      })
+    }
+  }
+
+  Forecast { refiled, adjustments: entries.adjustments }
 }

@@ -1,8 +1,8 @@
 // Regroupings that take several batches, compared with the model one household at a time.
 import random { Rng }
-import server/scenarios { Reply }
+import server/scenarios
 import server/test_db
-import ./model { Model, Report, Storm }
+import ./model { Model, Overlap, Report, Storm }
 import ./scenes { add_person, admin, event_json, february, with_server }
 
 with scenarios
@@ -75,7 +75,9 @@ fn lines(query: Sql) -> List<Text> {
   test_db.rows(query).map(row => row.map(value => value else "0").join(" "))
 }
 
-fn Town.expect_regrouped(edit self, result: Reply, retired: [Int], added: [Storm]) {
+fn Town.expect_regrouped(edit self, path: Str, body: Str, retired: [Int], added: [Storm]) {
+  sent = scenes.preview_and_regroup(path, body)
+  var waiting = List<(Report, List<Int>)>()
   var changes = List<Change>(), claims = List<Text>(), settlements = List<Text>(), reassessed = 0
   for at, edit home in @homes {
     (policy_id, before) = (at + 1, home.payable(0))
@@ -84,7 +86,9 @@ fn Town.expect_regrouped(edit self, result: Reply, retired: [Int], added: [Storm
       reassessed += home.reports.size
     }
 
+    earlier = copy home
     home.regroup(retired, added)
+    waiting.append(home.left_waiting(earlier))
     adjustment_cents = home.payable(0) - before
     if adjustment_cents != 0 {
       changes.push(Change { policy_id, adjuster_id: adjuster_of(at), adjustment_cents })
@@ -100,7 +104,8 @@ fn Town.expect_regrouped(edit self, result: Reply, retired: [Int], added: [Storm
   }
 
   expect reassessed > 2 * batch_claims + 500  // So it took three batches.
-  expect json.decode<List<Change>>(result.json_at("changed_policies")) == changes
+  expect json.decode<List<Change>>(sent.result.json_at("changed_policies")) == changes
+  expect json.decode<List<Overlap>>(sent.shown.json_at("overlaps")) == model.overlaps(waiting)
   expect lines("select id, status, event_id from claim order by policy_id, id") == claims
   expect lines(
     "select policy_id, event_id, loss_cents, payable_cents from settlement order by 1, 2"
@@ -118,15 +123,16 @@ test "regroupings of several batches agree with the model for every household" {
     town.store()
 
     gale = Storm { id: 1, areas: ["N1", "N2"], first: 1, last: 3 }
-    town.expect_regrouped(admin().post("/events", gale.json()), [], [gale])
+    town.expect_regrouped("/events", gale.json(), [], [gale])
     hail = Storm { id: 2, areas: ["N2", "N3"], first: 3, last: 7 }
-    town.expect_regrouped(admin().post("/events", hail.json()), [], [hail])
+    town.expect_regrouped("/events", hail.json(), [], [hail])
     week = Storm { id: 3, areas, first: 1, last: 7 }
-    town.expect_regrouped(scenes.merge([1, 2]), [1, 2], [week])
+    town.expect_regrouped("/events/merge", scenes.merge_json([1, 2], "Storm 3"), [1, 2], [week])
     parts = [Storm { id: 4, areas, first: 1, last: 4 }, Storm { id: 5, areas, first: 4, last: 7 }]
-    town.expect_regrouped(scenes.split(3, parts.map(storm => storm.json())), [3], parts)
+    halves = scenes.split_json(parts.map(storm => storm.json()))
+    town.expect_regrouped("/events/3/split", halves, [3], parts)
     moved = Storm { id: 6, areas: ["N1", "N3"], first: 5, last: 8 }
-    town.expect_regrouped(scenes.redefine(5, moved.json()), [5], [moved])
-    town.expect_regrouped(admin().post("/events/4/withdraw", `{}`), [4], [])
+    town.expect_regrouped("/events/5/redefine", scenes.redefine_json(moved.json()), [5], [moved])
+    town.expect_regrouped("/events/4/withdraw", `{}`, [4], [])
   })
 }

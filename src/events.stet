@@ -7,6 +7,7 @@ import time { Date }
 import unicode
 import server/db { Page, Tx }
 import server/http
+import server/row
 import server/verbs { Verbs }
 import ./access { User }
 import ./fields { Paging }
@@ -82,10 +83,14 @@ pub fn add(edit tx: Tx, locked: LockedEvents, new: Definition, regrouping_id: In
       {new.footprint.last_day}, {regrouping_id})
     on conflict (name_key) where retired_in is null do nothing returning id
     """)
-    else fail error.conflict("A current event has that name.", code: "name_taken")
+    else fail name_taken()
 
   areas = new.footprint.areas.map(area => EventArea { event_id, area })
   _ = tx.insert_all(access.event_areas_to_manage(locked.manager), areas)
+}
+
+fn name_taken() -> error.Error {
+  error.conflict("A current event has that name.", code: "name_taken")
 }
 
 // Fails with 409 if the event has been retired, as when another manager regrouped it first.
@@ -104,4 +109,39 @@ pub fn retire(edit tx: Tx, locked: LockedEvents, id: Int, regrouping_id: Int) {
     update {access.events_to_manage(locked.manager)} set retired_in = {regrouping_id}
     where id = {id} and retired_in is null
     """)
+}
+
+// The events as a replacement would leave them. The new ones have made-up ids, which come last and
+// in order, as real ones would.
+pub type Draft { retired: List<Int>, added: List<Event>, pub readonly names: List<Named> }
+
+// It stores nothing, and refuses the names that `add` would.
+pub fn draft(edit tx: Tx, steady: SteadyEvents, change: Replacement) -> Draft {
+  user = steady.manager.user
+  last_id = row.required(tx.one<Int>("select coalesce(max(id), 0) from {access.events(user)}"))
+  var names = current_names(edit tx, user).filter(event => not change.retired.has(event.id))
+  var added = List<Event>()
+  for at, new in change.added {
+    check_storable(edit tx, new.name)
+    named = Named { id: last_id + 1 + at, name: new.name, name_key: unicode.name_key(new.name) }
+    if names.any(other => other.name_key == named.name_key) { fail name_taken() }
+    added.push(Event { id: named.id, footprint: new.footprint })
+    names.push(named)
+  }
+
+  Draft { retired: change.retired, added, names }
+}
+
+// Fails as an insert would if the database can't hold the text, as when that has a NUL.
+pub fn check_storable(edit tx: Tx, text: Str) { _ = tx.one<Text>("select {text}::text") }
+
+// What `current_in` would return.
+pub fn Draft.current_in(self, edit tx: Tx, user: User, areas: Set<Text>) -> List<Event> {
+  kept = current_in(edit tx, user, areas).filter(event => not @retired.has(event.id))
+  kept + @added.filter_map(event => {
+    Footprint { first_day, last_day, .. } = event.footprint
+    struck = areas.intersection(event.footprint.areas)
+    if struck.is_empty() { return none }
+    some(Event { id: event.id, footprint: Footprint { areas: struck, first_day, last_day } })
+  })
 }

@@ -49,6 +49,9 @@ pub check SteadyEvents { pub readonly manager: Manager }
 
 pub fn LockedEvents.steady(self) -> SteadyEvents { SteadyEvents { manager: @manager } }
 
+// `tx` has to be a snapshot, whose events stay as they were with no lock on them.
+pub fn begin_preview(edit _tx: Tx, manager: Manager) -> SteadyEvents { SteadyEvents { manager } }
+
 // One regrouping runs, and three may wait for it. Each place is an advisory lock after
 // `events_lock`.
 const places_in_line = 4

@@ -41,6 +41,7 @@ import ./decisions
 import ./events
 import ./ledger
 import ./policies
+import ./previews
 import ./regroupings
 import ./results
 import ./books
@@ -91,6 +92,7 @@ fn add_routes(edit router: http.Router<Text>) {
   decisions.add_routes(edit router)
   events.add_routes(edit router)
   regroupings.add_routes(edit router)
+  previews.add_routes(edit router)
   results.add_routes(edit router)
   ledger.add_routes(edit router)
   router.health("/healthz", () => true)

@@ -2,8 +2,10 @@
 import json { Json }
 import random { Rng }
 import server/scenarios { Reply }
-import ./model { Model, Pick, Report, Share, Storm }
-import ./scenes { Home, Person, add_home, add_person, admin, event_json, february, with_server }
+import ./model { Model, Overlap, Pick, Report, Share, Storm }
+import ./scenes {
+  Home, Person, Previewed, add_home, add_person, admin, event_json, february, with_server,
+}
 
 with scenarios
 
@@ -60,9 +62,9 @@ fn Pick.json(self) -> Text {
   scenes.choice_json(@between.map(id => "storm {id}"), "STORM {@choose}")
 }
 
-fn send_regrouping(path: Str, body: Str, picks: [Pick]) -> Reply {
+fn send_regrouping(path: Str, body: Str, picks: [Pick]) -> Previewed {
   more = if picks.is_empty() { "" } else { scenes.choosing(picks.map(pick => pick.json())) }
-  admin().post(path, scenes.with_fields(body, more))
+  scenes.preview_and_regroup(path, scenes.with_fields(body, more))
 }
 
 fn Week.regroup(edit self, path: Str, body: Str, retired: [Int], added: [Storm]) {
@@ -70,9 +72,17 @@ fn Week.regroup(edit self, path: Str, body: Str, retired: [Int], added: [Storm])
   @expect_regrouped(send_regrouping(path, body, picks), retired, added, picks)
 }
 
-fn Week.expect_regrouped(edit self, result: Reply, retired: [Int], added: [Storm], picks: [Pick]) {
-  before = copy @model
+fn Week.expect_regrouped(
+  edit self,
+  sent: Previewed,
+  retired: [Int],
+  added: [Storm],
+  picks: [Pick],
+) {
+  (before, result) = (copy @model, sent.result)
   @model.regroup(retired, added, picks)
+  expect json.decode<List<Overlap>>(sent.shown.json_at("overlaps"))
+    == model.overlaps(@model.left_waiting(before))
   changes = [0, 1].map(policy => {
     (was, now) = (before.payable(policy), @model.payable(policy))
     Change {
@@ -207,7 +217,8 @@ fn Week.new_part(edit self, whole: Storm) -> Storm {
 fn Week.try_split(edit self, id: Int, parts: [Storm]) {
   (before, picks) = (shown_claims(), @draw_picks([id], parts))
   body = scenes.split_json(parts.map(storm => storm.json()))
-  result = send_regrouping("/events/{id}/split", body, picks)
+  sent = send_regrouping("/events/{id}/split", body, picks)
+  result = sent.result
   if @model.left_out(id, parts) is some(claim_id) {
     expect result.status() == 409 and result.text_at("error") == "No part covers claim {claim_id}."
     @next_event -= parts.size
@@ -216,7 +227,7 @@ fn Week.try_split(edit self, id: Int, parts: [Storm]) {
 
   expect result.status() == 201
   expect_none_stranded(before, shown_claims(), id, parts)
-  @expect_regrouped(result, [id], parts, picks)
+  @expect_regrouped(sent, [id], parts, picks)
 }
 
 fn shown_claims() -> List<Shown> {

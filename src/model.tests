@@ -118,6 +118,33 @@ pub fn Model.regroup(edit self, retired: [Int], added: [Storm], picks: [Pick] = 
   }
 }
 
+// What a claim shows of where it stands.
+fn Model.standing(self, report: Report) -> (Text, Int?, List<Int>, List<Int>) {
+  (@status(report), @event_of(report), @fitting(report), @flags(report))
+}
+
+// The claims that a regrouping refiled and left waiting, each with the storms that it fits.
+pub fn Model.left_waiting(self, before: Model) -> List<(Report, List<Int>)> {
+  var found = List<(Report, List<Int>)>()
+  for at, report in @reports {
+    if @status(report) == "waiting" and @standing(report) != before.standing(before.reports[at]) {
+      found.push((report, @fitting(report)))
+    }
+  }
+
+  found
+}
+
+pub data Overlap is Json { between: List<Text>, claims: Int, amount_cents: Int }
+
+pub fn overlaps(waiting: [(Report, List<Int>)]) -> List<Overlap> {
+  waiting.sorted_by(pair => pair.0.id).group_by(pair => pair.1).map((fitting, group) => Overlap {
+    between: fitting.map(id => "Storm {id}"),
+    claims: group.size,
+    amount_cents: group.sum(pair => pair.0.cents),
+  })
+}
+
 // Call this after any change in which storms a report fits.
 pub fn Model.lapse_choices(edit self) {
   for at in 0..@reports.size {

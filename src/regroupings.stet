@@ -19,8 +19,10 @@ import ./footprint { Area, Day, Footprint }
 import ./locks { LockedEvents, SteadyEvents }
 import ./results { Kind }
 
+pub const options = http.Options { ..results.large_storm, max_body: 4 << 20 }
+
 pub fn add_routes(edit router: http.Router<Text>) {
-  router.with(http.Options { ..results.large_storm, max_body: 4 << 20 }, group => {
+  router.with(options, group => {
     group.change_then("POST /events", define, reply)
     group.change_then("POST /events/merge", merge, reply)
     group.change_then("POST /events/:id/split", split, reply)
@@ -38,10 +40,10 @@ fn reply(manager: Manager, edit tx: Tx, id: Int) -> Created<results.Result>? {
 }
 
 // What the body of any regrouping may add.
-data Terms is Json { choices: NamedChoices = [], at_most: Caps = Caps {} }
+pub data Terms is Json { choices: NamedChoices = [], at_most: Caps = Caps {} }
 
 // A body's `plan` checks it against the events that it names, and stores nothing.
-data Plan { kind: Kind, reason: Text = "", change: Replacement, terms: Terms }
+pub data Plan { kind: Kind, reason: Text = "", change: Replacement, terms: Terms }
 
 spec fn is_added(new: Definition, regrouping_id: Int) -> Bool {
   any events.add(_, _, added, added_in) returned _ {
@@ -109,9 +111,9 @@ fn regroup(edit tx: Tx, locked: LockedEvents, plan: Plan) -> Done {
 
 const max_areas = 50_000
 
-type Areas = List<Area> where 1 <= it.size <= max_areas
+pub type Areas = List<Area> where 1 <= it.size <= max_areas
 
-data NewEvent is Json { name: Name, areas: Areas, first_day: Day, last_day: Day }
+pub data NewEvent is Json { name: Name, areas: Areas, first_day: Day, last_day: Day }
   where first_day <= last_day, "can't end before it begins"
 
 fn NewEvent.definition(self) -> Definition {
@@ -128,14 +130,14 @@ fn NewEvent.definition(self) -> Definition {
   }
 }
 
-data Addition is Json { event: format.Flat<NewEvent>, terms: format.Flat<Terms> }
+pub data Addition is Json { event: format.Flat<NewEvent>, terms: format.Flat<Terms> }
 
 fn define(manager: Manager, edit tx: Tx, wanted: Addition) -> Done {
   locked = locks.lock_events(edit tx, manager)
   regroup(edit tx, locked, wanted.plan())
 }
 
-fn Addition.plan(self) -> Plan {
+pub fn Addition.plan(self) -> Plan {
   Plan {
     kind: :define,
     change: Replacement { added: [@event.value.definition()] },
@@ -143,10 +145,10 @@ fn Addition.plan(self) -> Plan {
   }
 }
 
-type EventIds = List<Int>
+pub type EventIds = List<Int>
   where 2 <= it.size <= 100 and Set.of(it).size == it.size, "must be 2 to 100 different ids"
 
-data Merge is Json {
+pub data Merge is Json {
   event_ids: EventIds,
   name: Name,
   reason: Remark = "",
@@ -191,7 +193,7 @@ fn merge(manager: Manager, edit tx: Tx, wanted: Merge) -> Done {
   regroup(edit tx, locked, plan)
 }
 
-fn Merge.plan(self, edit tx: Tx, steady: SteadyEvents) -> Plan {
+pub fn Merge.plan(self, edit tx: Tx, steady: SteadyEvents) -> Plan {
   var merged = events.current_footprint(edit tx, steady, @event_ids[0])
   for at, id in @event_ids[1..] {
     invariant spans_those_read(merged)
@@ -211,8 +213,8 @@ fn Merge.plan(self, edit tx: Tx, steady: SteadyEvents) -> Plan {
   Plan { kind: :merge, reason: @reason, change, terms: @terms.value }
 }
 
-type Parts = List<NewEvent> where 2 <= it.size <= 100
-data Split is Json { parts: Parts, reason: Remark = "", terms: format.Flat<Terms> }
+pub type Parts = List<NewEvent> where 2 <= it.size <= 100
+pub data Split is Json { parts: Parts, reason: Remark = "", terms: format.Flat<Terms> }
 
 data Struck is Row { claim_id: Int, area: Text, loss_date: Date }
 
@@ -266,7 +268,7 @@ fn split(manager: Manager, edit tx: Tx, id: Int, wanted: Split) -> Done {
   regroup(edit tx, locked, plan)
 }
 
-fn Split.plan(self, edit tx: Tx, steady: SteadyEvents, id: Int) -> Plan {
+pub fn Split.plan(self, edit tx: Tx, steady: SteadyEvents, id: Int) -> Plan {
   whole = events.current_footprint(edit tx, steady, id)
   parts = @parts.map(new => new.definition())
   if not parts.all(new => new.footprint.is_within(whole)) {
@@ -301,7 +303,7 @@ fn losses_filed_under(edit tx: Tx, steady: SteadyEvents, event_id: Int) -> List<
     """)
 }
 
-data Redefinition is Json { event: NewEvent, reason: Remark = "", terms: format.Flat<Terms> }
+pub data Redefinition is Json { event: NewEvent, reason: Remark = "", terms: format.Flat<Terms> }
 
 // For a storm that turns out to have been larger or smaller than was thought.
 fn redefine(manager: Manager, edit tx: Tx, id: Int, wanted: Redefinition) -> Done {
@@ -310,13 +312,13 @@ fn redefine(manager: Manager, edit tx: Tx, id: Int, wanted: Redefinition) -> Don
   regroup(edit tx, locked, plan)
 }
 
-fn Redefinition.plan(self, edit tx: Tx, steady: SteadyEvents, id: Int) -> Plan {
+pub fn Redefinition.plan(self, edit tx: Tx, steady: SteadyEvents, id: Int) -> Plan {
   _ = events.current_footprint(edit tx, steady, id)
   change = Replacement { retired: [id], added: [@event.definition()] }
   Plan { kind: :redefine, reason: @reason, change, terms: @terms.value }
 }
 
-data Withdrawal is Json { reason: Remark = "", terms: format.Flat<Terms> }
+pub data Withdrawal is Json { reason: Remark = "", terms: format.Flat<Terms> }
 
 // For an event that was defined by mistake.
 fn withdraw(manager: Manager, edit tx: Tx, id: Int, wanted: Withdrawal) -> Done {
@@ -325,7 +327,7 @@ fn withdraw(manager: Manager, edit tx: Tx, id: Int, wanted: Withdrawal) -> Done 
   regroup(edit tx, locked, plan)
 }
 
-fn Withdrawal.plan(self, edit tx: Tx, steady: SteadyEvents, id: Int) -> Plan {
+pub fn Withdrawal.plan(self, edit tx: Tx, steady: SteadyEvents, id: Int) -> Plan {
   _ = events.current_footprint(edit tx, steady, id)
   Plan {
     kind: :withdraw,

@@ -33,7 +33,7 @@ fn list_regroupings(manager: Manager, edit tx: Tx, paging: Paging) -> Page<Regro
 }
 
 // The amounts and the adjuster are those at the time of the regrouping.
-data ChangedPolicy is Json, Row {
+pub data ChangedPolicy is Json, Row {
   policy_id: Int,
   policy_number: Text,
   adjuster_id: Int,
@@ -46,9 +46,7 @@ data ChangedPolicy is Json, Row {
 }
 
 // How many claims were refiled, and how many of those it left for a person.
-pub data ClaimCounts { refiled: Int, waiting: Int, flagged: Int }
-pub ClaimCounts is Json
-pub ClaimCounts is Row
+pub data ClaimCounts is Json, Row { refiled: Int, waiting: Int, flagged: Int }
 
 // None of these is negative.
 pub data Totals { increase_cents: Int = 0, decrease_cents: Int = 0, newly_overpaid_cents: Int = 0 }
@@ -89,7 +87,7 @@ fn totals_of(changes: [ChangedPolicy]) -> Totals {
 pub data Figures { claims: ClaimCounts, changed_policies: List<ChangedPolicy>, totals: Totals }
 pub Figures is Json
 
-fn Figures.new(claims: ClaimCounts, take changed_policies: List<ChangedPolicy>) -> Figures {
+pub fn Figures.new(claims: ClaimCounts, take changed_policies: List<ChangedPolicy>) -> Figures {
   Figures { claims, totals: totals_of(changed_policies), changed_policies }
 }
 

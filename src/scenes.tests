@@ -268,6 +268,29 @@ pub fn Book.merge(self, more: Str = "") -> Reply {
   @manager.client.post("/events/merge", big_json(more))
 }
 
+pub fn Book.preview(self, more: Str = "") -> Reply {
+  @manager.client.post("/events/merge/preview", big_json(more))
+}
+
+// What a result and its preview have in common.
+pub fn figures(result: Reply) -> List<Text> {
+  ["claims", "changed_policies", "totals"].map(name => Text(result.json_at(name)))
+}
+
+pub data Previewed { shown: Reply, result: Reply }
+
+// Previews a regrouping and then carries it out, which has to give the same figures or refusal.
+pub fn preview_and_regroup(path: Str, body: Str) -> Previewed {
+  (shown, result) = (admin().post("{path}/preview", body), admin().post(path, body))
+  if result.status() == 201 {
+    expect shown.status() == 200 and figures(shown) == figures(result)
+  } else {
+    expect (shown.status(), shown.body) == (result.status(), result.body)
+  }
+
+  Previewed { shown, result }
+}
+
 pub fn Book.correct_walls(self, amount_cents: Int) {
   body = json.object().put("amount_cents", amount_cents).finish()
   expect @q.adjuster.patch("/claims/{@walls}", body).status() == 200
