@@ -49,9 +49,6 @@ pub check SteadyEvents { pub readonly manager: Manager }
 
 pub fn LockedEvents.steady(self) -> SteadyEvents { SteadyEvents { manager: @manager } }
 
-// `tx` has to be a snapshot, whose events stay as they were with no lock on them.
-pub fn begin_preview(edit _tx: Tx, manager: Manager) -> SteadyEvents { SteadyEvents { manager } }
-
 // One regrouping runs, and three may wait for it. Each place is an advisory lock after
 // `events_lock`.
 const places_in_line = 4
@@ -86,4 +83,21 @@ fn try_take_place(edit tx: Tx, place: Int) -> Bool {
   claim if succeeds { Tx.one<Bool> returned some(result) }
 
   row.required(tx.one<Bool>("select pg_try_advisory_xact_lock({events_lock + place})"))
+}
+
+// A preview holds a connection for as long as it runs, so only a few may. Their places come after
+// the line's, and nothing else asks for those.
+const max_previews = 4
+
+// `tx` has to be a snapshot, whose events stay as they were with no lock on them.
+pub fn begin_preview(edit tx: Tx, manager: Manager) -> SteadyEvents {
+  // It takes no regrouping's place, and nor does it take the lock on events, which is place 0.
+  claim before try_take_place(_, place) { place > places_in_line }
+
+  for place in 1..=max_previews {
+    if try_take_place(edit tx, places_in_line + place) { return SteadyEvents { manager } }
+  }
+
+  busy = error.unavailable("Too many previews are running.", code: "too_many_previews")
+  fail error.with_retry_after(busy, 1s)
 }

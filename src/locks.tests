@@ -95,6 +95,7 @@ fn request(route: Str, status: Int, body: Str = `{}`) -> Request {
 fn other_requests() -> List<Request> {
   terms = `{"number":"NEW","holder":"Pat","deductible_cents":1,"adjuster_id":2}`
   loss = `{"property_id":1,"loss_date":"2027-02-01","damage":"other","amount_cents":1}`
+  (early, late) = (event_json("Early", ["N1"], 1, 1), event_json("Late", ["N1"], 2, 2))
   [
     request("POST /accounts", 201, `{"name":"Cy","role":"manager"}`),
     request("POST /accounts/2/token", 201),
@@ -110,6 +111,11 @@ fn other_requests() -> List<Request> {
     request("POST /claims/1/choice", 503, `{"event_id":1}`),
     request("POST /claims/2/review", 503, `{"repeat_of":1}`),
     request("POST /policies/1/payments", 503, `{"amount_cents":1,"reference":"a"}`),
+    request("POST /events/preview", 200, early),
+    request("POST /events/merge/preview", 200, scenes.merge_json([1, 2], "Week")),
+    request("POST /events/1/split/preview", 200, scenes.split_json([early, late])),
+    request("POST /events/1/redefine/preview", 200, scenes.redefine_json(early)),
+    request("POST /events/1/withdraw/preview", 200),
     request("GET /accounts", 200),
     request("GET /policies", 200),
     request("GET /policies/1", 200),
@@ -252,6 +258,100 @@ fn import_policies(prefix: Int) -> Reply {
 test "reads go on while many policies are added during a large regrouping" {
   with_server_after([pause_regroupings, many_policies], () => {
     expect read_beside_crowd(struck_twice(), import_policies) == List.filled(crowd, 503)
+  })
+}
+
+fn preview_merge() -> Reply {
+  admin().post("/events/merge/preview", scenes.merge_json([1, 2], "Merged"))
+}
+
+test "during a regrouping, a preview answers from what's committed" {
+  with_server_after([pause_regroupings], () => {
+    (_, before) = (struck_twice(), preview_merge())
+    expect during_merge(admin(), preview_merge).body == before.body
+    expect preview_merge().text_at("code") == "event_retired"
+  })
+}
+
+// Plays the scene while any preview that's sent is stuck at its first read of the events' areas.
+fn with_previews_paused(scene: fn()) {
+  with db.Pool = db.new_pool(), db.Db = patient_database() {
+    db.transaction_no_retry(tx => {
+      _ = tx.execute_and_count("lock table event_area")
+      wait(3s)
+      scene()
+    })
+  }
+}
+
+test "four of a crowd's previews run, each from one moment, while others read and write" {
+  with_server(() => {
+    (home, before) = (struck_twice(), preview_merge())
+    (replies, _) = tasks.all(
+      () => {
+        wait(1s)
+        tasks.map_index(crowd, _ => preview_merge())
+      },
+      () => with_previews_paused(() => {
+        began = Clock.monotonic()
+        expect home.pay(600_000, "a").status() == 201 and home.payable() == 600_000
+        expect Clock.monotonic() - began < 1s
+      }),
+    )
+    expect replies.count(reply => reply.status() == 200) == 4
+    for reply in replies {
+      if reply.status() == 200 {
+        expect reply.body == before.body
+      } else {
+        expect reply.status() == 503 and reply.header("retry-after") == "1"
+        expect reply.text_at("code") == "too_many_previews"
+      }
+    }
+
+    expect preview_merge().int_at("changed_policies.0.paid_cents") == 600_000
+  })
+}
+
+test "reads go on while the line of regroupings is full and a crowd asks for previews" {
+  with_server(() => {
+    home = struck_twice()
+    (statuses, _) = tasks.all(
+      () => {
+        wait(1s)
+        tasks.map_index(2 * crowd, i => {
+          path = if i < crowd { "/events/preview" } else { "/events" }
+          admin().post(path, event_json("Fog {i}", ["S9"], 1, 1)).status()
+        })
+      },
+      () => with_previews_paused(() => {
+        expect admin().with_timeout(1s).get(home.path).end is :status(200)
+      }),
+    )
+    expect [200, 201].map(status => statuses.count(sent => sent == status)) == [4, 4]
+  })
+}
+
+test "a preview that races its regrouping sees none of it or all of it, and never stops it" {
+  with_server(() => {
+    (_, before) = (struck_twice(), preview_merge())
+    (shown, merged) = simulate(only: [], () => tasks.all(preview_merge, () => merge([1, 2])))
+    expect scenes.figures(merged) == scenes.figures(before)
+    expect shown.body == before.body or shown.text_at("code") == "event_retired"
+  })
+}
+
+test "a payment that races a regrouping can't take it past its limit" {
+  with_server(() => {
+    home = struck_twice()
+    (paid, result) = simulate(
+      only: [],
+      () => tasks.all(
+        () => home.pay(600_000, "a"),
+        () => admin().post("/events/2/withdraw", `{"at_most":{"newly_overpaid_cents":0}}`),
+      ),
+    )
+    expect (paid.status(), result.status()) is (201, 409) | (409 | 503, 201)
+    expect home.show().int_at("balance_cents") >= 0
   })
 }
 

@@ -21,6 +21,10 @@
 //   line of regroupings in locks.stet is full, or the database fails.
 // - A regrouping keeps people from reading, or a token from being revoked. locks.stet lets only a
 //   few requests wait for one, and locks.tests tries each route during a merge.
+// - A preview differs from its regrouping. They share a plan and the code that assesses a batch,
+//   and the model's tests preview every regrouping first.
+// - A preview saves something, or holds someone up. It's a `query`, which can't write, and
+//   locks.stet lets only a few run, in places of their own.
 // - An adjuster reaches another's policy. A statement can only name a table through access.stet,
 //   and the claims below say which rows that gives. privacy.tests looks for other leaks.
 
