@@ -1,5 +1,7 @@
 #!/usr/bin/env python3
 """Sends the largest requests that the limits allow, and one more."""
+from itertools import combinations
+
 from service import event, march, running
 
 MOST_CENTS = 100_000_000_000
@@ -11,6 +13,12 @@ def expect_refusal(server, path, body, code):
     assert (status, reply.get("code")) == (409, code), (status, reply)
 
 
+def preview_and_regroup(server, path, body):
+    shown, result = server.post(f"{path}/preview", body), server.post(path, body)
+    assert all(shown[name] == result[name] for name in ["claims", "changed_policies", "totals"])
+    return result
+
+
 with running() as server:
     adjuster_id = server.post("/accounts", {"name": "Ann", "role": "adjuster"})["id"]
     policy_id, property_id = server.add_home("HO-1", adjuster_id, AREAS[0])
@@ -20,7 +28,7 @@ with running() as server:
     expect_refusal(server, f"{policy}/properties", {"address": "One more", "area": "N1"}, "too_many_properties")
 
     assert server.call("POST", "/events", event("Too wide", AREAS + ["N1"], 1, 9))[0] == 400
-    wide = server.post("/events", event("Wide", AREAS, 1, 9))["new_events"][0]["id"]
+    wide = preview_and_regroup(server, "/events", event("Wide", AREAS, 1, 9))["new_events"][0]["id"]
     assert server.get(f"/events/{wide}")["areas"] == AREAS
 
     # Every claim looks like all of those before it, which is the most work to compare.
@@ -32,11 +40,14 @@ with running() as server:
     assert server.post(f"/claims/{claims[-1]}/review", {"separate_from": claims[:-1]})["status"] == "counted"
 
     parts = [event(f"Part {n}", AREAS[n::100], 1, 9) for n in range(100)]
-    split = server.post(f"/events/{wide}/split", {"parts": parts})
-    merged = server.post("/events/merge", {"event_ids": [part["id"] for part in split["new_events"]], "name": "Wide"})
+    choices = [{"between": pair, "choose": pair[0]} for pair in combinations([part["name"] for part in parts], 2)]
+    assert server.call("POST", f"/events/{wide}/split", {"parts": parts, "choices": choices[:1001]})[0] == 400
+    split = preview_and_regroup(server, f"/events/{wide}/split", {"parts": parts, "choices": choices[:1000]})
+    merged = preview_and_regroup(server, "/events/merge", {"event_ids": [part["id"] for part in split["new_events"]], "name": "Wide"})
     assert merged["claims"] == {"refiled": 500, "waiting": 0, "flagged": 498}
     assert len(server.get(f"/regroupings/{merged['id']}/claims")["items"]) == 200
     assert server.get(policy)["payable_cents"] == 2 * MOST_CENTS - 100_000
 
     both = [merged["new_events"][0]["id"], server.post("/events", event("Other", ["N1"], 1, 9))["new_events"][0]["id"]]
-    expect_refusal(server, "/events/merge", {"event_ids": both, "name": "Too wide"}, "too_many_areas")
+    for path in ["/events/merge/preview", "/events/merge"]:
+        expect_refusal(server, path, {"event_ids": both, "name": "Too wide"}, "too_many_areas")
