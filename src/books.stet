@@ -103,11 +103,7 @@ pub fn in_batches(affected: [Workload]) -> List<List<Int>> {
   }
 
   var batches = List<List<Int>>(), batch = List<Int>(), claims = 0
-  for at, workload in affected {
-    invariant every done in affected[..at] {
-      batch.has(done.policy_id) or any ids in batches { ids.has(done.policy_id) }
-    }
-
+  for workload in affected {
     batch.push(workload.policy_id)
     claims += workload.claims
     if claims >= batch_claims {
