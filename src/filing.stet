@@ -31,7 +31,12 @@ pub fn events_covering(events: [Event], area: Str, loss_date: Date) -> List<Int>
 
   claim result.size == events.count(event => event.footprint.covers(area, loss_date))
 
-  events.filter(event => event.footprint.covers(area, loss_date)).map(event => event.id)
+  // A `filter` would copy each event, with all of its areas.
+  events.filter_map(event => if event.footprint.covers(area, loss_date) {
+    some(event.id)
+  } else {
+    none
+  })
 }
 
 // Returns the filing for a claim that these events now cover.

@@ -25,5 +25,10 @@ with running() as server:
     parts = [event("Gale", AREAS, 1, 2), event("Hail", AREAS, 5, 6)]
     storms = regroup(server, "/events", parts[0], 400_000) + regroup(server, "/events", parts[1], 200_000)
     [week] = regroup(server, "/events/merge", {"event_ids": storms, "name": "Week"}, 100_000)
-    regroup(server, f"/events/{week}/split", {"parts": parts}, -100_000)
+    gale, _ = regroup(server, f"/events/{week}/split", {"parts": parts}, -100_000)
     assert server.get(f"/policies/{POLICIES}")["payable_cents"] == 600_000
+
+    # Each roof is in every part, and each part has every area.
+    parts = [event(f"Part {n}", AREAS, 1, 2) for n in range(100)]
+    overlap = {"between": [part["name"] for part in parts], "claims": POLICIES, "amount_cents": POLICIES * 500_000}
+    assert server.post(f"/events/{gale}/split/preview", {"parts": parts})["overlaps"] == [overlap]
