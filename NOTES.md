@@ -1,15 +1,15 @@
 # Notes
 
 ## Open questions about the spec
-None.
+- **May a correction raise a payment beyond what the household is owed?** The ticket lets the amount be higher than before, and names only the usual limit. But rule 6 must always hold, and anyone could get round it by recording a cent and correcting that. So a correction that adds more than the policy's balance gets 409 `more_than_owed`. The cost is that a check which really was too large can't be recorded in full, and a payment that was lowered by mistake can only be put back as far as today's balance allows.
 
 ## Rules that must always hold
 1. A policy bears its deductible at most once per event, exact to the cent, however many claims and properties it has.
 2. A claim is only filed under an event that covers its area and loss date. If two do, it waits for a person to choose.
 3. The same damage isn't counted twice unless a person has said that the reports are separate.
-4. A recorded payment is never changed or removed. Every change in what's payable is a separate adjustment, and those add up to what's payable.
+4. A recorded payment is never changed or removed, and a correction is a separate record. Every change in what's payable is a separate adjustment, and those add up to what's payable.
 5. A regrouping happens whole or not at all, and its result lists every policy whose payable amount changed, with its responsible adjuster.
-6. No payment is recorded twice, or for more than the household is still owed.
+6. No payment is recorded twice, or for more than the household is still owed. Nor does a correction raise one by more than that.
 7. An adjuster sees and changes only their own policies, and only a catastrophe manager changes events.
 8. A split never leaves a claim that had an event to fit, and isn't withdrawn, with none.
 9. A split never takes a claim that's filed under the storm, and isn't withdrawn, out of all its parts.
@@ -19,6 +19,8 @@ None.
 13. If nothing is written in between, a regrouping's counts, changed policies and totals are exactly those of its preview.
 14. A preview changes nothing, and keeps nobody from reading or writing.
 15. No regrouping is saved that exceeds its limits, or files a claim under one of several events without a person's choice.
+16. What a policy has been paid is the sum of its payments' `net_cents`, to the cent. That's the amount of a payment's latest correction, or its own if it has none.
+17. Every correction of a payment stays on record, with who made it and why.
 
 ## Other rules
 - "The same damage" is two claims for the same kind of damage to the same property, which are in the same event or have the same loss date. Claims on different policies are never compared.
@@ -34,7 +36,7 @@ None.
 - Withdrawing a claim releases those that were only flagged against it.
 - A verdict may name any earlier claim for the same property, whether or not it was flagged, though `repeat_of` can't name a withdrawn one.
 - A policy's first payable amount is an adjustment too. A change that leaves the amount as it was writes none, and that policy isn't in a regrouping's `changed_policies`.
-- A regrouping's result keeps the amounts and the adjuster of that moment, and its totals go by what had been paid then.
+- A regrouping's result keeps the amounts and the adjuster of that moment, and its totals go by what had been paid then, even if a payment is corrected later.
 - A regrouping's `choices` aren't kept as rules. Each becomes the manager's ordinary choice on the claims that it applies to, even a withdrawn one or a confirmed repeat.
 - A name in `choices` has to be one that an event could have, so a blank or overlong one gets 400 and not `unknown_event`. A limit that's null gets 400 too.
 - The limits `waiting` and `flagged` are on the result's counts, so they leave out claims that the regrouping doesn't refile.
@@ -46,5 +48,7 @@ None.
 - Payments and properties that an older release stored stay, even if two match or one's text is blank. A correction may leave out such an address, or send it back unchanged. Any other text is a new address, and is compared with the policy's other properties.
 - A request that has begun isn't stopped when its token is revoked, even a regrouping that's waiting its turn.
 - An adjuster who repeats a write under its Idempotency-Key gets the first reply, even if the policy has since been handed over.
-- A payment can't be reversed, even if it was recorded by mistake.
+- A payment on the wrong policy isn't moved. Correct it to 0, and record it on the right one. Its reference stays taken on the first.
+- A correction may always lower a payment, even if the policy is still overpaid afterwards.
+- A correction's reason is blank if it has only white space and the invisible characters that a reference ignores.
 - Limits: an amount is at most $1 billion. A policy has at most 500 properties and 500 claims, counting withdrawn ones. An event has at most 50,000 areas, and a merge or a split has 2 to 100 events. A name has at most 200 characters, and a description or a reason 2,000. A request is at most 64 KiB, or 4 MiB if it's a regrouping or a preview. Those may have 1,000 choices, and take 10 minutes, counting any wait.
