@@ -409,5 +409,65 @@ pub Migrations is db.Schema {
         where repeat_of in (select id from claim where is_withdrawn)
         """,
     ),
+    db.step(
+      "index_payment_by_policy",
+      "create unique index concurrently if not exists payment_by_policy on payment (policy_id, id)",
+    ),
+    // An older build would ignore corrections, and store the wrong amounts paid in its results.
+    db.step(
+      "create_correction",
+      """
+        create table correction (
+          id bigserial primary key,
+          policy_id bigint not null references policy,
+          payment_id bigint not null,
+          before_cents bigint not null,
+          amount_cents bigint not null check (amount_cents >= 0 and amount_cents <> before_cents),
+          reason text not null check (reason <> ''),
+          made_by bigint not null references account,
+          made_at timestamptz not null default now(),
+          foreign key (policy_id, payment_id) references payment (policy_id, id));
+        create index correction_by_payment on correction (policy_id, payment_id, id)
+        """,
+    ).block_rollback(),
+    db_rules.on_update("correction_is_final", "correction", "false"),
+    db_rules.on_delete("correction_is_kept", "correction", "false"),
+    // A new correction is its payment's latest, and begins where that stood. So the next two rules
+    // can add up the differences to get what's been paid.
+    db_rules.on_insert(
+      "correction_follows_on",
+      "correction",
+      """
+        new.id = (select max(id) from correction
+            where policy_id = new.policy_id and payment_id = new.payment_id)
+          and new.before_cents = coalesce(
+            (select amount_cents from correction
+              where policy_id = new.policy_id and payment_id = new.payment_id and id < new.id
+              order by id desc limit 1),
+            (select amount_cents from payment where policy_id = new.policy_id and id = new.payment_id))
+        """,
+    ),
+    db_rules.on_insert(
+      "correction_is_owed",
+      "correction",
+      """
+        new.amount_cents < new.before_cents
+          or (select sum(amount_cents) from payment where policy_id = new.policy_id)
+            + (select sum(amount_cents - before_cents) from correction where policy_id = new.policy_id)
+            <= (select coalesce(sum(payable_cents), 0) from settlement where policy_id = new.policy_id)
+        """,
+    ),
+    // This takes over from `payment_is_owed`, which went by the amounts as first recorded.
+    db_rules.on_insert(
+      "payment_is_still_owed",
+      "payment",
+      """
+        (select sum(amount_cents) from payment where policy_id = new.policy_id)
+          + (select coalesce(sum(amount_cents - before_cents), 0) from correction
+            where policy_id = new.policy_id)
+          <= (select coalesce(sum(payable_cents), 0) from settlement where policy_id = new.policy_id)
+        """,
+    ),
+    db_rules.drop("payment_is_owed"),
   ]
 }

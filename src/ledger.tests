@@ -1,5 +1,7 @@
 import server/scenarios
-import ./scenes { add_home, add_person, admin, define, event_json, refusal, split, with_server }
+import ./scenes {
+  Home, add_home, add_person, admin, define, event_json, refusal, split, with_server,
+}
 
 with scenarios
 
@@ -133,6 +135,56 @@ test "the database refuses to change or remove a payment, or to add one that isn
     expect refusal("update payment set amount_cents = 1") == "payment_is_final"
     expect refusal("delete from payment") == "payment_is_kept"
     expect refusal("insert into payment values (9, 1, 1, 'a', 'a', 1)") == "paid_once"
-    expect refusal("insert into payment values (9, 1, 100001, 'b', 'b', 1)") == "payment_is_owed"
+    expect refusal("insert into payment values (9, 1, 100001, 'b', 'b', 1)")
+      == "payment_is_still_owed"
+  })
+}
+
+// Policy 1 has 400,000 cents payable, and its payments 1 and 2 leave 50,000 of that owed.
+fn paid_twice() -> Home {
+  (home, _) = (add_home(add_person("ann"), "HO-1"), define("Gale", ["N1"], 1, 2))
+  _ = home.report(1, "roof", 500_000)
+  _ = [home.pay(300_000, "a"), home.pay(50_000, "b")]
+  home
+}
+
+// Corrects payment 1 as another program might.
+fn store_correction(id: Int, before_cents: Int, amount_cents: Int) -> Text? {
+  refusal("insert into correction values ({id}, 1, 1, {before_cents}, {amount_cents}, 'A slip', 1)")
+}
+
+test "the database keeps every correction, and each begins where its payment stood" {
+  with_server(() => {
+    _ = (paid_twice(), add_home(add_person("bo"), "HO-2"))
+    expect store_correction(5, 299_999, 10) == "correction_follows_on"
+    expect store_correction(5, 300_000, 10) is none
+    expect store_correction(6, 300_000, 20) == "correction_follows_on"
+    expect store_correction(4, 300_000, 20) == "correction_follows_on"
+    expect store_correction(6, 10, 10) == "correction_check"
+    expect store_correction(6, 10, -1) == "correction_check"
+    expect refusal("insert into correction values (6, 1, 1, 10, 0, '', 1)")
+      == "correction_reason_check"
+    expect refusal("insert into correction values (6, 2, 1, 10, 0, 'A slip', 1)") == "foreign_key"
+    expect store_correction(6, 10, 0) is none
+    expect refusal("update correction set reason = 'Another'") == "correction_is_final"
+    expect refusal("delete from correction") == "correction_is_kept"
+  })
+}
+
+test "the database lets neither a payment nor a correction add more than is owed" {
+  with_server(() => {
+    home = paid_twice()
+    expect store_correction(1, 300_000, 350_001) == "correction_is_owed"
+    expect store_correction(1, 300_000, 350_000) is none
+    expect refusal("insert into payment values (9, 1, 1, 'c', 'c', 1)") == "payment_is_still_owed"
+    expect store_correction(2, 350_000, 100_000) is none
+    expect refusal("insert into payment values (9, 1, 250001, 'c', 'c', 1)")
+      == "payment_is_still_owed"
+    expect refusal("insert into payment values (9, 1, 250000, 'c', 'c', 1)") is none
+
+    // An overpaid policy's payment can still be lowered.
+    expect home.set_withdrawn(1, true).status() == 200
+    expect store_correction(3, 100_000, 100_001) == "correction_is_owed"
+    expect store_correction(3, 100_000, 99_999) is none
   })
 }
