@@ -204,6 +204,19 @@ pub fn payments(user: User) -> sql.Writable<Payments, sql.Children> {
   Payments.under(policies(user).as_parents()).writable()
 }
 
+pub type Corrections {}
+
+Corrections is tables.OfParent {
+  Parent = Policies
+  name = "correction"
+  parent_column = "policy_id"
+  mentions = ["payment_id"]
+}
+
+pub fn corrections(user: User) -> sql.Writable<Corrections, sql.Children> {
+  Corrections.under(policies(user).as_parents()).writable()
+}
+
 pub type Refilings {}
 
 Refilings is tables.OfParent {

@@ -4,7 +4,8 @@ import json { Json }
 import sql { Row }
 import time { Date }
 import server/db { Tx }
-import ./access { User }
+import server/row_ids { Id }
+import ./access { Payments, User }
 import ./assessment
 import ./claim_file { Cents, Claim, Status }
 import ./deductible { Settlement }
@@ -24,6 +25,30 @@ pub type Cause =
 pub Cause is Json
 pub Cause is Row
 
+pub data Payment is Json, Row {
+  id: Id<Payments>,
+  policy_id: Int,
+  amount_cents: Int,
+  net_cents: Int,
+  reference: Text,
+  recorded_by: Int,
+  recorded_at: Moment,
+}
+
+// A payment stands at the amount of its latest correction, or at its own if it has none.
+pub fn net_payments(user: User) -> sql.Rows<Payment> {
+  """
+    select payment.id, payment.policy_id, payment.amount_cents, payment.reference,
+      payment.recorded_by, payment.recorded_at,
+      coalesce(
+        (select correction.amount_cents from {access.corrections(user)}
+          where correction.policy_id = payment.policy_id and correction.payment_id = payment.id
+          order by correction.id desc limit 1),
+        payment.amount_cents) as net_cents
+    from {access.payments(user)}
+    """
+}
+
 pub data Policy is Row {
   id: Int,
   deductible_cents: Cents,
@@ -40,7 +65,7 @@ pub fn with_totals(user: User) -> sql.Rows<Policy> {
     select policy.id, policy.deductible_cents, policy.adjuster_id,
       (select coalesce(sum(settlement.payable_cents), 0)::bigint from {access.settlements(user)}
         where settlement.policy_id = policy.id) as payable_cents,
-      (select coalesce(sum(payment.amount_cents), 0)::bigint from {access.payments(user)}
+      (select coalesce(sum(payment.net_cents), 0)::bigint from {net_payments(user)} payment
         where payment.policy_id = policy.id) as paid_cents
     from {access.policies(user)}
     """

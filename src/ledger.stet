@@ -5,10 +5,9 @@ import sql { Row }
 import server/db { Page, Tx }
 import server/http { Created }
 import server/row
-import server/row_ids { Id }
 import server/verbs { Verbs }
-import ./access { Payments, User }
-import ./books { Cause }
+import ./access { User }
+import ./books { Cause, Payment }
 import ./claim_file { Cents }
 import ./fields { Label, Paging, label_key, outdated_key }
 import ./locks
@@ -24,15 +23,6 @@ type Amount = Cents where it > 0
 // The reference is the payment's own, such as a check's number.
 data NewPayment is Json { amount_cents: Amount, reference: Label }
 
-data Payment is Json, Row {
-  id: Id<Payments>,
-  policy_id: Int,
-  amount_cents: Int,
-  reference: Text,
-  recorded_by: Int,
-  recorded_at: Moment,
-}
-
 fn record_payment(user: User, edit tx: Tx, id: Int, new: NewPayment) -> Created<Payment> {
   policy = locks.lock_policy(edit tx, user, id)
   owed = row.required(tx.find<books.Policy>(books.with_totals(user), policy.id)).balance_cents()
@@ -42,7 +32,7 @@ fn record_payment(user: User, edit tx: Tx, id: Int, new: NewPayment) -> Created<
   payment = tx.execute_one<Payment>("""
     insert into {payments} (amount_cents, reference, reference_key, recorded_by)
     values ({new.amount_cents}, {new.reference}, {key}, {user.id})
-    on conflict (policy_id, reference_key) do nothing returning *
+    on conflict (policy_id, reference_key) do nothing returning *, amount_cents as net_cents
     """)
     else fail already_recorded()
 
@@ -61,7 +51,7 @@ fn already_recorded() -> error.Error {
 data PaymentFilter is http.Query { policy_id: Int? }
 
 fn list_payments(user: User, edit tx: Tx, filter: PaymentFilter, paging: Paging) -> Page<Payment> {
-  var rows = access.payments(user)
+  var rows = books.net_payments(user)
   if filter.policy_id is some(id) { rows = rows.where("policy_id = {id}") }
   tx.page<Payment>(rows, "id", paging.page())
 }

@@ -153,6 +153,20 @@ fn store_correction(id: Int, before_cents: Int, amount_cents: Int) -> Text? {
   refusal("insert into correction values ({id}, 1, 1, {before_cents}, {amount_cents}, 'A slip', 1)")
 }
 
+test "a payment's net amount is that of its latest correction, and what's paid is their sum" {
+  with_server(() => {
+    home = paid_twice()
+    expect store_correction(1, 300_000, 10) is none and store_correction(2, 10, 30_000) is none
+    expect home.pay(320_001, "c").text_at("code") == "more_than_owed"
+    expect home.pay(320_000, "c").int_at("net_cents") == 320_000
+    listed = home.adjuster.get("/payments?policy_id={home.policy_id}")
+    expect [0, 1, 2].map(at => listed.int_at("items.{at}.amount_cents"))
+      == [300_000, 50_000, 320_000]
+    expect [0, 1, 2].map(at => listed.int_at("items.{at}.net_cents")) == [30_000, 50_000, 320_000]
+    expect home.show().int_at("paid_cents") == 400_000
+  })
+}
+
 test "the database keeps every correction, and each begins where its payment stood" {
   with_server(() => {
     _ = (paid_twice(), add_home(add_person("bo"), "HO-2"))
