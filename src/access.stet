@@ -213,6 +213,11 @@ Corrections is tables.OfParent {
   mentions = ["payment_id"]
 }
 
+pub Corrections is row_ids.Table {
+  Key = Int
+  fn column() -> row_ids.Column { Corrections.whole(Policies.whole()).ids_in("id") }
+}
+
 pub fn corrections(user: User) -> sql.Writable<Corrections, sql.Children> {
   Corrections.under(policies(user).as_parents()).writable()
 }

@@ -15,7 +15,8 @@ fn with_server(scene: fn()) {
       """
         select setval('policy_id_seq', 1000), setval('property_id_seq', 2000),
           setval('claim_id_seq', 3000), setval('event_id_seq', 4000), setval('payment_id_seq', 5000),
-          setval('adjustment_id_seq', 6000), setval('regrouping_id_seq', 7000)
+          setval('adjustment_id_seq', 6000), setval('regrouping_id_seq', 7000),
+          setval('correction_id_seq', 8000)
         """,
     ],
     scene,
@@ -33,7 +34,8 @@ fn set_up_adjuster(name: Str) -> Customer {
     home.call_repeat(second, first),
     home.call_separate(second, [first]),
   ]
-  _ = [home.pay(1000, "{name} 1"), home.pay(1000, "{name} 2")]
+  payments = [home.pay(1000, "{name} 1"), home.pay(1000, "{name} 2")]
+  _ = home.correct_payment(payments[0].int_at("id"), 100, "{name}'s slip")
   _ = home.adjuster.patch("/claims/{first}", "\{\"description\":\"{name}'s roof\"}")
   _ = home.adjuster.patch("{home.path}/properties/{home.property_id}", `{}`)
   week = merge([gale, hail], "{name} week").int_at("new_events.0.id")

@@ -1,4 +1,5 @@
-import server/scenarios
+import json
+import server/scenarios { Reply }
 import ./scenes {
   Home, add_home, add_person, admin, define, event_json, refusal, split, with_server,
 }
@@ -200,5 +201,149 @@ test "the database lets neither a payment nor a correction add more than is owed
     expect home.set_withdrawn(1, true).status() == 200
     expect store_correction(3, 100_000, 100_001) == "correction_is_owed"
     expect store_correction(3, 100_000, 99_999) is none
+  })
+}
+
+// Ann's policy P has 600,000 cents payable under Gale and Wind, and payment 1 is for all of it.
+fn mistyped() -> Home {
+  home = add_home(add_person("ann"), "P", "A")
+  _ = [define("Gale", ["A"], 1, 2), define("Wind", ["A"], 5, 6)]
+  _ = [home.report(1, "roof", 500_000), home.report(5, "windows", 300_000)]
+  expect home.pay(600_000, "check 1001").int_at("id") == 1
+  home
+}
+
+// What's payable, what's been paid, and the balance.
+fn money(home: Home) -> List<Int> {
+  shown = home.show()
+  ["payable", "paid", "balance"].map(name => shown.int_at("{name}_cents"))
+}
+
+fn corrections(home: Home, query: Str = "") -> Reply {
+  home.adjuster.get("/payments/1/corrections{query}")
+}
+
+fn expect_extra_zero_is_mended(home: Home) {
+  (recorded, adjustments) = (home.adjuster.get("/payments"), home.adjuster.get("/adjustments"))
+  made = home.correct_payment(1, 60_000, "Typed an extra zero")
+  expect made.status() == 201
+  expect made.body
+    == json.object()
+      .put("id", 1)
+      .put("payment_id", 1)
+      .put("before_cents", 600_000)
+      .put("amount_cents", 60_000)
+      .put("reason", "Typed an extra zero")
+      .put("made_by", 2)
+      .put("made_at", made.text_at("made_at"))
+      .finish()
+  expect money(home) == [600_000, 60_000, 540_000]
+
+  listed = home.adjuster.get("/payments")
+  expect listed.int_at("items.0.amount_cents") == 600_000
+    and listed.int_at("items.0.net_cents") == 60_000
+  expect listed.body == recorded.body.replace(`"net_cents":600000`, `"net_cents":60000`)
+  expect home.adjuster.get("/adjustments").body == adjustments.body
+
+  rest = home.pay(540_000, "check 1002")
+  expect rest.status() == 201 and rest.int_at("net_cents") == 540_000
+  expect money(home) == [600_000, 600_000, 0]
+}
+
+test "once a mistyped payment is corrected, the rest can be paid" {
+  with_server(() => expect_extra_zero_is_mended(mistyped()))
+}
+
+test "a payment that's corrected to nothing is still listed, and keeps its reference" {
+  with_server(() => {
+    home = mistyped()
+    expect home.correct_payment(1, 0).status() == 201 and money(home) == [600_000, 0, 600_000]
+    expect home.adjuster.get("/payments").int_at("items.0.net_cents") == 0
+    refused = home.pay(100, "Check 1001")
+    expect refused.status() == 409 and refused.text_at("code") == "already_recorded"
+  })
+}
+
+test "a payment can be corrected again, and its corrections are listed oldest first" {
+  with_server(() => {
+    (home, mia) = (mistyped(), add_person("mia", "manager"))
+    managed = Home { ..home, adjuster: mia.client }
+    expect home.correct_payment(1, 600_000).text_at("code") == "no_change"
+    (first, second) = (home.correct_payment(1, 60_000), managed.correct_payment(1, 66_000))
+    expect second.int_at("before_cents") == 60_000 and second.int_at("made_by") == mia.id
+    expect money(home) == [600_000, 66_000, 534_000]
+    refused = managed.correct_payment(1, 66_000)
+    expect refused.status() == 409 and refused.text_at("code") == "no_change"
+
+    expect home.correct_payment(home.pay(5, "check 1002").int_at("id"), 4).status() == 201
+    expect corrections(home).json_at("items") == "[{first.body},{second.body}]"
+    page = corrections(home, "?limit=1")
+    expect page.json_at("items") == "[{first.body}]"
+    expect corrections(home, "?after={page.text_at("next")}").json_at("items") == "[{second.body}]"
+  })
+}
+
+test "a regrouping goes by the corrected amount, and a later correction leaves its result alone" {
+  with_server(() => {
+    home = mistyped()
+    expect home.correct_payment(1, 500_000).status() == 201
+    result = scenes.preview_and_regroup("/events/2/withdraw", `{}`).result
+    names = ["payable_before", "payable_after", "paid", "balance"]
+    expect names.map(name => result.int_at("changed_policies.0.{name}_cents"))
+      == [600_000, 400_000, 500_000, -100_000]
+    expect scenes.totals(result) == [0, 200_000, 100_000]
+
+    expect home.correct_payment(1, 450_000).status() == 201
+    expect money(home) == [400_000, 450_000, -50_000]
+    expect admin().get("/regroupings/{result.int_at("id")}").body == result.body
+  })
+}
+
+test "a correction can't raise a payment by more than is owed" {
+  with_server(() => {
+    home = mistyped()
+    refused = home.correct_payment(1, 600_001)
+    expect refused.status() == 409 and refused.text_at("code") == "more_than_owed"
+    _ = [home.correct_payment(1, 60_000), home.pay(1, "check 1002")]
+    expect home.correct_payment(2, 540_001).text_at("code") == "more_than_owed"
+    expect home.correct_payment(2, 540_000).status() == 201
+
+    // While the policy is overpaid, a payment can't be raised even towards its first amount.
+    expect admin().post("/events/2/withdraw", `{}`).status() == 201
+    expect home.correct_payment(1, 60_001).text_at("code") == "more_than_owed"
+    expect home.correct_payment(1, 60_000).text_at("code") == "no_change"
+    expect money(home) == [400_000, 600_000, -200_000]
+  })
+}
+
+test "a correction needs an amount within the limit, and a reason" {
+  with_server(() => {
+    home = mistyped()
+    for cents in [-1, 100_000_000_001] { expect home.correct_payment(1, cents).status() == 400 }
+    for reason in ["", "   ", "\u{a0}\n", "\u{200b}", "a\u{0}", "a".repeat(2001)] {
+      expect home.correct_payment(1, 60_000, reason).status() == 400
+    }
+
+    for body in [`{"amount_cents":60000}`, `{"reason":"A slip"}`] {
+      expect home.adjuster.post("/payments/1/corrections", body).status() == 400
+    }
+
+    expect money(home) == [600_000, 600_000, 0] and corrections(home).json_at("items") == "[]"
+  })
+}
+
+test "of the adjusters, only the policy's present one reaches a payment's corrections" {
+  with_server(() => {
+    (home, bob) = (mistyped(), add_person("bob"))
+    his = Home { ..home, adjuster: bob.client }
+    expect home.correct_payment(2, 60_000).status() == 404
+    expect home.adjuster.get("/payments/2/corrections").status() == 404
+    expect his.correct_payment(1, 60_000).status() == 404 and corrections(his).status() == 404
+    expect money(home) == [600_000, 600_000, 0] and corrections(home).json_at("items") == "[]"
+
+    expect admin().patch(home.path, json.object().put("adjuster_id", bob.id).finish()).status()
+      == 200
+    expect his.correct_payment(1, 60_000).status() == 201
+    expect home.correct_payment(1, 6000).status() == 404 and corrections(home).status() == 404
   })
 }

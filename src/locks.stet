@@ -41,6 +41,12 @@ pub fn lock_policy_of_claim(edit tx: Tx, user: User, claim_id: Int) -> LockedPol
   lock_policy(edit tx, user, id)
 }
 
+// Nor does a payment.
+pub fn lock_policy_of_payment(edit tx: Tx, user: User, payment_id: Int) -> LockedPolicy {
+  id = tx.one<Int>("select policy_id from {access.payments(user)} where id = {payment_id}")
+  lock_policy(edit tx, user, error.found(id))
+}
+
 // Shows that no other transaction is changing the events or has a policy locked.
 pub check LockedEvents { pub readonly manager: Manager }
 

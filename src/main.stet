@@ -11,6 +11,10 @@
 // - A payment is rewritten, recorded twice or larger than what's owed, or a payable amount changes
 //   with no adjustment. The constraints and rules in database.stet refuse those. References are
 //   compared by `fields.label_key`, and fields.tests tries the ways to type one.
+// - A correction raises a payment by more than is owed, or is changed or lost. The rules in
+//   database.stet refuse those, and one that doesn't begin where its payment stood.
+// - What a policy has been paid isn't the sum of its payments' net amounts. No total is stored, and
+//   `books.with_totals` adds up the same rows that payments are listed from.
 // - A regrouping is half done, or misses a claim that's recorded meanwhile. It's one transaction,
 //   and books.stet can only be called with a lock from locks.stet.
 // - A regrouping is saved though it exceeds its limits. `regroupings.regroup` is proved to fail
@@ -79,6 +83,7 @@ claim never uses tables.Shared.whole except [
   access.Properties.column,
   access.Claims.column,
   access.Payments.column,
+  access.Corrections.column,
   access.all_settlements,
   access.all_adjustments,
   access.all_refilings,

@@ -226,6 +226,11 @@ pub fn Home.pay(self, amount_cents: Int, reference: Str) -> Reply {
   @adjuster.post("{@path}/payments", body)
 }
 
+pub fn Home.correct_payment(self, id: Int, amount_cents: Int, reason: Str = "A slip") -> Reply {
+  body = json.object().put("amount_cents", amount_cents).put("reason", reason).finish()
+  @adjuster.post("/payments/{id}/corrections", body)
+}
+
 // Stores a payment of one cent, with a key as older releases made them.
 pub fn Home.store_old_payment(self, reference: Str) {
   with db.Pool = db.new_pool(), db.Db = test_db.of_scene() {
