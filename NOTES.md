@@ -30,7 +30,7 @@
 - An overpayment is only shown, as a negative balance, and set against what becomes payable later. There's no way to record money coming back.
 - A merged event covers every area of the originals, from the earliest day to the latest, including any days between them. A claim that only the merged event covers is filed under it, so the merge can't be undone by a split while that claim lies in no part.
 - A policy's only term is its deductible, a fixed amount. There is no limit of cover, no policy period and one currency.
-- Ids count up across all adjusters, so gaps in their own show how many policies, properties, claims, payments and adjustments were added elsewhere, though not whose or what.
+- Ids count up across all adjusters, so gaps in their own show how many policies, properties, claims, payments, corrections and adjustments were added elsewhere, though not whose or what.
 - A choice of event lapses, and the claim waits again, when a new event covers the claim or the chosen one no longer does, unless just one event is left or the regrouping's `choices` settle it. Every regrouping makes new events, so that includes redefining one of the claim's events. Correcting its date or its property's area counts too: an event is new if it didn't cover the claim just before. A person can choose again at any time.
 - A flag is lifted when a split or a correction means that the claims no longer look alike. A person's verdict lasts until a person changes it.
 - Withdrawing a claim releases those that were only flagged against it.

@@ -254,6 +254,37 @@ test "once a mistyped payment is corrected, the rest can be paid" {
   with_server(() => expect_extra_zero_is_mended(mistyped()))
 }
 
+// `mistyped`, as the release with 33 migrations stored it.
+const stored_payment: Sql = """
+  do $$ begin
+  insert into account (name, role) values ('ann', 'adjuster');
+  insert into policy values (default, 'P', 'p', 'A. Holder', 100000, 2);
+  insert into property values (default, 1, '1 Elm Road', '1 elm road', 'A');
+  insert into regrouping values (default, 'define', '', 1), (default, 'define', '', 1);
+  insert into event values
+    (default, 'Gale', 'gale', '2026-03-01', '2026-03-02', 1), (default, 'Wind', 'wind', '2026-03-05', '2026-03-06', 2);
+  insert into event_area values (1, 'A'), (2, 'A');
+  insert into claim (policy_id, property_id, loss_date, damage, amount_cents, description,
+    recorded_by, candidates, event_id, status)
+  values (1, 1, '2026-03-01', 'roof', 500000, '', 2, array[1], 1, 'counted'),
+    (1, 1, '2026-03-05', 'windows', 300000, '', 2, array[2], 2, 'counted');
+  insert into settlement values (1, 1, 500000, 100000, 400000), (1, 2, 300000, 100000, 200000);
+  insert into adjustment values (default, 1, 'claim_recorded', 1, null, 0, 400000, 400000, 2, 2),
+    (default, 1, 'claim_recorded', 2, null, 400000, 600000, 200000, 2, 2);
+  insert into payment values (default, 1, 600000, 'check 1001', 'check 1001', 2);
+  end $$
+  """
+
+test "a payment from before the upgrade stands at its own amount, and can be corrected" {
+  scenes.with_upgrade(33, [stored_payment], () => {
+    ann = scenes.with_token("ann", admin().post("/accounts/2/token", `{}`).text_at("token"))
+    home = Home { adjuster: ann, path: "/policies/1", policy_id: 1, property_id: 1 }
+    expect ann.get("/payments").int_at("items.0.net_cents") == 600_000
+    expect corrections(home).json_at("items") == "[]"
+    expect_extra_zero_is_mended(home)
+  })
+}
+
 test "a payment that's corrected to nothing is still listed, and keeps its reference" {
   with_server(() => {
     home = mistyped()

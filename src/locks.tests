@@ -18,6 +18,13 @@ fn struck_twice() -> Home {
   home
 }
 
+// The same, and payment 1 is for all 600,000 cents that are payable.
+fn paid_in_full() -> Home {
+  home = struck_twice()
+  expect home.pay(600_000, "check 1001").status() == 201
+  home
+}
+
 test "during a regrouping, reads go on and a write is told to try again" {
   with_server(() => {
     home = struck_twice()
@@ -111,6 +118,7 @@ fn other_requests() -> List<Request> {
     request("POST /claims/1/choice", 503, `{"event_id":1}`),
     request("POST /claims/2/review", 503, `{"repeat_of":1}`),
     request("POST /policies/1/payments", 503, `{"amount_cents":1,"reference":"a"}`),
+    request("POST /payments/1/corrections", 503, `{"amount_cents":50000,"reason":"A slip"}`),
     request("POST /events/preview", 200, early),
     request("POST /events/merge/preview", 200, scenes.merge_json([1, 2], "Week")),
     request("POST /events/1/split/preview", 200, scenes.split_json([early, late])),
@@ -122,6 +130,7 @@ fn other_requests() -> List<Request> {
     request("GET /claims", 200),
     request("GET /claims/1", 200),
     request("GET /payments", 200),
+    request("GET /payments/1/corrections", 200),
     request("GET /adjustments", 200),
     request("GET /events", 200),
     request("GET /events/1", 200),
@@ -143,7 +152,7 @@ fn Request.expect_prompt_answer(self) {
 
 test "no other route waits for a regrouping" {
   with_server_after([pause_regroupings], () => {
-    _ = struck_twice()
+    _ = paid_in_full()
     during_merge(add_person("mia", "manager").client, () => {
       for other in other_requests() { other.expect_prompt_answer() }
     })
@@ -228,7 +237,7 @@ fn regrouping_requests() -> List<Request> {
 test "during a regrouping, no route lets a crowd keep others from reading" {
   wanted = each(regrouping_requests() + other_requests())
   with_server_after([pause_regroupings], () => {
-    (home, _) = (struck_twice(), add_person("mia", "manager"))
+    (home, _) = (paid_in_full(), add_person("mia", "manager"))
     expect read_beside_crowd(home, _ => wanted.send()).has(wanted.status)
   })
 }
@@ -427,5 +436,68 @@ test "a claim that's sent again after a lost reply is recorded once" {
     _ = simulate(only: [:lost_reply], () => retrying.post_claim(february(1), "roof", 1))
     expect retrying.post_claim(february(1), "roof", 1).status() == 201
     expect admin().get("/claims").int_at("items.size") == 1
+  })
+}
+
+test "a correction is recorded once under its key, and is turned away during a regrouping" {
+  with_server_after([pause_regroupings], () => {
+    home = paid_in_full()
+    retrying = Home { ..home, adjuster: home.adjuster.with_header("idempotency-key", "k") }
+    (first, again) = (retrying.correct_payment(1, 60_000), retrying.correct_payment(1, 60_000))
+    expect (first.status(), again.status()) == (201, 201) and again.body == first.body
+    during_merge(admin(), () => {
+      refused = home.correct_payment(1, 50_000)
+      expect refused.status() == 503 and refused.text_at("code") == "regrouping_in_progress"
+      expect home.adjuster.get("/payments/1/corrections").json_at("items") == "[{first.body}]"
+    })
+  })
+}
+
+test "of corrections at once, each begins where the last ended, and a twin changes nothing" {
+  with_server(() => {
+    (home, amounts) = (paid_in_full(), [10, 10, 20])
+    replies = simulate(only: [], () => tasks.map_index(3, i => home.correct_payment(1, amounts[i])))
+    made = replies.filter(reply => reply.status() == 201).sorted_by(reply => reply.int_at("id"))
+    expect replies.count(reply => reply.contains("no_change")) == 3 - made.size
+    var cents = 600_000
+    for correction in made {
+      expect correction.int_at("before_cents") == cents
+      cents = correction.int_at("amount_cents")
+    }
+
+    expect made.size >= 2 and home.show().int_at("paid_cents") == cents
+  })
+}
+
+test "a payment and corrections of two others at once can't take the balance more than once" {
+  with_server(() => {
+    home = struck_twice()
+    _ = [home.pay(1, "a"), home.pay(1, "b")]
+    statuses = simulate(only: [], () => tasks.map_index(3, i => {
+      if i == 0 {
+        home.pay(599_998, "c").status()
+      } else {
+        home.correct_payment(i, 599_999).status()
+      }
+    }))
+
+    expect statuses.sorted() == [201, 409, 409] and home.show().int_at("balance_cents") == 0
+  })
+}
+
+test "a correction that races a regrouping is either in its result or comes after it" {
+  with_server(() => {
+    home = paid_in_full()
+    _ = home.correct_payment(1, 1)
+    (raised, result) = simulate(only: [], () => {
+      tasks.all(
+        () => home.correct_payment(1, 500_000),
+        () => admin().post("/events/2/withdraw", `{}`),
+      )
+    })
+
+    paid = result.int_at("changed_policies.0.paid_cents")
+    expect (raised.status(), paid) is (201, 500_000) | (409 | 503, 1)
+    expect home.show().int_at("paid_cents") == paid
   })
 }

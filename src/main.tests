@@ -2,7 +2,7 @@
 import json { Json }
 import random { Rng }
 import server/scenarios { Reply }
-import ./model { Model, Overlap, Pick, Report, Share, Storm }
+import ./model { Model, Overlap, Payment, Pick, Report, Share, Storm }
 import ./scenes {
   Home, Person, Previewed, add_home, add_person, admin, event_json, february, with_server,
 }
@@ -22,7 +22,6 @@ type Week {
   area_of_home: List<Text> = ["N1", "N2", "N1"],
   next_event: Int = 1,
   sends_choices: Bool = false,
-  paid: [Int; 2] = [0, 0],
   adjustments: [List<Int>; 2] = [[], []],
 }
 
@@ -91,8 +90,8 @@ fn Week.expect_regrouped(
       payable_before_cents: was,
       payable_after_cents: now,
       adjustment_cents: now - was,
-      paid_cents: @paid[policy],
-      balance_cents: now - @paid[policy],
+      paid_cents: @model.paid(policy),
+      balance_cents: now - @model.paid(policy),
     }
   })
 
@@ -391,9 +390,53 @@ fn Week.hand_over(edit self, name: Str) {
 fn Week.pay(edit self, reference: Str) {
   (home, cents) = (@rng.below(3), 1 + @rng.below(2000))
   policy = policy_of_home[home]
-  is_owed = @paid[policy] + cents <= @model.payable(policy)
-  expect @homes[home].pay(cents, reference).status() == if is_owed { 201 } else { 409 }
-  if is_owed { @paid[policy] += cents }
+  is_owed = @model.paid(policy) + cents <= @model.payable(policy)
+  reply = @homes[home].pay(cents, reference)
+  expect reply.status() == if is_owed { 201 } else { 409 }
+  if is_owed {
+    @model.payments.push(Payment { id: reply.int_at("id"), policy, amounts: [cents] })
+  }
+}
+
+// The new amounts lie around the edges: nothing, no change, and all that's owed.
+fn Week.correct_payment(edit self) {
+  if @model.payments.is_empty() { return }
+  at = @rng.below(@model.payments.size)
+  payment = copy @model.payments[at]
+  (net, owed) = (payment.net(), @model.payable(payment.policy) - @model.paid(payment.policy))
+  cents = max([0, net, net + owed, @rng.below(2000)][@rng.below(4)] + @rng.below(3) - 1, 0)
+  reply = @home_of(payment).correct_payment(payment.id, cents)
+  if cents == net {
+    expect reply.text_at("code") == "no_change"
+  } else if cents > net + max(owed, 0) {
+    expect reply.text_at("code") == "more_than_owed"
+  } else {
+    expect reply.status() == 201
+    @model.payments[at].amounts.push(cents)
+  }
+}
+
+fn Week.home_of(self, payment: Payment) -> Home { @homes[[0, 2][payment.policy]] }
+
+data ShownPayment is Json { id: Int, amount_cents: Int, net_cents: Int }
+data ShownCorrection is Json { before_cents: Int, amount_cents: Int }
+
+fn Week.expect_same_payments(self) {
+  expect json.decode<List<ShownPayment>>(admin().get("/payments").json_at("items"))
+    == @model.payments.map(payment => ShownPayment {
+      id: payment.id,
+      amount_cents: payment.amounts[0],
+      net_cents: payment.net(),
+    })
+}
+
+fn Week.expect_same_corrections(self) {
+  for payment in @model.payments {
+    listed = @home_of(payment).adjuster.get("/payments/{payment.id}/corrections")
+    made = json.decode<List<ShownCorrection>>(listed.json_at("items"))
+    expect made.map(correction => correction.amount_cents) == payment.amounts[1..]
+    expect made.map(correction => correction.before_cents) == payment.amounts[..made.size]
+  }
 }
 
 data Shown is Json {
@@ -420,7 +463,7 @@ fn Week.expect_agreement(self) {
     (shown, policy) = (@homes[home].show(), policy_of_home[home])
     expect json.decode<List<Share>>(shown.json_at("settlements")) == @model.shares(policy)
     expect shown.int_at("payable_cents") == @model.payable(policy)
-    expect shown.int_at("balance_cents") == @model.payable(policy) - @paid[policy]
+    expect shown.int_at("balance_cents") == @model.payable(policy) - @model.paid(policy)
     expect @homes[home].adjustments() == @adjustments[policy]
   }
 }
@@ -526,6 +569,33 @@ test "the server agrees with the model when regroupings come with choices" {
 
       week.expect_agreement()
     }
+  })
+}
+
+test "the server agrees with the model as payments are corrected between regroupings" {
+  set_time_limit(5m)
+  seed = each(1..=6)
+  with_server(() => {
+    var week = new_week(seed)
+    for _ in 0..12 { week.report() }
+    for step in 0..70 {
+      while week.model.storms.size < 3 { week.define() }
+      match week.rng.below(16) {
+        0..=6 => week.correct_payment()
+        7..=10 => week.pay("check {step}")
+        11 => week.decide()
+        12 => week.hand_over("adjuster {step}")
+        13 => week.merge()
+        14 => week.split()
+        else => week.withdraw()
+      }
+
+      week.expect_agreement()
+      week.expect_same_payments()
+    }
+
+    week.expect_same_corrections()
+    expect week.model.payments.any(payment => payment.amounts.size > 2)
   })
 }
 

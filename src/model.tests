@@ -19,7 +19,21 @@ pub data Report {
   offered: List<Int> = [],  // The storms that it was chosen from, and that still fit.
 }
 
-pub data Model { deductibles: List<Int>, storms: List<Storm> = [], reports: List<Report> = [] }
+// The first amount is the one that was recorded, and the rest are its corrections.
+pub data Payment { id: Int, policy: Int, amounts: List<Int> }
+
+pub fn Payment.net(self) -> Int { @amounts[@amounts.size - 1] }
+
+pub data Model {
+  deductibles: List<Int>,
+  storms: List<Storm> = [],
+  reports: List<Report> = [],
+  payments: List<Payment> = [],
+}
+
+pub fn Model.paid(self, policy: Int) -> Int {
+  @payments.filter(payment => payment.policy == policy).sum(payment => payment.net())
+}
 
 pub fn Storm.struck(self, report: Report) -> Bool {
   @areas.has(report.area) and @first <= report.day <= @last

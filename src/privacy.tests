@@ -8,7 +8,7 @@ import ./scenes { Home, Person, add_home, add_person, define, february, with_ser
 
 with scenarios
 
-// A home whose claims are counted, flagged and waiting, and which has been paid.
+// A home whose claims are counted, flagged and waiting, and whose payment has been corrected.
 fn struck_home(adjuster: Person, number: Str) -> Home {
   home = add_home(adjuster, number)
   _ = [
@@ -16,7 +16,8 @@ fn struck_home(adjuster: Person, number: Str) -> Home {
     home.report(2, "roof", 400_000),
     home.report(3, "walls", 300_000),
   ]
-  expect home.pay(1000, "check for {number}").status() == 201
+  payment_id = home.pay(1000, "check for {number}").int_at("id")
+  expect home.correct_payment(payment_id, 100, "A slip on {number}").status() == 201
   home
 }
 
@@ -29,6 +30,8 @@ const filters: List<Text> = [
   "/claims?status=waiting&limit=1",
   "/claims?status=flagged",
   "/payments?limit=1",
+  "/payments/1/corrections?limit=1",
+  "/payments/2/corrections",
   "/adjustments?limit=1",
 ]
 
@@ -38,19 +41,22 @@ fn skip_ids(to: Int) {
   with db.Pool = db.new_pool(), db.Db = test_db.of_scene() {
     _ = db.execute("""
       select setval('policy_id_seq', {to}), setval('property_id_seq', {to}),
-        setval('claim_id_seq', {to}), setval('payment_id_seq', {to}), setval('adjustment_id_seq', {to})
+        setval('claim_id_seq', {to}), setval('payment_id_seq', {to}), setval('adjustment_id_seq', {to}),
+        setval('correction_id_seq', {to})
       """)
   }
 }
 
 // Each of these names a row of Ann's, or repeats a text of hers, and is otherwise valid.
 fn pry(own: Home) {
-  (policy_id, property_id, roof, flagged, waiting) = (2, 2, 4, 5, 6)
+  (policy_id, property_id, payment_id, roof, flagged, waiting) = (2, 2, 2, 4, 5, 6)
   hers = Home { ..own, path: "/policies/{policy_id}", property_id }
   _ = [
     hers.post_claim(february(1), "roof", 1),
     hers.pay(1, "check 2"),
     hers.pay(999_999, "check 3"),
+    hers.correct_payment(payment_id, 100),
+    hers.correct_payment(payment_id, 999_999),
     hers.adjuster.patch("{own.path}/properties/{property_id}", `{}`),
     Home { ..own, property_id }.post_claim(february(1), "roof", 1),
     own.choose(waiting, 1),
