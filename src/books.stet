@@ -36,14 +36,19 @@ pub data Payment is Json, Row {
 }
 
 // A payment stands at the amount of its latest correction, or at its own if it has none.
+//
+// Only `correction_by_payment` has this order. With `=` in place of `between`, the primary key
+// would too, and if one payment had most of the corrections, Postgres would read them all for each
+// other.
 pub fn net_payments(user: User) -> sql.Rows<Payment> {
   """
     select payment.id, payment.policy_id, payment.amount_cents, payment.reference,
       payment.recorded_by, payment.recorded_at,
       coalesce(
         (select correction.amount_cents from {access.corrections(user)}
-          where correction.policy_id = payment.policy_id and correction.payment_id = payment.id
-          order by correction.id desc limit 1),
+          where correction.policy_id = payment.policy_id
+            and correction.payment_id between payment.id and payment.id
+          order by correction.payment_id desc, correction.id desc limit 1),
         payment.amount_cents) as net_cents
     from {access.payments(user)}
     """
