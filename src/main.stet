@@ -13,6 +13,7 @@
 //   compared by `fields.label_key`, and fields.tests tries the ways to type one.
 // - A correction raises a payment by more than is owed, or is changed or lost. The rules in
 //   database.stet refuse those, and one that doesn't begin where its payment stood.
+//   `ledger.check_correction` is proved to refuse the first too.
 // - What a policy has been paid isn't the sum of its payments' net amounts. No total is stored, and
 //   `books.with_totals` adds up the same rows that payments are listed from.
 // - A regrouping is half done, or misses a claim that's recorded meanwhile. It's one transaction,
