@@ -100,12 +100,14 @@ def sql(statements):
 def load_claims(policies, areas, adjuster_id):
     """Adds policies in the areas Z0 and up. Each has a $5,000 claim on the 1st and a $3,000 one on the 5th, with no event yet."""
     sql(f"""
-        insert into policy (number, number_key, holder, deductible_cents, adjuster_id)
-          select 'HO-' || n, 'ho-' || n, 'A. Holder', 100000, {adjuster_id} from generate_series(1, {policies}) n;
-        insert into property (policy_id, address, address_key, area)
-          select id, '1 Elm Road', '1 elm road', 'Z' || id % {areas} from policy;
+        with policies as (
+          insert into policy (number, number_key, holder, deductible_cents, adjuster_id)
+            select 'HO-' || n, 'ho-' || n, 'A. Holder', 100000, {adjuster_id} from generate_series(1, {policies}) n returning id),
+        properties as (
+          insert into property (policy_id, address, address_key, area)
+            select id, '1 Elm Road', '1 elm road', 'Z' || id % {areas} from policies returning id, policy_id)
         insert into claim (policy_id, property_id, loss_date, damage, amount_cents, description, recorded_by)
-          select policy_id, id, day::date, damage, cents, '', {adjuster_id} from property,
+          select policy_id, id, day::date, damage, cents, '', {adjuster_id} from properties,
             (values ('2026-03-01', 'roof', 500000), ('2026-03-05', 'walls', 300000)) loss (day, damage, cents);
         """)
 
