@@ -160,15 +160,13 @@ pub fn affected_by(edit tx: Tx, user: User, change: Replacement) -> List<Workloa
   tx.all<Workload>("""
     select policy_id, count(*) as claims from {access.claims(user)}
     where policy_id in (
-      select inside.policy_id from (
+      select policies_struck(area, range_agg(daterange(first_day, last_day, '[]'))) from (
           select event_area.area, event.first_day, event.last_day from {access.events(user)}
             join {access.event_areas(user)} on event_area.event_id = event.id
           where event.id = any({change.retired})
           union all
           select * from unnest({areas}::text[], {first_days}::date[], {last_days}::date[])) struck
-        join {access.properties(user)} on property.area = struck.area
-        join {access.claims(user)} inside on inside.property_id = property.id
-      where inside.loss_date between struck.first_day and struck.last_day)
+      group by area)
     group by policy_id order by policy_id
     """)
 }

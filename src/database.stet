@@ -469,5 +469,98 @@ pub Migrations is db.Schema {
         """,
     ),
     db_rules.drop("payment_is_owed"),
+    db.step(
+      "index_event_by_days",
+      """
+        create index concurrently if not exists event_by_days on event (last_day, first_day)
+        where retired_in is null
+        """,
+    ),
+    // Postgres plans by its last statistics, and a storm may be unlike anything in those. If it may
+    // choose how to join areas, properties and claims, it can read all of one for each of another.
+    // So each lookup here reads one table, in an order that only the right index has, with sorting
+    // off. They say `between` because `=` would let Postgres drop that order.
+    db.step(
+      "look_up_one_table_at_a_time",
+      """
+        create function policies_struck(struck_area text, days datemultirange)
+          returns setof bigint language plpgsql stable rows 10
+          set enable_seqscan = off set enable_sort = off set jit = off
+          set plan_cache_mode = force_generic_plan as $$
+        begin
+          return query select policy_id
+          from (select id from property
+              where area between struck_area and struck_area order by area) property,
+            lateral (select policy_id from claim
+              where property_id between property.id and property.id and loss_date <@ days
+              order by property_id) claim;
+        end $$;
+
+        create or replace view misfiled_claim as select id, property_id from claim
+        where candidates <> (
+            select array(
+              select event_id from event_area
+              where area between property.area and property.area
+                and event_id = any (array(
+                  select id from event
+                  where retired_in is null and claim.loss_date between first_day and last_day
+                  order by last_day))
+              order by area, event_id)
+            from property where id = claim.property_id)
+          or (cardinality(candidates) = 1 and event_id is null)
+          or (status = 'counted') <> (event_id is not null and not is_withdrawn
+            and repeat_of is null and cardinality(possible_repeat_of) = 0);
+
+        create view misfiled_area as select event_id, area from event_area
+        where (
+          select exists (
+            select 1
+            from (select id from property
+                where area between event_area.area and event_area.area order by area) property,
+              lateral (select candidates from claim
+                where property_id between property.id and property.id
+                  and loss_date between event.first_day and event.last_day order by property_id) claim
+            where (event.id = any (claim.candidates)) <> (event.retired_in is null))
+          from event where id = event_area.event_id);
+
+        create or replace function check_filing() returns trigger language plpgsql
+          set enable_seqscan = off set enable_sort = off set jit = off
+          set plan_cache_mode = force_generic_plan as $$
+        declare
+          events_lock constant bigint := x'53746F726D'::bigint;
+          is_broken boolean;
+        begin
+          if tg_table_name = 'event' then
+            perform pg_advisory_xact_lock(events_lock);
+            is_broken := exists (select 1 from misfiled_area where event_id = new.id);
+          elsif tg_table_name = 'event_area' then
+            perform pg_advisory_xact_lock(events_lock);
+            is_broken :=
+              exists (select 1 from misfiled_area where event_id = new.event_id and area = new.area);
+          elsif tg_table_name = 'property' then
+            perform pg_advisory_xact_lock_shared(events_lock);
+            is_broken := exists (select 1 from misfiled_claim where property_id = new.id);
+          else
+            perform pg_advisory_xact_lock_shared(events_lock);
+            is_broken := exists (select 1 from misfiled_claim where id = new.id);
+          end if;
+
+          if is_broken then
+            raise using errcode = '23R01', constraint = tg_name, message = 'a claim is misfiled';
+          end if;
+
+          return null;
+        end $$
+        """,
+    ),
+    db.step(
+      "check_added_area_as_an_event",
+      """
+        drop trigger area_is_refiled on event_area;
+        drop function check_added_area;
+        create constraint trigger area_is_refiled after insert on event_area
+          initially deferred for each row execute function check_filing()
+        """,
+    ),
   ]
 }

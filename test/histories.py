@@ -29,7 +29,7 @@ class History:
 
 
 def draw_histories(rng):
-    for analyzed_after in [(), ("history",), ("policies",), ("policies", "regrouping")]:
+    for analyzed_after in [(), ("start",), ("history",), ("policies",), ("policies", "regrouping")]:
         for insured_areas in [rng.choice([1, 1, 20]), POLICIES]:
             yield History(
                 rng.choice([8, 30, 60]), rng.choice([1, 2, 2, 50]), rng.random() < 0.3, rng.choice([0, 20]),
@@ -69,6 +69,7 @@ def work_after(history):
         sql(r"""select format('alter table %I set (autovacuum_enabled = off)', tablename)
             from pg_tables where schemaname = 'public' \gexec""")
         adjuster_id = server.post("/accounts", {"name": "Ann", "role": "adjuster"})["id"]
+        reached("start")
         play_history(server, adjuster_id, history)
         reached("history")
         load_claims(POLICIES, history.insured_areas, adjuster_id)
