@@ -221,6 +221,18 @@ pub fn Home.set_withdrawn(self, claim_id: Int, is_withdrawn: Bool) -> Reply {
   @adjuster.patch("/claims/{claim_id}", json.object().put("is_withdrawn", is_withdrawn).finish())
 }
 
+pub fn Home.set_amount(self, claim_id: Int, amount_cents: Int) -> Reply {
+  @adjuster.patch("/claims/{claim_id}", json.object().put("amount_cents", amount_cents).finish())
+}
+
+// Gale is event 1, on the 1st and 2nd. Claim 1 is a $5,000 roof on the 1st, and claim 2 is for
+// $8,000 on the 2nd.
+pub fn two_reports(second_damage: Str = "roof") -> Home {
+  (home, _) = (add_home(add_person("ann"), "P", "A"), define("Gale", ["A"], 1, 2))
+  _ = [home.report(1, "roof", 500_000), home.report(2, second_damage, 800_000)]
+  home
+}
+
 pub fn Home.pay(self, amount_cents: Int, reference: Str) -> Reply {
   body = json.object().put("amount_cents", amount_cents).put("reference", reference).finish()
   @adjuster.post("{@path}/payments", body)
