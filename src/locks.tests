@@ -159,6 +159,34 @@ test "no other route waits for a regrouping" {
   })
 }
 
+test "each route but a GET refuses any query string and changes nothing, and a GET ignores it" {
+  with_server(() => {
+    _ = paid_in_full()
+    regroupings =
+      scenes.regrouping_bodies().map(((path, body)) => request("POST {path}", 201, body))
+    before = stored_rows()
+    for plain in other_requests() + regroupings {
+      for query in ["preview=true", "dry_run", "limit=1", "x=", "=", "&", "?", "%20"] {
+        reply = Request { ..plain, path: "{plain.path}?{query}" }.send()
+        if plain.method == "GET" {
+          expect reply.status() == 200
+        } else {
+          expect reply.status() == 400 and reply.text_at("code") == "unexpected_query"
+        }
+      }
+    }
+
+    expect stored_rows() == before
+  })
+}
+
+fn stored_rows() -> List<List<Text?>> {
+  test_db.rows("""
+    select query_to_xml('table ' || quote_ident(tablename), true, false, '')::text from pg_tables
+    where schemaname = 'public' order by tablename
+    """)
+}
+
 // A server has 16 connections to the database.
 const crowd = 20
 
