@@ -30,10 +30,13 @@
 //   and the model's tests preview every regrouping first.
 // - A preview saves something, or holds someone up. It's a `query`, which can't write, and
 //   locks.stet lets only a few run, in places of their own.
+// - A write is made though its query string asked for something else, such as a preview.
+//   `QueryFirst` refuses it before any route runs.
 // - An adjuster reaches another's policy. A statement can only name a table through access.stet,
 //   and the claims below say which rows that gives. privacy.tests looks for other leaks.
 
 import cores
+import error
 import keys
 import settings
 import sql
@@ -108,6 +111,25 @@ fn add_routes(edit router: http.Router<Text>) {
   router.health("/healthz", () => true)
 }
 
+// No write reads its query string, so one that's sent with `?preview=true` would really be made.
+data QueryFirst {}
+
+QueryFirst is http.Order<Text> {
+  fn answer(self, edit arrived: http.Arrived<Text>, steps: http.OrderSteps<Text>) -> http.Response {
+    check_query(arrived.request())
+    arrived.require_path()
+    found = arrived.require_route()
+    arrived.run(steps, found)
+  }
+}
+
+fn check_query(request: http.Request) {
+  (_, query) = request.target().cut('?')
+  if request.method is "POST" | "PATCH" | "DELETE" and query is some(text) and not text.is_empty() {
+    fail error.bad_request("Only a GET takes a query string.", code: "unexpected_query")
+  }
+}
+
 // HOSTS lists the names that the server answers to, and DATABASE_URL names the database.
 fn main() {
   system.private_file_modes()  // so that this machine's other users can't read what it saves
@@ -139,6 +161,7 @@ fn main() {
         request => access.sign_in(request, admin_token),
         http.json_errors,
         add_routes,
+        order: QueryFirst {},
       )
     }
   })

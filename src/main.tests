@@ -632,3 +632,11 @@ test "whatever is withdrawn, reinstated or reviewed, no claim stays a repeat of 
     }
   })
 }
+
+test "with no query string, a request is refused for its path, then its method, then its caller" {
+  with_server(() => {
+    paths = ["/claims/../events", "/nowhere", "/claims", "/events"]
+    expect paths.map(path => scenarios.anonymous().post(path, `{}`).status())
+      == [400, 404, 405, 401]
+  })
+}
