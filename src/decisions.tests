@@ -1,7 +1,7 @@
 import server/scenarios
 import ./scenes {
   Home, add_home, add_person, admin, define, event_json, merge, split, standing, status_of,
-  with_server,
+  two_reports, with_server,
 }
 
 with scenarios
@@ -152,5 +152,33 @@ test "its other flags are listed in order, and only a verdict on the original se
     expect standing(4) == "flagged [2] 2"
     _ = home.call_repeat(4, 3)
     expect standing(4) == "repeat [3] 3"
+  })
+}
+
+test "a report stays flagged while an earlier one waits, and may yet join its event" {
+  way_out = each(0..3)
+  with_server(() => {
+    home = two_reports()
+    hail = scenes.preview_and_regroup("/events", event_json("Hail", ["A"], 1, 1)).result
+    expect [1, 2].map(standing) == ["waiting [] null", "flagged [1] null"] and home.payable() == 0
+    expect hail.json_at("claims") == `{"refiled":1,"waiting":1,"flagged":0}`
+    expect scenes.totals(hail) == [0, 400_000, 0]
+
+    (reply, status, payable) = match way_out {
+      0 => (home.choose(1, 1), "flagged", 400_000)
+      1 => (home.choose(1, 2), "counted", 1_100_000)
+      else => (home.call_separate(2, [1]), "counted", 700_000)
+    }
+
+    expect reply.status() == 200 and status_of(2) == status and home.payable() == payable
+  })
+}
+
+test "a report is flagged if it's recorded while an earlier one waits" {
+  with_server(() => {
+    home = add_home(add_person("ann"), "P", "A")
+    _ = [define("Gale", ["A"], 1, 2), define("Hail", ["A"], 1, 1)]
+    _ = [home.report(1, "roof", 500_000), home.report(2, "roof", 800_000)]
+    expect [1, 2].map(standing) == ["waiting [] null", "flagged [1] null"] and home.payable() == 0
   })
 }
