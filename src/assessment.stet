@@ -77,6 +77,19 @@ pub fn assess(
     if later.status() is :counted { not may_repeat(later, earlier) }
   }
 
+  // Nor does a report count while an earlier one of that damage may yet be filed under its event.
+  claim every later in result.claims, earlier in result.claims {
+    if later.status() is :counted
+        and earlier.id < later.id
+        and earlier.loss.property_id == later.loss.property_id
+        and earlier.loss.damage == later.loss.damage
+        and not earlier.loss.is_withdrawn
+        and earlier.filing.event_id is none
+        and (any event in events { later.filing.event_id == event.id and fits(earlier, event) }) {
+      later.review.separate_from.has(earlier.id)
+    }
+  }
+
   // A household isn't left unpaid, with nobody told, on account of a report that's withdrawn.
   claim every later in result.claims, original in result.claims {
     if later.review.repeat_of == original.id and original.loss.is_withdrawn {
