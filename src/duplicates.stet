@@ -3,14 +3,17 @@ import ./claim_file { Claim, Review }
 
 // Whether `later` may report the same damage as `earlier`, and nobody has said that it doesn't.
 // The date counts as well as the event, or two reports of one day's damage could be filed under
-// different events and both be paid.
+// different events and both be paid. So does each event that a waiting claim may yet be filed
+// under.
 pub spec fn may_repeat(later: Claim, earlier: Claim) -> Bool {
   earlier.id < later.id
     and not earlier.loss.is_withdrawn
     and earlier.loss.property_id == later.loss.property_id
     and earlier.loss.damage == later.loss.damage
     and (earlier.loss.loss_date == later.loss.loss_date
-      or (later.filing.event_id is not none and earlier.filing.event_id == later.filing.event_id))
+      or (later.filing.event_id is not none and earlier.filing.event_id == later.filing.event_id)
+      or (earlier.filing.event_id is none
+        and any id in earlier.filing.candidates { later.filing.event_id == id }))
     and not later.review.separate_from.has(earlier.id)
 }
 
@@ -58,7 +61,11 @@ fn looks_alike(later: Claim, earlier: Claim) -> Bool {
   if earlier.loss.property_id != later.loss.property_id { return false }
   if earlier.loss.damage != later.loss.damage { return false }
   if earlier.loss.loss_date == later.loss.loss_date { return true }
-  later.filing.event_id is some(event_id) and earlier.filing.event_id == event_id
+  event_id = later.filing.event_id else return false
+  match earlier.filing.event_id {
+    some(other) => other == event_id
+    none => earlier.filing.candidates.has(event_id)
+  }
 }
 
 // Each verdict replaces whatever was said of that pair of claims before.

@@ -11,6 +11,14 @@ test "reports in different events, or in none, are only flagged if they have the
   expect possible_originals(filed(roof(2, 1), 9), [filed(roof(1, 1), 8)]) == [1]
 }
 
+test "a report is flagged against a waiting one just if it's filed under one of its candidates" {
+  var first = roof(1, 1), second = roof(2, 2)
+  first.filing.candidates = [7, 8]
+  expect [7, 8, 9].map(id => possible_originals(filed(second, id), [first])) == [[1], [1], []]
+  second.filing.candidates = [7, 8]
+  expect possible_originals(second, [first]).is_empty()
+}
+
 test "other damage, another property and a withdrawn report aren't repeated" {
   var first = roof(1, 1)
   match each(0..3) {

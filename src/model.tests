@@ -55,7 +55,8 @@ pub fn Model.lookalikes(self, report: Report) -> List<Int> {
     if other.is_withdrawn or report.separate_from.has(other.id) { continue }
     if (other.property, other.damage) != (report.property, report.damage) { continue }
     is_together = @event_of(report) is not none and @event_of(report) == @event_of(other)
-    if is_together or other.day == report.day { found.push(other.id) }
+    may_join = @event_of(other) is none and @fitting(other).any(id => @event_of(report) == id)
+    if is_together or may_join or other.day == report.day { found.push(other.id) }
   }
 
   found
