@@ -182,3 +182,46 @@ test "a report is flagged if it's recorded while an earlier one waits" {
     expect [1, 2].map(standing) == ["waiting [] null", "flagged [1] null"] and home.payable() == 0
   })
 }
+
+fn with_confirmed_repeat(damage: Str = "roof") -> Home {
+  home = two_reports(damage)
+  expect home.call_repeat(2, 1).text_at("status") == "repeat" and home.payable() == 400_000
+  home
+}
+
+fn redefine_gale(id: Int, first: Int, last: Int, more: Str = "") -> scenarios.Reply {
+  body = scenes.redefine_json(event_json("Gale", ["A"], first, last))
+  admin().post("/events/{id}/redefine", scenes.with_fields(body, more))
+}
+
+test "a repeat is flagged while its original is out of every event, unless it is too" {
+  with_server(() => {
+    _ = with_confirmed_repeat()
+    expect redefine_gale(1, 2, 2, `"at_most":{"flagged":0}`).text_at("code") == "over_limit"
+    shorter = redefine_gale(1, 2, 2)
+    expect shorter.json_at("claims") == `{"refiled":2,"waiting":0,"flagged":1}`
+    expect scenes.totals(shorter) == [0, 400_000, 0]
+    expect [1, 2].map(standing) == ["unmatched [] null", "flagged [1] 1"]
+
+    _ = admin().post("/events/{shorter.int_at("new_events.0.id")}/withdraw", `{}`)
+    expect standing(2) == "repeat [] 1"
+  })
+}
+
+test "a repeat stays settled if it and its original lose their event together" {
+  with_server(() => {
+    _ = (with_confirmed_repeat(), admin().post("/events/1/withdraw", `{}`))
+    expect [1, 2].map(standing) == ["unmatched [] null", "repeat [] 1"]
+  })
+}
+
+test "a repeat is flagged while its original is out for being 0, whatever the verdict" {
+  with_server(() => {
+    home = with_confirmed_repeat()
+    _ = home.set_amount(1, 0)
+    expect standing(2) == "flagged [1] 1" and home.payable() == 0
+    expect home.call_repeat(2, 1).status() == 200 and standing(2) == "flagged [1] 1"
+    _ = home.set_amount(1, 1)
+    expect standing(2) == "repeat [1] 1"
+  })
+}
