@@ -98,6 +98,17 @@ pub fn assess(
     }
   }
 
+  // A repeat is only settled if its original asks for something, and could be paid if it could.
+  claim every later in result.claims, original in result.claims {
+    if later.status() is :repeat and later.review.repeat_of == original.id {
+      original.status() is not :withdrawn
+        and original.loss.amount_cents > 0
+        and (if (any event in events { fits(later, event) }) {
+          any event in events { fits(original, event) }
+        })
+    }
+  }
+
   // No claim is held as a possible repeat without a reason.
   claim every later in result.claims {
     if later.status() is :flagged {
