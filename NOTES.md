@@ -15,7 +15,7 @@
 9. A split never takes a claim that's filed under the storm, and isn't withdrawn, out of all its parts.
 10. A split that's otherwise valid, and whose parts cover the claims in rule 9, is accepted, or told to retry because the line of regroupings is full.
 11. A regrouping never keeps anyone from reading, or the admin from revoking a token. Once revoking or replacing a token has succeeded, the old one starts no more requests.
-12. A claim that isn't withdrawn is never shown as a settled repeat of one that is.
+12. No claim is shown as a settled repeat of an original that's out. It's out while it's withdrawn, or its amount is 0, or no event covers it though one covers the repeat.
 13. If nothing is written in between, a regrouping's counts, changed policies and totals are exactly those of its preview.
 14. A preview changes nothing, and keeps nobody from reading or writing.
 15. No regrouping is saved that exceeds its limits, or files a claim under one of several events without a person's choice.

@@ -32,10 +32,10 @@ pub data Claim {
   filing: Filing = Filing {},
   review: Review = Review {},
   possible_repeat_of: List<Int> = [],
-  is_original_withdrawn: Bool = false,  // Each assessment works this out, and it isn't stored.
+  is_original_out: Bool = false,  // Each assessment works this out, and it isn't stored.
 }
 
-pub Claim is Row { skip is_original_withdrawn }
+pub Claim is Row { skip is_original_out }
 
 pub type Status = withdrawn | repeat | unmatched | waiting | flagged | counted
 pub Status is Json
@@ -46,11 +46,11 @@ pub fn Claim.status(self) -> Status {
   claim (result is :counted)
     == (@filing.event_id is not none
       and not @loss.is_withdrawn
-      and (@review.repeat_of is none or @is_original_withdrawn)
+      and (@review.repeat_of is none or @is_original_out)
       and @possible_repeat_of.is_empty())
 
   if @loss.is_withdrawn { return :withdrawn }
-  if @review.repeat_of is not none and not @is_original_withdrawn { return :repeat }
+  if @review.repeat_of is not none and not @is_original_out { return :repeat }
   if @filing.event_id is none {
     return if @filing.candidates.is_empty() { :unmatched } else { :waiting }
   }

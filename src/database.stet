@@ -562,5 +562,54 @@ pub Migrations is db.Schema {
           initially deferred for each row execute function check_filing()
         """,
     ),
+    // This widens `original_stands` to each way of being out, as in `duplicates.is_out`.
+    db.step(
+      "original_is_not_out",
+      """
+        create function is_out(original claim, later claim) returns boolean language sql immutable
+          return original.is_withdrawn or original.amount_cents = 0
+            or (cardinality(original.candidates) = 0 and cardinality(later.candidates) > 0);
+
+        create or replace function check_original() returns trigger language plpgsql
+          set enable_seqscan = off set enable_sort = off set jit = off
+          set plan_cache_mode = force_generic_plan as $$
+        begin
+          perform 1 from claim where id = new.repeat_of for share;
+          if (select bool_or(status = 'repeat'
+                and (select is_out(claim, later) from claim where id = later.repeat_of))
+              from (select * from claim
+                where policy_id between new.policy_id and new.policy_id and new.id in (id, repeat_of)
+                order by policy_id) later)
+          then
+            raise using errcode = '23R01', constraint = tg_name,
+              message = 'a claim repeats one that is out';
+          end if;
+
+          return null;
+        end $$;
+
+        drop trigger original_stands on claim;
+        create constraint trigger original_stands after insert or update on claim
+          initially deferred for each row
+          when (new.is_withdrawn or new.amount_cents = 0 or cardinality(new.candidates) = 0
+            or new.status = 'repeat')
+          execute function check_original()
+        """,
+    ),
+    db.step(
+      "flag_repeats_of_out_originals",
+      """
+        select pg_advisory_xact_lock(x'53746F726D'::bigint);
+        update claim later set
+          possible_repeat_of =
+            array(select distinct unnest(possible_repeat_of || repeat_of) order by 1),
+          status = case
+            when is_withdrawn then 'withdrawn'
+            when event_id is not null then 'flagged'
+            when cardinality(candidates) > 0 then 'waiting'
+            else 'unmatched' end
+        where exists (select 1 from claim where id = later.repeat_of and is_out(claim, later))
+        """,
+    ),
   ]
 }

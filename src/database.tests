@@ -183,14 +183,38 @@ test "a claim can't be left as a settled repeat of a withdrawn one" {
   })
 }
 
-test "writers that take no lock can't slip a verdict and a withdrawal past each other" {
-  is_withdrawal_first = each(true, false)
+const zero_first: Sql = "update claim set amount_cents = 0 where id = 1"
+
+test "nor can it be left so if its original is out in another way" {
+  with_server(() => {
+    (home, _) = (reported_twice(), define("Frost", ["N1"], 9, 9))
+    expect refusal("{settle_second}") is none
+    expect refusal("{zero_first}") == "original_stands"
+    expect refusal(
+      "update claim set loss_date = '2027-02-09', candidates = array[1], event_id = 1 where id = 2"
+    ) == "original_stands"
+
+    _ = [define("Gale", ["N1"], 1, 2), define("Hail", ["N1"], 1, 1)]
+    expect refusal("""
+      update claim set loss_date = '2027-02-05', candidates = array[]::bigint[], status = 'unmatched'
+      where id = 1
+      """)
+      == "original_stands"
+
+    expect home.set_amount(1, 0).status() == 200
+    expect refusal("{settle_second}") == "original_stands"
+  })
+}
+
+test "writers that take no lock can't settle a repeat just as its original is out" {
+  is_out_first = each(true, false)
+  take_out: sql.Statement = if each(true, false) { "{withdraw_first}" } else { "{zero_first}" }
   with_server(() => {
     _ = reported_twice()
-    refused = if is_withdrawal_first {
-      beside_uncommitted("{withdraw_first}", () => refusal("{settle_second}"))
+    refused = if is_out_first {
+      beside_uncommitted(take_out, () => refusal("{settle_second}"))
     } else {
-      beside_uncommitted("{settle_second}", () => refusal("{withdraw_first}"))
+      beside_uncommitted("{settle_second}", () => refusal(take_out))
     }
 
     expect refused == "original_stands"
@@ -238,10 +262,10 @@ test "an upgrade flags the stored repeats of withdrawn claims, and changes no am
       "repeat [] 3",
     ]
 
-    // An assessment finds nothing left to change.
-    upgraded = admin().get("/claims").body
+    // An assessment only finds that claim 7 looks like claim 5, which is waiting.
+    (upgraded, seventh) = (admin().get("/claims").body, show_claim(7).body)
     expect admin().patch("/claims/1", `{}`).status() == 200
-    expect admin().get("/claims").body == upgraded
+    expect admin().get("/claims").body == upgraded.replace(seventh, seventh.replace("[2]", "[2,5]"))
     expect admin().get("/policies/1").int_at("payable_cents") == 200_000
     expect admin().get("/adjustments").int_at("items.size") == 1
   })

@@ -17,9 +17,16 @@ pub spec fn may_repeat(later: Claim, earlier: Claim) -> Bool {
     and not later.review.separate_from.has(earlier.id)
 }
 
-// Whether a person said that `later` repeats `earlier`, which has since been withdrawn.
-pub spec fn has_outlived(later: Claim, earlier: Claim) -> Bool {
-  later.review.repeat_of == earlier.id and earlier.loss.is_withdrawn
+// Whether `original` no longer stands for the damage that `repeat` reports too.
+fn is_out(original: Claim, repeat: Claim) -> Bool {
+  original.loss.is_withdrawn
+    or original.loss.amount_cents == 0
+    or (original.filing.candidates.is_empty() and not repeat.filing.candidates.is_empty())
+}
+
+// Whether a person said that `later` repeats `earlier`, which is now out.
+pub fn has_outlived(later: Claim, earlier: Claim) -> Bool {
+  later.review.repeat_of == earlier.id and is_out(earlier, later)
 }
 
 // Returns `later` with the flags that its policy's claims give it.
@@ -27,7 +34,7 @@ pub fn flagged(later: Claim, claims: [Claim]) -> Claim {
   Claim {
     ..later,
     possible_repeat_of: possible_originals(later, claims),
-    is_original_withdrawn: claims.any(other => is_withdrawn_original(later, other)),
+    is_original_out: claims.any(other => has_outlived(later, other)),
   }
 }
 
@@ -46,14 +53,10 @@ fn possible_originals(later: Claim, claims: [Claim]) -> List<Int> {
   cleared = Set.of(later.review.separate_from)
   claims
     .filter(other => {
-      is_withdrawn_original(later, other)
+      has_outlived(later, other)
         or (other.id < later.id and looks_alike(later, other) and not cleared.has(other.id))
     })
     .map(earlier => earlier.id)
-}
-
-fn is_withdrawn_original(later: Claim, other: Claim) -> Bool {
-  other.loss.is_withdrawn and later.review.repeat_of == other.id
 }
 
 fn looks_alike(later: Claim, earlier: Claim) -> Bool {

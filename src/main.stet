@@ -6,7 +6,7 @@
 //   fit or that nobody chose, or the same damage counts twice. `assessment.assess` is proved not to
 //   do those, and books.stet stores its answer after every change. The database refuses a commit
 //   that leaves a claim's events or a settlement's loss out of step, as a missed policy would.
-// - A claim stays a settled repeat of one that's withdrawn, so that neither is paid and nobody is
+// - A claim stays a settled repeat of one that's out, so that neither is paid and nobody is
 //   told. `assessment.assess` is proved to flag it, and the database refuses such a commit.
 // - A payment is rewritten, recorded twice or larger than what's owed, or a payable amount changes
 //   with no adjustment. The constraints and rules in database.stet refuse those. References are

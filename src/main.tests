@@ -323,6 +323,14 @@ fn Week.withdraw_or_reinstate(edit self) {
   @note_adjustments()
 }
 
+fn Week.zero_or_restore(edit self) {
+  at = @rng.below(@model.reports.size)
+  edit report = @model.reports[at]
+  report.cents = if report.cents == 0 { 2000 } else { 0 }
+  expect @homes[report.property].set_amount(report.id, report.cents).status() == 200
+  @note_adjustments()
+}
+
 // Corrects some of a claim's date, amount and damage. Half the time, a person had chosen its event.
 fn Week.correct_claim(edit self) {
   chosen = @model.reports.filter(report => report.chosen is not none)
@@ -638,5 +646,27 @@ test "with no query string, a request is refused for its path, then its method, 
     paths = ["/claims/../events", "/nowhere", "/claims", "/events"]
     expect paths.map(path => scenarios.anonymous().post(path, `{}`).status())
       == [400, 404, 405, 401]
+  })
+}
+
+test "the server agrees with the model as originals go out and come back in every way" {
+  set_time_limit(5m)
+  seed = each(1..=8)
+  with_server(() => {
+    var week = new_week(seed)
+    for _ in 0..8 { week.report() }
+    for _ in 0..100 {
+      while week.model.storms.size < 2 { week.define() }
+      match week.rng.below(16) {
+        0..=7 => week.review()
+        8 => week.withdraw_or_reinstate()
+        9..=11 => week.zero_or_restore()
+        12 => week.correct_claim()
+        13 => week.correct_area()
+        else => week.redefine()
+      }
+
+      week.expect_agreement()
+    }
   })
 }

@@ -62,20 +62,25 @@ pub fn Model.lookalikes(self, report: Report) -> List<Int> {
   found
 }
 
-fn Model.withdrawn_original(self, report: Report) -> Int? {
+pub fn Model.is_out(self, original: Report, repeat: Report) -> Bool {
+  if original.is_withdrawn or original.cents == 0 { return true }
+  @storms.any(storm => storm.struck(repeat)) and not @storms.any(storm => storm.struck(original))
+}
+
+fn Model.out_original(self, report: Report) -> Int? {
   original = try report.repeat_of
-  @reports.first_where(other => other.id == original and other.is_withdrawn)?.id
+  @reports.first_where(other => other.id == original and @is_out(other, report))?.id
 }
 
 pub fn Model.flags(self, report: Report) -> List<Int> {
   var flags = @lookalikes(report)
-  if @withdrawn_original(report) is some(original) { flags.push(original) }
+  if @out_original(report) is some(original) { flags.push_unique(original) }
   flags.sorted()
 }
 
 pub fn Model.status(self, report: Report) -> Text {
   if report.is_withdrawn { return "withdrawn" }
-  if report.repeat_of is not none and @withdrawn_original(report) is none { return "repeat" }
+  if report.repeat_of is not none and @out_original(report) is none { return "repeat" }
   if @fitting(report).is_empty() { return "unmatched" }
   if @event_of(report) is none { return "waiting" }
   if @flags(report).is_empty() { "counted" } else { "flagged" }
