@@ -225,3 +225,63 @@ test "a repeat is flagged while its original is out for being 0, whatever the ve
     expect standing(2) == "repeat [1] 1"
   })
 }
+
+test "a claim that's paid in its original's place is flagged each time that's back, until a verdict" {
+  damage = each("roof", "interior")
+  with_server(() => {
+    home = with_confirmed_repeat(damage)
+    _ = [home.set_withdrawn(1, true), home.call_separate(2, [1])]
+    for _ in 0..2 {
+      _ = home.set_withdrawn(1, true)
+      expect standing(2) == "counted [] null" and home.payable() == 700_000
+      _ = home.set_withdrawn(1, false)
+      expect standing(2) == "flagged [1] null" and home.payable() == 400_000
+      expect home.pay(400_001, "check 1").text_at("code") == "more_than_owed"
+    }
+
+    expect home.call_separate(2, [1]).text_at("status") == "counted" and home.payable() == 1_200_000
+    _ = [home.set_withdrawn(1, true), home.set_withdrawn(1, false)]
+    expect [1, 2].map(status_of) == ["counted", "counted"] and home.payable() == 1_200_000
+  })
+}
+
+test "it's flagged too if it took the place of one that was for 0, or in no event" {
+  is_for_zero = each(true, false)
+  with_server(() => {
+    home = with_confirmed_repeat()
+    _ = if is_for_zero { home.set_amount(1, 0) } else { redefine_gale(1, 2, 2) }
+    expect home.call_separate(2, [1]).text_at("status") == "counted" and home.payable() == 700_000
+    _ = if is_for_zero { home.set_amount(1, 500_000) } else { redefine_gale(2, 1, 2) }
+    expect [1, 2].map(standing) == ["counted [] null", "flagged [1] null"]
+    expect home.payable() == 400_000
+  })
+}
+
+test "it can take the place of several, and saying so again while they're out settles nothing" {
+  with_server(() => {
+    home = two_reports("walls")
+    third = home.report(2, "interior", 200_000)
+    for id in [1, 2] {
+      _ = [
+        home.call_repeat(third, id),
+        home.set_withdrawn(id, true),
+        home.call_separate(third, [id]),
+      ]
+    }
+
+    _ = [home.call_separate(third, [1, 1, 2]), home.set_withdrawn(1, false)]
+    expect standing(third) == "flagged [1] null"
+    _ = [home.call_separate(third, [1, 2]), home.set_withdrawn(2, false)]
+    expect standing(third) == "flagged [2] null"
+  })
+}
+
+test "a claim that was never a confirmed repeat takes nobody's place, so its verdict lasts" {
+  is_withdrawn_first = each(false, true)
+  with_server(() => {
+    home = two_reports()
+    _ = [home.set_withdrawn(1, is_withdrawn_first), home.call_separate(2, [1])]
+    _ = [home.set_withdrawn(1, true), home.set_withdrawn(1, false)]
+    expect [1, 2].map(status_of) == ["counted", "counted"] and home.payable() == 1_200_000
+  })
+}
