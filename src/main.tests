@@ -281,10 +281,10 @@ fn Week.decide(edit self) {
     expect home.set_withdrawn(report.id, report.is_withdrawn).status() == 200
   } else if @rng.below(3) == 0 {
     expect home.call_repeat(report.id, alike[0]).status() == 200
-    report.repeat_of = alike[0]
+    report = @model.judged(report, alike[0], is_repeat: true)
   } else {
     expect home.call_separate(report.id, [alike[0]]).status() == 200
-    report.separate_from.push(alike[0])
+    report = @model.judged(report, alike[0], is_repeat: false)
   }
 
   at = report.id - 1
@@ -300,14 +300,12 @@ fn Week.review(edit self) {
   home = @homes[report.property]
   if @rng.below(3) == 0 {
     expect home.call_separate(report.id, [other.id]).status() == 200
-    report.separate_from.push(other.id)
-    if report.repeat_of == other.id { report.repeat_of = none }
+    report = @model.judged(report, other.id, is_repeat: false)
   } else if other.is_withdrawn {
     expect home.call_repeat(report.id, other.id).text_at("code") == "original_withdrawn"
   } else {
     expect home.call_repeat(report.id, other.id).status() == 200
-    report.separate_from.retain(id => id != other.id)
-    report.repeat_of = other.id
+    report = @model.judged(report, other.id, is_repeat: true)
   }
 
   at = report.id - 1

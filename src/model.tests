@@ -4,6 +4,8 @@ import json { Json }
 
 pub data Storm { id: Int, areas: List<Text>, first: Int, last: Int }
 
+pub data Verdict { other: Int, is_repeat: Bool, was_original: Bool, was_out: Bool }
+
 pub data Report {
   id: Int,
   policy: Int,
@@ -15,6 +17,7 @@ pub data Report {
   is_withdrawn: Bool = false,
   repeat_of: Int? = none,
   separate_from: List<Int> = [],
+  verdicts: List<Verdict> = [],  // All that it's been given, oldest first.
   chosen: Int? = none,
   offered: List<Int> = [],  // The storms that it was chosen from, and that still fit.
 }
@@ -62,7 +65,7 @@ pub fn Model.lookalikes(self, report: Report) -> List<Int> {
   found
 }
 
-pub fn Model.is_out(self, original: Report, repeat: Report) -> Bool {
+fn Model.is_out(self, original: Report, repeat: Report) -> Bool {
   if original.is_withdrawn or original.cents == 0 { return true }
   @storms.any(storm => storm.struck(repeat)) and not @storms.any(storm => storm.struck(original))
 }
@@ -72,9 +75,41 @@ fn Model.out_original(self, report: Report) -> Int? {
   @reports.first_where(other => other.id == original and @is_out(other, report))?.id
 }
 
+// Returns the report with a person's verdict on it and an earlier one.
+pub fn Model.judged(self, report: Report, other: Int, is_repeat: Bool) -> Report {
+  var after = copy report
+  (was_original, was_out) = (report.repeat_of == other, @is_out(@reports[other - 1], report))
+  after.verdicts.push(Verdict { other, is_repeat, was_original, was_out })
+  if is_repeat {
+    after.separate_from.retain(id => id != other)
+    after.repeat_of = other
+  } else {
+    after.separate_from.push(other)
+    if was_original { after.repeat_of = none }
+  }
+
+  after
+}
+
+// It was freed while that was its original and out. Since then, nobody has judged the two while
+// that was back, or called it a repeat of that again.
+fn Report.took_place_of(self, other: Int) -> Bool {
+  for verdict in reverse @verdicts {
+    if verdict.other != other { continue }
+    if verdict.is_repeat or not verdict.was_out { return false }
+    if verdict.was_original { return true }
+  }
+
+  false
+}
+
 pub fn Model.flags(self, report: Report) -> List<Int> {
   var flags = @lookalikes(report)
   if @out_original(report) is some(original) { flags.push_unique(original) }
+  for other in @reports {
+    if report.took_place_of(other.id) and not @is_out(other, report) { flags.push_unique(other.id) }
+  }
+
   flags.sorted()
 }
 
