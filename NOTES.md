@@ -22,6 +22,7 @@
 16. What a policy has been paid is the sum of its payments' `net_cents`, to the cent. That's the amount of a payment's latest correction, or its own if it has none.
 17. Every correction of a payment stays on record, with who made it and why.
 18. A report doesn't count while an earlier one of the same damage may yet be filed under its event, unless a person has called them separate. One that an older release counted is flagged at its policy's next reassessment, with the usual adjustment.
+19. A report that was paid in its original's place never counts once that's back, without a new verdict. A `separate_from` that an older release stored is an ordinary verdict.
 
 ## Other rules
 - "The same damage" is two claims for the same kind of damage to the same property, which are in the same event or have the same loss date. They also look alike while the earlier has no event, and the later is filed under one of its `candidates`. Claims on different policies are never compared.
@@ -33,7 +34,7 @@
 - A policy's only term is its deductible, a fixed amount. There is no limit of cover, no policy period and one currency.
 - Ids count up across all adjusters, so gaps in their own show how many policies, properties, claims, payments, corrections and adjustments were added elsewhere, though not whose or what.
 - A choice of event lapses, and the claim waits again, when a new event covers the claim or the chosen one no longer does, unless just one event is left or the regrouping's `choices` settle it. Every regrouping makes new events, so that includes redefining one of the claim's events. Correcting its date or its property's area counts too: an event is new if it didn't cover the claim just before. A person can choose again at any time.
-- A flag is lifted when a regrouping, a choice of event or a correction means that the claims no longer look alike. A person's verdict lasts until a person changes it.
+- A flag is lifted when a regrouping, a choice of event or a correction means that the claims no longer look alike. A person's verdict lasts until a person changes it, apart from rule 19.
 - Withdrawing a claim releases those that were only flagged against it.
 - A verdict may name any earlier claim for the same property, whether or not it was flagged, though `repeat_of` can't name a withdrawn one.
 - A policy's first payable amount is an adjustment too. A change that leaves the amount as it was writes none, and that policy isn't in a regrouping's `changed_policies`.

@@ -2,7 +2,7 @@
 // Every change to a policy goes through `assess`, so its claims are the service's main promises.
 import ./claim_file { Cents, Claim }
 import ./deductible { Settlement, is_settled }
-import ./duplicates { has_outlived, may_repeat }
+import ./duplicates { has_outlived, may_repeat, needs_verdict }
 import ./filing { Choices, Event, Filing }
 
 pub data Assessment { claims: List<Claim>, settlements: List<Settlement> }
@@ -61,6 +61,15 @@ spec fn is_refiled(before: Claim, after: Claim, events: [Event], choices: Choice
         })
 }
 
+// The original asks for something, and an event covers it if one covers the repeat.
+spec fn stands_for(original: Claim, repeat: Claim, events: [Event]) -> Bool {
+  original.status() is not :withdrawn
+    and original.loss.amount_cents > 0
+    and (if (any event in events { fits(repeat, event) }) {
+      any event in events { fits(original, event) }
+    })
+}
+
 // `events` has to have every current event that covers one of the claims, in order of id.
 pub fn assess(
   policy_deductible: Cents,
@@ -90,29 +99,25 @@ pub fn assess(
     }
   }
 
-  // A household isn't left unpaid, with nobody told, on account of a report that's withdrawn.
+  // A household isn't left unpaid, with nobody told, on account of a report that's out.
   claim every later in result.claims, original in result.claims {
-    if later.review.repeat_of == original.id and original.loss.is_withdrawn {
+    if later.review.repeat_of == original.id and not stands_for(original, later, events) {
       later.possible_repeat_of.has(original.id)
         and later.status() is :flagged | :waiting | :unmatched | :withdrawn
     }
   }
 
-  // A repeat is only settled if its original asks for something, and could be paid if it could.
+  // A report that was paid in its original's place doesn't count beside it.
   claim every later in result.claims, original in result.claims {
-    if later.status() is :repeat and later.review.repeat_of == original.id {
-      original.status() is not :withdrawn
-        and original.loss.amount_cents > 0
-        and (if (any event in events { fits(later, event) }) {
-          any event in events { fits(original, event) }
-        })
+    if later.review.in_place_of.has(original.id) and stands_for(original, later, events) {
+      later.status() is not :counted and later.possible_repeat_of.has(original.id)
     }
   }
 
   // No claim is held as a possible repeat without a reason.
   claim every later in result.claims {
     if later.status() is :flagged {
-      any earlier in result.claims { may_repeat(later, earlier) or has_outlived(later, earlier) }
+      any earlier in result.claims { needs_verdict(later, earlier) }
     }
   }
 
@@ -132,7 +137,7 @@ pub fn assess(
       or later.filing.event_id is none
       or later.loss.is_withdrawn
       or later.review.repeat_of is not none
-      or any earlier in result.claims { may_repeat(later, earlier) }
+      or any earlier in result.claims { needs_verdict(later, earlier) }
   }
 
   filed = claims.map(report => refile(report, events, choices))

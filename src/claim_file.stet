@@ -23,7 +23,12 @@ pub data Loss {
 pub Loss is Row
 
 // What people have said of how a claim compares with earlier ones.
-pub data Review { repeat_of: Int? = none, separate_from: List<Int> = [] }
+pub data Review {
+  repeat_of: Int? = none,
+  separate_from: List<Int> = [],
+  in_place_of: List<Int> = [],  // The originals that it was only called separate from while out.
+}
+
 pub Review is Row
 
 pub data Claim {

@@ -611,5 +611,10 @@ pub Migrations is db.Schema {
         where exists (select 1 from claim where id = later.repeat_of and is_out(claim, later))
         """,
     ),
+    // An older build would count such a claim beside its original.
+    db.step(
+      "add_claim_in_place_of",
+      "alter table claim add in_place_of bigint[] not null default array[]::bigint[]",
+    ).block_rollback(),
   ]
 }

@@ -4,11 +4,10 @@ import json { Json }
 import sql { Row }
 import server/db { Tx }
 import server/http
-import server/row
 import server/verbs { Verbs }
 import ./access { User }
 import ./books
-import ./claim_file { Review }
+import ./claim_file { Claim, Review }
 import ./claims { ClaimView }
 import ./duplicates
 import ./filing { Filing }
@@ -49,24 +48,28 @@ fn review_repeat(user: User, edit tx: Tx, id: Int, verdict: Verdict) -> ClaimVie
   policy = locks.lock_policy_of_claim(edit tx, user, id)
   rows = access.claims(user)
   before = error.found(tx.find<Reviewed>(rows, id))
-  earlier = Set.of(
-    tx.all<Int>("select id from {rows} where property_id = {before.property_id} and id < {id}")
-  )
-  if not verdict.others().all(other => earlier.has(other)) {
+  named = tx.all<Claim>("""
+    select claim.*, property.area
+    from {rows} join {access.properties(user)} on property.id = claim.property_id
+    where claim.property_id = {before.property_id} and claim.id = any({verdict.others() + [id]})
+    """)
+  by_id = Map.of(named, report => (report.id, report))
+  later = by_id.get(id) else panic("the claim was just found")
+  others = verdict.others().filter_map(other => if other < id { by_id.get(other) } else { none })
+  if others.size != verdict.others().size {
     fail error.bad_request(
       "That isn't an earlier claim for the same property.",
       code: "not_comparable",
     )
   }
 
-  if verdict.repeat_of is some(original)
-      and row.required(tx.one<Bool>("select is_withdrawn from {rows} where id = {original}")) {
+  if verdict.repeat_of is some(original) and others.any(other => other.loss.is_withdrawn) {
     fail error.conflict("Claim {original} is withdrawn.", code: "original_withdrawn")
   }
 
   review = match verdict.repeat_of {
     some(original) => duplicates.as_repeat(before.review, original)
-    none => duplicates.as_separate(before.review, verdict.separate_from)
+    none => duplicates.as_separate(later, others)
   }
 
   tx.save(rows, before, Reviewed { ..before, review, reviewed_by: user.id })

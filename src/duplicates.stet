@@ -29,6 +29,15 @@ pub fn has_outlived(later: Claim, earlier: Claim) -> Bool {
   later.review.repeat_of == earlier.id and is_out(earlier, later)
 }
 
+// Whether `later` was freed to be paid in place of `earlier`, which is now back.
+fn is_displaced(later: Claim, earlier: Claim) -> Bool {
+  later.review.in_place_of.has(earlier.id) and not is_out(earlier, later)
+}
+
+pub spec fn needs_verdict(later: Claim, earlier: Claim) -> Bool {
+  may_repeat(later, earlier) or has_outlived(later, earlier) or is_displaced(later, earlier)
+}
+
 // Returns `later` with the flags that its policy's claims give it.
 pub fn flagged(later: Claim, claims: [Claim]) -> Claim {
   Claim {
@@ -41,19 +50,18 @@ pub fn flagged(later: Claim, claims: [Claim]) -> Claim {
 // Returns the ids of the claims that `later` is flagged against, in the order that they're given.
 fn possible_originals(later: Claim, claims: [Claim]) -> List<Int> {
   claim every earlier in claims {
-    if may_repeat(later, earlier) or has_outlived(later, earlier) { result.has(earlier.id) }
+    if needs_verdict(later, earlier) { result.has(earlier.id) }
   }
 
   claim every id in result {
-    any earlier in claims {
-      earlier.id == id and (may_repeat(later, earlier) or has_outlived(later, earlier))
-    }
+    any earlier in claims { earlier.id == id and needs_verdict(later, earlier) }
   }
 
   cleared = Set.of(later.review.separate_from)
   claims
     .filter(other => {
       has_outlived(later, other)
+        or is_displaced(later, other)
         or (other.id < later.id and looks_alike(later, other) and not cleared.has(other.id))
     })
     .map(earlier => earlier.id)
@@ -78,23 +86,57 @@ pub fn as_repeat(review: Review, original: Int) -> Review {
     result.separate_from.has(id) == (review.separate_from.has(id) and id != original)
   }
 
-  Review { repeat_of: original, separate_from: review.separate_from.filter(id => id != original) }
-}
-
-pub fn as_separate(review: Review, others: [Int]) -> Review {
-  // It clears the claim of repeating just those that the person named.
   claim every id: Int {
-    result.separate_from.has(id) == (review.separate_from.has(id) or others.has(id))
+    result.in_place_of.has(id) == (review.in_place_of.has(id) and id != original)
   }
 
-  claim if review.repeat_of is some(original) and others.has(original) {
+  Review {
+    repeat_of: original,
+    separate_from: review.separate_from.filter(id => id != original),
+    in_place_of: review.in_place_of.filter(id => id != original),
+  }
+}
+
+pub fn as_separate(later: Claim, others: [Claim]) -> Review {
+  spec review = later.review
+
+  // It clears the claim of repeating just those that the person named.
+  claim every id: Int {
+    result.separate_from.has(id) == (review.separate_from.has(id) or is_among(others, id))
+  }
+
+  claim if review.repeat_of is some(original) and is_among(others, original) {
     result.repeat_of is none
   } else {
     result.repeat_of == review.repeat_of
   }
 
-  var changed = copy review
-  if review.repeat_of is some(original) and others.has(original) { changed.repeat_of = none }
-  for id in others { changed.separate_from.push_unique(id) }
+  // It takes the place of an original that's out, and keeps it until that's named while it's back.
+  claim every id: Int {
+    result.in_place_of.has(id)
+      == if is_among(others, id) {
+        (review.repeat_of == id or review.in_place_of.has(id))
+          and any other in others { other.id == id and is_out(other, later) }
+      } else {
+        review.in_place_of.has(id)
+      }
+  }
+
+  ids = others.map(other => other.id)
+  var changed = copy later.review
+  if changed.repeat_of is some(original) and ids.has(original) {
+    changed.repeat_of = none
+    changed.in_place_of.push_unique(original)
+  }
+
+  changed.in_place_of.retain(id => {
+    not ids.has(id) or others.any(other => other.id == id and is_out(other, later))
+  })
+
+  for id in ids { changed.separate_from.push_unique(id) }
   changed
+}
+
+spec fn is_among(claims: [Claim], id: Int) -> Bool {
+  any other in claims { other.id == id }
 }

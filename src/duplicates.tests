@@ -30,14 +30,25 @@ test "other damage, another property and a withdrawn report aren't repeated" {
   expect possible_originals(roof(2, 1), [first]).is_empty()
 }
 
+fn separated(review: Review, ids: [Int]) -> Review {
+  as_separate(Claim { ..roof(3, 1), review }, ids.map(id => roof(id, 1)))
+}
+
 test "being separate from one report doesn't clear a claim of repeating another" {
-  third = Claim { ..roof(3, 1), review: as_separate(Review {}, [2]) }
+  third = Claim { ..roof(3, 1), review: separated(Review {}, [2]) }
   expect possible_originals(third, [roof(1, 1), roof(2, 1)]) == [1]
 }
 
 test "a person can change their verdict" {
-  repeat = as_repeat(as_separate(Review {}, [1, 2, 2]), 1)
+  repeat = as_repeat(separated(Review {}, [1, 2, 2]), 1)
   expect repeat == Review { repeat_of: 1, separate_from: [2] }
-  expect as_separate(repeat, [2]) == repeat
-  expect as_separate(repeat, [1]) == Review { separate_from: [2, 1] }
+  expect separated(repeat, [2]) == repeat
+  expect separated(repeat, [1]) == Review { separate_from: [2, 1] }
+}
+
+test "a claim gives up an original's place if it's called a repeat of that, but not of another" {
+  freed = as_separate(Claim { ..roof(3, 1), review: Review { repeat_of: 1 } }, [roof(1, 1, 0)])
+  expect freed == Review { separate_from: [1], in_place_of: [1] }
+  expect as_repeat(freed, 1) == Review { repeat_of: 1 }
+  expect as_repeat(freed, 2) == Review { ..freed, repeat_of: 2 }
 }

@@ -8,6 +8,8 @@
 //   that leaves a claim's events or a settlement's loss out of step, as a missed policy would.
 // - A claim stays a settled repeat of one that's out, so that neither is paid and nobody is
 //   told. `assessment.assess` is proved to flag it, and the database refuses such a commit.
+// - A claim that was paid in its original's place counts beside it, with no new verdict. A verdict
+//   is proved to note that in `in_place_of`, and `assessment.assess` to flag the claim.
 // - A payment is rewritten, recorded twice or larger than what's owed, or a payable amount changes
 //   with no adjustment. The constraints and rules in database.stet refuse those. References are
 //   compared by `fields.label_key`, and fields.tests tries the ways to type one.
