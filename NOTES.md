@@ -1,7 +1,7 @@
 # Notes
 
 ## Open questions about the spec
-- **May a correction raise a payment beyond what the household is owed?** The ticket lets the amount be higher than before, and names only the usual limit. But rule 6 must always hold, and anyone could get round it by recording a cent and correcting that. So a correction that adds more than the policy's balance gets 409 `more_than_owed`. The cost is that a check which really was too large can't be recorded in full, and a payment that was lowered by mistake can only be put back as far as today's balance allows.
+None.
 
 ## Rules that must always hold
 1. A policy bears its deductible at most once per event, exact to the cent, however many claims and properties it has.
