@@ -28,6 +28,8 @@
 //   line of regroupings in locks.stet is full, or the database fails.
 // - A regrouping keeps people from reading, or a token from being revoked. locks.stet lets only a
 //   few requests wait for one, and locks.tests tries each route during a merge.
+// - A regrouping holds up writes for minutes because of a bad plan. The lookups in database.stet
+//   leave Postgres no choice of joins, and test/histories.py counts what it reads.
 // - A preview differs from its regrouping. They share a plan and the code that assesses a batch,
 //   and the model's tests preview every regrouping first.
 // - A preview saves something, or holds someone up. It's a `query`, which can't write, and
