@@ -18,22 +18,23 @@ pub spec fn may_repeat(later: Claim, earlier: Claim) -> Bool {
 }
 
 // Whether `original` no longer stands for the damage that `repeat` reports too.
-fn is_out(original: Claim, repeat: Claim) -> Bool {
+spec fn is_out(original: Claim, repeat: Claim) -> Bool {
   original.loss.is_withdrawn
     or original.loss.amount_cents == 0
     or (original.filing.candidates.is_empty() and not repeat.filing.candidates.is_empty())
 }
 
 // Whether a person said that `later` repeats `earlier`, which is now out.
-pub fn has_outlived(later: Claim, earlier: Claim) -> Bool {
+pub spec fn has_outlived(later: Claim, earlier: Claim) -> Bool {
   later.review.repeat_of == earlier.id and is_out(earlier, later)
 }
 
 // Whether `later` was freed to be paid in place of `earlier`, which is now back.
-fn is_displaced(later: Claim, earlier: Claim) -> Bool {
+spec fn is_displaced(later: Claim, earlier: Claim) -> Bool {
   later.review.in_place_of.has(earlier.id) and not is_out(earlier, later)
 }
 
+// Each reason to flag `later` against `earlier`.
 pub spec fn needs_verdict(later: Claim, earlier: Claim) -> Bool {
   may_repeat(later, earlier) or has_outlived(later, earlier) or is_displaced(later, earlier)
 }
@@ -43,7 +44,7 @@ pub fn flagged(later: Claim, claims: [Claim]) -> Claim {
   Claim {
     ..later,
     possible_repeat_of: possible_originals(later, claims),
-    is_original_out: claims.any(other => has_outlived(later, other)),
+    is_original_out: claims.any(other => is_out_original(later, other)),
   }
 }
 
@@ -60,11 +61,20 @@ fn possible_originals(later: Claim, claims: [Claim]) -> List<Int> {
   cleared = Set.of(later.review.separate_from)
   claims
     .filter(other => {
-      has_outlived(later, other)
-        or is_displaced(later, other)
+      is_out_original(later, other)
+        or (later.review.in_place_of.has(other.id) and still_stands(other, later))
         or (other.id < later.id and looks_alike(later, other) and not cleared.has(other.id))
     })
     .map(earlier => earlier.id)
+}
+
+fn is_out_original(later: Claim, other: Claim) -> Bool {
+  later.review.repeat_of == other.id and not still_stands(other, later)
+}
+
+fn still_stands(original: Claim, repeat: Claim) -> Bool {
+  if original.loss.is_withdrawn or original.loss.amount_cents == 0 { return false }
+  not original.filing.candidates.is_empty() or repeat.filing.candidates.is_empty()
 }
 
 fn looks_alike(later: Claim, earlier: Claim) -> Bool {
@@ -130,7 +140,7 @@ pub fn as_separate(later: Claim, others: [Claim]) -> Review {
   }
 
   changed.in_place_of.retain(id => {
-    not ids.has(id) or others.any(other => other.id == id and is_out(other, later))
+    not ids.has(id) or others.any(other => other.id == id and not still_stands(other, later))
   })
 
   for id in ids { changed.separate_from.push_unique(id) }
