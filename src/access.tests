@@ -37,7 +37,7 @@ fn set_up_adjuster(name: Str) -> Customer {
   payments = [home.pay(1000, "{name} 1"), home.pay(1000, "{name} 2")]
   _ = home.correct_payment(payments[0].int_at("id"), 100, "{name}'s slip")
   _ = home.adjuster.patch("/claims/{first}", "\{\"description\":\"{name}'s roof\"}")
-  _ = home.adjuster.patch("{home.path}/properties/{home.property_id}", `{}`)
+  _ = home.adjuster.patch(home.property_path(), `{}`)
   week = merge([gale, hail], "{name} week").int_at("new_events.0.id")
   parts =
     split(week, [event_json("{name} gale", [area], 1, 3), event_json("{name} hail", [area], 3, 5)])

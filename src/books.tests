@@ -3,7 +3,7 @@ import random { Rng }
 import server/scenarios
 import server/test_db
 import ./model { Model, Overlap, Report, Storm }
-import ./scenes { add_person, admin, event_json, february, with_server }
+import ./scenes { add_person, february, with_server }
 
 with scenarios
 
@@ -111,8 +111,6 @@ fn Town.expect_regrouped(edit self, path: Str, body: Str, retired: [Int], added:
     "select policy_id, event_id, loss_cents, payable_cents from settlement order by 1, 2"
   ) == settlements
 }
-
-fn Storm.json(self) -> Text { event_json("Storm {@id}", @areas, @first, @last) }
 
 test "regroupings of several batches agree with the model for every household" {
   set_time_limit(5m)

@@ -1,6 +1,6 @@
 import server/scenarios { Reply }
 import ./scenes {
-  add_home_like_p, admin, all_records, regrouping_bodies, three_storms, with_fields, with_server,
+  add_paid_home, admin, all_records, regrouping_bodies, three_storms, with_fields, with_server,
 }
 
 with scenarios
@@ -20,7 +20,7 @@ test "a merge is refused if its figures have got worse, and may equal its limits
       book.merge(`"at_most":{"newly_overpaid_cents":299999}`)
     })
 
-    _ = add_home_like_p(book.adjuster, "P2")
+    _ = add_paid_home(book.adjuster, "P2", "A")
     expect_over("increase_cents", 200_000, () => {
       book.merge(`"at_most":{"waiting":1,"increase_cents":100000}`)
     })

@@ -76,9 +76,9 @@ test "withdrawing a claim releases one that was flagged against it, and flags it
     (home, _) = (add_home(add_person("ann"), "HO-1"), define("Gale", ["N1"], 1, 2))
     ids = [500_000, 450_000, 400_000].map(cents => home.report(1, "roof", cents))
     _ = home.call_repeat(ids[2], ids[0])
-    _ = home.adjuster.patch("/claims/{ids[0]}", `{"is_withdrawn":true}`)
+    _ = home.set_withdrawn(ids[0], true)
     expect ids.map(status_of) == ["withdrawn", "counted", "flagged"] and home.payable() == 350_000
-    _ = home.adjuster.patch("/claims/{ids[0]}", `{"is_withdrawn":false}`)
+    _ = home.set_withdrawn(ids[0], false)
     expect ids.map(status_of) == ["counted", "flagged", "repeat"] and home.payable() == 400_000
   })
 }

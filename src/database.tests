@@ -4,23 +4,23 @@ import tasks
 import server/scenarios { wait }
 import server/test_db
 import ./scenes {
-  Home, add_home, add_person, admin, define, refusal, show_claim, standing, status_of, with_server,
+  Home, add_home, add_person, admin, define, refusal, show_claim, standing, status_of, two_storms,
+  with_server,
 }
 
 with scenarios
 
 // Events 1 and 2 each have a settlement, and claim 3 is flagged in the first. The deductible is
 // more than the losses, so nothing here changes what's payable.
-fn struck_twice() -> Home {
-  home = add_home(add_person("ann"), "HO-1")
-  _ = [define("Gale", ["N1"], 1, 2), define("Hail", ["N1"], 5, 6)]
+fn small_losses() -> Home {
+  (home, _) = (add_home(add_person("ann"), "HO-1"), two_storms())
   _ = [home.report(1, "roof", 500), home.report(5, "walls", 300), home.report(2, "roof", 40)]
   home
 }
 
 test "each settlement's loss is the sum of the policy's counted claims in that event" {
   with_server(() => {
-    _ = (struck_twice(), define("Frost", ["N1"], 9, 9))
+    _ = (small_losses(), define("Frost", ["N1"], 9, 9))
     expect refusal("update claim set amount_cents = 501 where id = 1") == "losses_add_up"
     expect refusal(
       "update settlement set loss_cents = 540, deductible_cents = 540 where event_id = 1"
@@ -46,7 +46,7 @@ const define_frost: Sql = """
 
 test "an event can't be retired while a claim is filed under it, or is waiting for it" {
   with_server(() => {
-    home = struck_twice()
+    home = small_losses()
     _ = [define("Frost", ["N1"], 9, 9), define("Ice", ["N1"], 9, 9), define("Fog", ["N1"], 12, 12)]
     expect status_of(home.report(9, "grounds", 1)) == "waiting"
     for id in 1..=4 {
@@ -59,7 +59,7 @@ test "an event can't be retired while a claim is filed under it, or is waiting f
 
 test "an event can't be defined or brought back over a claim that isn't refiled" {
   with_server(() => {
-    (home, ice) = (struck_twice(), define("Ice", ["N1"], 9, 9))
+    (home, ice) = (small_losses(), define("Ice", ["N1"], 9, 9))
     expect admin().post("/events/{ice}/withdraw", `{}`).status() == 201
     _ = home.report(9, "grounds", 1)
     expect refusal("{define_frost}") == "event_is_refiled"
@@ -69,7 +69,7 @@ test "an event can't be defined or brought back over a claim that isn't refiled"
 
 test "a claim names just the current events that cover it, and counts only if it should" {
   with_server(() => {
-    home = struck_twice()
+    home = small_losses()
     _ = [home.report(9, "grounds", 1), scenes.merge([1, 2]).status()]
     expect refusal("update claim set candidates = array[1], event_id = 1 where id = 3")
       == "claim_is_filed"
@@ -90,7 +90,7 @@ test "a claim names just the current events that cover it, and counts only if it
 
 test "an event's days and areas can't be taken away" {
   with_server(() => {
-    _ = struck_twice()
+    _ = small_losses()
     expect refusal("update event set last_day = first_day") == "event_days_are_final"
     expect refusal("update event set first_day = last_day") == "event_days_are_final"
     expect refusal("update event_area set area = 'N2'") == "event_area_is_final"
@@ -118,7 +118,7 @@ fn beside_uncommitted<T: Owned>(statement: sql.Statement, other: concurrent fn()
 
 test "writers that take no lock still can't slip a claim and an event past each other" {
   with_server(() => {
-    home = struck_twice()
+    home = small_losses()
     expect beside_uncommitted("{define_frost}", () => home.post_claim("2027-02-09", "roof", 1))
         .text_at("code")
       == "regrouping_in_progress"
@@ -132,7 +132,7 @@ test "writers that take no lock still can't slip a claim and an event past each 
 
 test "an area can't be added to an event over a claim that isn't refiled" {
   with_server(() => {
-    _ = struck_twice().with_property("The Cabin", "S9").report(1, "grounds", 1)
+    _ = small_losses().with_property("The Cabin", "S9").report(1, "grounds", 1)
     expect refusal("insert into event_area values (1, 'S9')") == "area_is_refiled"
     expect refusal("insert into event_area values (2, 'S9')") is none
   })
@@ -147,7 +147,7 @@ test "a regrouping that misses a policy gets 500, and changes nothing" {
       when (cardinality(old.candidates) = 2) execute function keep_row()
     """
   scenes.with_server_after([lose_updates], () => {
-    (home, _) = (struck_twice(), define("Squall", ["N1"], 5, 5))
+    (home, _) = (small_losses(), define("Squall", ["N1"], 5, 5))
     before = [home.show().body, admin().get("/events").body]
     expect admin().post("/events", scenes.event_json("Flood", ["N1"], 5, 5)).status() == 500
     expect scenes.merge([2, 3]).status() == 500

@@ -1,7 +1,7 @@
 import server/scenarios
 import ./scenes {
-  Home, add_home, add_person, admin, define, event_json, merge, split, standing, status_of,
-  two_reports, with_server,
+  Home, add_home, add_person, admin, confirmed_repeat, define, event_json, merge, split, standing,
+  status_of, two_reports, with_server,
 }
 
 with scenarios
@@ -76,19 +76,16 @@ test "a verdict is about earlier claims for the same property" {
   })
 }
 
-// A $5,000 roof is reported again at $8,000 and confirmed as a repeat, and then the first report is
-// withdrawn. The event's id is 1, and the claims' are 1 and 2.
-fn with_original_withdrawn() -> Home {
-  (home, _) = (add_home(add_person("ann"), "HO-1"), define("Week", ["N1"], 1, 6))
-  (first, second) = (home.report(1, "roof", 500_000), home.report(2, "roof", 800_000))
-  expect home.call_repeat(second, first).text_at("status") == "repeat" and home.payable() == 400_000
-  expect home.set_withdrawn(first, true).status() == 200
+// Claim 2 is a confirmed repeat of claim 1, which has since been withdrawn.
+fn repeat_of_withdrawn() -> Home {
+  home = confirmed_repeat()
+  expect home.set_withdrawn(1, true).status() == 200
   home
 }
 
 test "a confirmed repeat is flagged once its original is withdrawn" {
   with_server(() => {
-    home = with_original_withdrawn()
+    home = repeat_of_withdrawn()
     expect standing(2) == "flagged [1] 1"
     expect home.adjuster.get("/claims?status=flagged").int_at("items.0.id") == 2
     expect home.payable() == 0 and home.adjustments() == [400_000, -400_000]
@@ -97,7 +94,7 @@ test "a confirmed repeat is flagged once its original is withdrawn" {
 
 test "it's a repeat again if the original is reinstated, and counts if it's called separate" {
   with_server(() => {
-    home = with_original_withdrawn()
+    home = repeat_of_withdrawn()
     _ = home.set_withdrawn(1, false)
     expect standing(2) == "repeat [1] 1" and home.payable() == 400_000
     _ = [home.set_withdrawn(1, true), home.call_separate(2, [1])]
@@ -128,14 +125,14 @@ test "it's flagged even if it looks unlike its original, which can't be named in
 
 test "it's unmatched, waiting or withdrawn as any flagged claim would be" {
   with_server(() => {
-    home = with_original_withdrawn()
+    home = repeat_of_withdrawn()
     expect admin().post("/events/1/withdraw", `{}`).json_at("changed_policies") == "[]"
     expect standing(2) == "unmatched [1] 1"
-    again = admin().post("/events", event_json("Week", ["N1"], 1, 6))
+    again = admin().post("/events", event_json("Gale", ["A"], 1, 2))
     expect again.json_at("changed_policies") == "[]" and again.int_at("claims.flagged") == 1
     expect standing(2) == "flagged [1] 1"
 
-    _ = define("Hail", ["N1"], 2, 2)
+    _ = define("Hail", ["A"], 2, 2)
     expect standing(2) == "waiting [1] 1"
     _ = home.set_withdrawn(2, true)
     expect standing(2) == "withdrawn [1] 1"
@@ -183,12 +180,6 @@ test "a report is flagged if it's recorded while an earlier one waits" {
   })
 }
 
-fn with_confirmed_repeat(damage: Str = "roof") -> Home {
-  home = two_reports(damage)
-  expect home.call_repeat(2, 1).text_at("status") == "repeat" and home.payable() == 400_000
-  home
-}
-
 fn redefine_gale(id: Int, first: Int, last: Int, more: Str = "") -> scenarios.Reply {
   body = scenes.redefine_json(event_json("Gale", ["A"], first, last))
   admin().post("/events/{id}/redefine", scenes.with_fields(body, more))
@@ -196,7 +187,7 @@ fn redefine_gale(id: Int, first: Int, last: Int, more: Str = "") -> scenarios.Re
 
 test "a repeat is flagged while its original is out of every event, unless it is too" {
   with_server(() => {
-    _ = with_confirmed_repeat()
+    _ = confirmed_repeat()
     expect redefine_gale(1, 2, 2, `"at_most":{"flagged":0}`).text_at("code") == "over_limit"
     shorter = redefine_gale(1, 2, 2)
     expect shorter.json_at("claims") == `{"refiled":2,"waiting":0,"flagged":1}`
@@ -210,14 +201,14 @@ test "a repeat is flagged while its original is out of every event, unless it is
 
 test "a repeat stays settled if it and its original lose their event together" {
   with_server(() => {
-    _ = (with_confirmed_repeat(), admin().post("/events/1/withdraw", `{}`))
+    _ = (confirmed_repeat(), admin().post("/events/1/withdraw", `{}`))
     expect [1, 2].map(standing) == ["unmatched [] null", "repeat [] 1"]
   })
 }
 
 test "a repeat is flagged while its original is out for being 0, whatever the verdict" {
   with_server(() => {
-    home = with_confirmed_repeat()
+    home = confirmed_repeat()
     _ = home.set_amount(1, 0)
     expect standing(2) == "flagged [1] 1" and home.payable() == 0
     expect home.call_repeat(2, 1).status() == 200 and standing(2) == "flagged [1] 1"
@@ -229,7 +220,7 @@ test "a repeat is flagged while its original is out for being 0, whatever the ve
 test "a claim that's paid in its original's place is flagged each time that's back, until a verdict" {
   damage = each("roof", "interior")
   with_server(() => {
-    home = with_confirmed_repeat(damage)
+    home = confirmed_repeat(damage)
     _ = [home.set_withdrawn(1, true), home.call_separate(2, [1])]
     for _ in 0..2 {
       _ = home.set_withdrawn(1, true)
@@ -248,7 +239,7 @@ test "a claim that's paid in its original's place is flagged each time that's ba
 test "it's flagged too if it took the place of one that was for 0, or in no event" {
   is_for_zero = each(true, false)
   with_server(() => {
-    home = with_confirmed_repeat()
+    home = confirmed_repeat()
     _ = if is_for_zero { home.set_amount(1, 0) } else { redefine_gale(1, 2, 2) }
     expect home.call_separate(2, [1]).text_at("status") == "counted" and home.payable() == 700_000
     _ = if is_for_zero { home.set_amount(1, 500_000) } else { redefine_gale(2, 1, 2) }

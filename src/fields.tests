@@ -1,7 +1,7 @@
 // The many ways to type one reference or address, on each route that takes one.
 import random { Rng }
 import server/scenarios { Reply }
-import ./scenes { Home, add_home, add_person, define, with_server }
+import ./scenes { Home, add_person, struck_once, with_server }
 
 const invisible: Str = "\u{ad}\u{200b}\u{200c}\u{200d}\u{200e}\u{200f}\u{202a}\u{202b}\u{202c}\u{202d}\u{202e}\u{2060}\u{feff}"
 
@@ -58,8 +58,7 @@ fn Route.send(self, home: Home, text: Str, step: Int) -> Reply {
 test "however it's typed, a policy takes each reference and each address just once" with scenarios {
   (route, seed) = (each(Route.all), each(1..=4))
   with_server(() => {
-    (home, _) = (add_home(add_person("ann"), "HO-1"), define("Gale", ["N1"], 1, 2))
-    _ = home.report(1, "roof", 500_000)
+    home = struck_once()
     var rng = random.new(seed), taken = Set<Text>()
     for step in 0..50 {
       meaning = meanings[rng.below(meanings.size)]
@@ -100,8 +99,7 @@ test "just the listed characters are ignored, or taken as a space" {
 
 test "a stored reference is found whichever of those characters its older key has" with scenarios {
   with_server(() => {
-    (home, _) = (add_home(add_person("ann"), "HO-1"), define("Gale", ["N1"], 1, 2))
-    _ = home.report(1, "roof", 500_000)
+    home = struck_once()
     for at, char in (invisible + white_space).char_list() {
       home.store_old_payment("check {char}{at}")
       expect home.pay(1, "check {at}").text_at("code") == "already_recorded"

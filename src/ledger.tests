@@ -1,7 +1,8 @@
 import json
 import server/scenarios { Reply }
 import ./scenes {
-  Home, add_home, add_person, admin, define, event_json, refusal, split, with_server,
+  Home, add_home, add_person, admin, define, event_json, paid_in_full, refusal, split, struck_once,
+  with_server,
 }
 
 with scenarios
@@ -40,9 +41,7 @@ test "each change in what's payable is an adjustment, which says what caused it"
 
 test "the database refuses a second deductible, an inexact one and an unexplained change" {
   with_server(() => {
-    home = add_home(add_person("ann"), "HO-1")
-    _ = define("Gale", ["N1"], 1, 2)
-    _ = home.report(1, "roof", 500_000)
+    _ = struck_once()
     expect refusal("insert into settlement values (1, 1, 100000, 100000, 0)")
       == "one_deductible_per_event"
     expect refusal("update settlement set loss_cents = 500001, deductible_cents = 100001")
@@ -60,8 +59,7 @@ test "the database refuses a second deductible, an inexact one and an unexplaine
 
 test "a payment is recorded once, and for no more than is owed" {
   with_server(() => {
-    (home, _) = (add_home(add_person("ann"), "HO-1"), define("Gale", ["N1"], 1, 2))
-    _ = home.report(1, "roof", 500_000)
+    home = struck_once()
     expect home.pay(0, "check 1").status() == 400
     expect home.pay(400_001, "check 1").text_at("code") == "more_than_owed"
     expect home.pay(399_999, "check 1").status() == 201
@@ -130,8 +128,7 @@ test "a split leaves a payment as it was, and the overpayment is set against lat
 
 test "the database refuses to change or remove a payment, or to add one that isn't owed" {
   with_server(() => {
-    (home, _) = (add_home(add_person("ann"), "HO-1"), define("Gale", ["N1"], 1, 2))
-    _ = home.report(1, "roof", 500_000)
+    home = struck_once()
     _ = home.pay(300_000, "a")
     expect refusal("update payment set amount_cents = 1") == "payment_is_final"
     expect refusal("delete from payment") == "payment_is_kept"
@@ -143,8 +140,7 @@ test "the database refuses to change or remove a payment, or to add one that isn
 
 // Policy 1 has 400,000 cents payable, and its payments 1 and 2 leave 50,000 of that owed.
 fn paid_twice() -> Home {
-  (home, _) = (add_home(add_person("ann"), "HO-1"), define("Gale", ["N1"], 1, 2))
-  _ = home.report(1, "roof", 500_000)
+  home = struck_once()
   _ = [home.pay(300_000, "a"), home.pay(50_000, "b")]
   home
 }
@@ -204,15 +200,6 @@ test "the database lets neither a payment nor a correction add more than is owed
   })
 }
 
-// Ann's policy P has 600,000 cents payable under Gale and Wind, and payment 1 is for all of it.
-fn mistyped() -> Home {
-  home = add_home(add_person("ann"), "P", "A")
-  _ = [define("Gale", ["A"], 1, 2), define("Wind", ["A"], 5, 6)]
-  _ = [home.report(1, "roof", 500_000), home.report(5, "windows", 300_000)]
-  expect home.pay(600_000, "check 1001").int_at("id") == 1
-  home
-}
-
 // What's payable, what's been paid, and the balance.
 fn money(home: Home) -> List<Int> {
   shown = home.show()
@@ -251,10 +238,10 @@ fn expect_extra_zero_is_mended(home: Home) {
 }
 
 test "once a mistyped payment is corrected, the rest can be paid" {
-  with_server(() => expect_extra_zero_is_mended(mistyped()))
+  with_server(() => expect_extra_zero_is_mended(paid_in_full()))
 }
 
-// `mistyped`, as the release with 33 migrations stored it.
+// A home like that of `paid_in_full`, as the release with 33 migrations stored it.
 const stored_payment: Sql = """
   do $$ begin
   insert into account (name, role) values ('ann', 'adjuster');
@@ -287,7 +274,7 @@ test "a payment from before the upgrade stands at its own amount, and can be cor
 
 test "a payment that's corrected to nothing is still listed, and keeps its reference" {
   with_server(() => {
-    home = mistyped()
+    home = paid_in_full()
     expect home.correct_payment(1, 0).status() == 201 and money(home) == [600_000, 0, 600_000]
     expect home.adjuster.get("/payments").int_at("items.0.net_cents") == 0
     refused = home.pay(100, "Check 1001")
@@ -297,7 +284,7 @@ test "a payment that's corrected to nothing is still listed, and keeps its refer
 
 test "a payment can be corrected again, and its corrections are listed oldest first" {
   with_server(() => {
-    (home, mia) = (mistyped(), add_person("mia", "manager"))
+    (home, mia) = (paid_in_full(), add_person("mia", "manager"))
     managed = Home { ..home, adjuster: mia.client }
     expect home.correct_payment(1, 600_000).text_at("code") == "no_change"
     (first, second) = (home.correct_payment(1, 60_000), managed.correct_payment(1, 66_000))
@@ -316,7 +303,7 @@ test "a payment can be corrected again, and its corrections are listed oldest fi
 
 test "a regrouping goes by the corrected amount, and a later correction leaves its result alone" {
   with_server(() => {
-    home = mistyped()
+    home = paid_in_full()
     expect home.correct_payment(1, 500_000).status() == 201
     result = scenes.preview_and_regroup("/events/2/withdraw", `{}`).result
     names = ["payable_before", "payable_after", "paid", "balance"]
@@ -332,7 +319,7 @@ test "a regrouping goes by the corrected amount, and a later correction leaves i
 
 test "a correction can't raise a payment by more than is owed" {
   with_server(() => {
-    home = mistyped()
+    home = paid_in_full()
     refused = home.correct_payment(1, 600_001)
     expect refused.status() == 409 and refused.text_at("code") == "more_than_owed"
     _ = [home.correct_payment(1, 60_000), home.pay(1, "check 1002")]
@@ -349,7 +336,7 @@ test "a correction can't raise a payment by more than is owed" {
 
 test "a correction needs an amount within the limit, and a reason" {
   with_server(() => {
-    home = mistyped()
+    home = paid_in_full()
     for cents in [-1, 100_000_000_001] { expect home.correct_payment(1, cents).status() == 400 }
     for reason in ["", "   ", "\u{a0}\n", "\u{200b}", "a\u{0}", "a".repeat(2001)] {
       expect home.correct_payment(1, 60_000, reason).status() == 400
@@ -365,7 +352,7 @@ test "a correction needs an amount within the limit, and a reason" {
 
 test "of the adjusters, only the policy's present one reaches a payment's corrections" {
   with_server(() => {
-    (home, bob) = (mistyped(), add_person("bob"))
+    (home, bob) = (paid_in_full(), add_person("bob"))
     his = Home { ..home, adjuster: bob.client }
     expect home.correct_payment(2, 60_000).status() == 404
     expect home.adjuster.get("/payments/2/corrections").status() == 404

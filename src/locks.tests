@@ -4,26 +4,11 @@ import tasks
 import server/scenarios { Reply, TestClient, wait }
 import server/test_db
 import ./scenes {
-  Home, add_home, add_person, admin, define, event_json, february, merge, post_policy, split,
-  with_server, with_server_after,
+  Home, add_home, add_person, admin, define, event_json, february, merge, paid_in_full, post_policy,
+  split, struck_twice, with_server, with_server_after,
 }
 
 with scenarios
-
-// A policy with a $5,000 claim in one storm and a $3,000 claim in another, whose ids are 1 and 2.
-fn struck_twice() -> Home {
-  home = add_home(add_person("ann"), "HO-1")
-  _ = [define("Gale", ["N1"], 1, 2), define("Hail", ["N1"], 5, 6)]
-  _ = [home.report(1, "roof", 500_000), home.report(5, "walls", 300_000)]
-  home
-}
-
-// The same, and payment 1 is for all 600,000 cents that are payable.
-fn paid_in_full() -> Home {
-  home = struck_twice()
-  expect home.pay(600_000, "check 1001").status() == 201
-  home
-}
 
 test "during a regrouping, reads go on and a write is told to try again" {
   with_server(() => {

@@ -3,9 +3,7 @@ import json { Json }
 import random { Rng }
 import server/scenarios { Reply }
 import ./model { Model, Overlap, Payment, Pick, Report, Share, Storm }
-import ./scenes {
-  Home, Person, Previewed, add_home, add_person, admin, event_json, february, with_server,
-}
+import ./scenes { Home, Person, Previewed, add_home, add_person, admin, february, with_server }
 
 with scenarios
 
@@ -29,8 +27,6 @@ fn Week.new_storm(edit self, areas: [Text], first: Int, last: Int) -> Storm {
   @next_event += 1
   Storm { id: @next_event - 1, areas, first, last }
 }
-
-fn Storm.json(self) -> Text { event_json("Storm {@id}", @areas, @first, @last) }
 
 data Change is Json {
   policy_id: Int,
@@ -370,7 +366,7 @@ fn Week.correct_area(edit self) {
   at = @rng.below(3)
   (home, area) = (@homes[at], if @area_of_home[at] == "N1" { "N2" } else { "N1" })
   body = json.object().put("area", area).finish()
-  expect home.adjuster.patch("{home.path}/properties/{home.property_id}", body).status() == 200
+  expect home.adjuster.patch(home.property_path(), body).status() == 200
   @area_of_home[at] = area
   for edit report in @model.reports {
     if report.property == at { report.area = area }

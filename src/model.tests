@@ -1,8 +1,12 @@
 // A plain model of the service, written from SPEC.md and NOTES.md. It calls none of the service's
 // code, and works everything out afresh each time.
 import json { Json }
+import ./scenes { event_json }
 
 pub data Storm { id: Int, areas: List<Text>, first: Int, last: Int }
+
+// The body that defines the storm.
+pub fn Storm.json(self) -> Text { event_json("Storm {@id}", @areas, @first, @last) }
 
 pub data Verdict { other: Int, is_repeat: Bool, was_original: Bool, was_out: Bool }
 

@@ -93,7 +93,7 @@ test "correcting a property's area refiles its claims" {
     (ann, _) = (add_person("ann"), define("Gale", ["N1"], 1, 2))
     (home, other) = (add_home(ann, "HO-1", "N2"), add_home(ann, "HO-2"))
     _ = [home.report(1, "roof", 500_000), home.with_property("The Cabin", "N1").property_id]
-    path = "{home.path}/properties/{home.property_id}"
+    path = home.property_path()
     expect ann.client.patch(path, `{"address":"the cabin"}`).text_at("code") == "address_taken"
     expect ann.client.patch("{home.path}/properties/{other.property_id}", `{}`).status() == 404
     expect ann.client.patch(path, `{"area":"N1"}`).status() == 200

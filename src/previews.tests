@@ -40,9 +40,9 @@ test "a preview makes the choices, and ignores the limits" {
 test "a preview's totals go by what's been paid, and it's worked out afresh under one key" {
   with_server(() => {
     (book, retrying) = (three_storms(), admin().with_header("idempotency-key", "k"))
-    book.correct_walls(300_000)
+    expect book.q.set_amount(book.walls, 300_000).status() == 200
     expect totals(retrying.post("/events/merge/preview", big_json())) == [100_000, 200_000, 200_000]
-    book.correct_walls(900_000)
+    expect book.q.set_amount(book.walls, 900_000).status() == 200
     expect totals(retrying.post("/events/merge/preview", big_json())) == [100_000, 800_000, 300_000]
   })
 }

@@ -1,6 +1,7 @@
 import server/scenarios { Reply }
 import ./scenes {
-  Home, add_home, add_person, admin, all_records, event_json, show_claim, status_of, with_server,
+  Home, add_home, add_person, admin, all_records, event_json, show_claim, status_of, two_storms,
+  with_server,
 }
 
 with scenarios
@@ -18,11 +19,6 @@ fn changes(result: Reply) -> List<Text> {
     amounts = "{row.payable_before_cents} to {row.payable_after_cents} by {row.adjustment_cents}"
     "{row.policy_number} {row.adjuster_name} {amounts}"
   })
-}
-
-// Two storms in the area N1, on the 1st and 2nd, and on the 5th and 6th.
-fn two_storms() -> List<Int> {
-  [scenes.define("Gale", ["N1"], 1, 2), scenes.define("Hail", ["N1"], 5, 6)]
 }
 
 test "a merge lists just the policies whose payable amount changed, with their adjusters" {
@@ -266,7 +262,7 @@ test "a split has to cover a flagged claim and a confirmed repeat, but not a wit
     // The lowest id is named first, though its loss is the later one.
     for id in [flagged, repeat] {
       expect_left_out(id, () => split_around_hail(long))
-      expect home.adjuster.patch("/claims/{id}", `{"is_withdrawn":true}`).status() == 200
+      expect home.set_withdrawn(id, true).status() == 200
     }
 
     expect split_around_hail(long).status() == 201

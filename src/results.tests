@@ -12,7 +12,7 @@ test "a result totals its increases, its decreases and what it leaves newly over
   )
   with_server(() => {
     book = three_storms()
-    book.correct_walls(walls_cents)
+    expect book.q.set_amount(book.walls, walls_cents).status() == 200
     expect totals(book.merge()) == expected
   })
 }
@@ -20,7 +20,7 @@ test "a result totals its increases, its decreases and what it leaves newly over
 test "an overpayment that shrinks doesn't offset one that grows" {
   with_server(() => {
     book = three_storms()
-    expect book.p.adjuster.patch("/claims/1", `{"amount_cents":200000}`).status() == 200
+    expect book.p.set_amount(1, 200_000).status() == 200
     result = book.merge()
     expect result.int_at("changed_policies.0.balance_cents") == -200_000
     expect totals(result) == [100_000, 300_000, 300_000]

@@ -9,6 +9,8 @@ import server/test_db
 import ./database
 import ./main
 
+// ## The server and its callers
+
 const admin_token: Str = "the admin's token for tests"
 
 pub fn with_server(scene: fn()) { with_server_after([], scene) }
@@ -40,6 +42,8 @@ pub fn add_person(name: Str, role: Str = "adjuster") -> Person {
   added = admin().post("/accounts", json.object().put("name", name).put("role", role).finish())
   Person { id: added.int_at("id"), client: with_token(name, added.text_at("token")) }
 }
+
+// ## Policies and properties
 
 pub fn post_policy(
   client: TestClient,
@@ -89,17 +93,6 @@ pub fn Home.with_property(self, address: Str, area: Str) -> Home {
   Home { ..self, property_id: @post_property(address, area).int_at("id") }
 }
 
-// Like `with_property`, with a key as older releases made them, which keeps the spacing.
-pub fn Home.with_old_property(self, address: Str) -> Home {
-  with db.Pool = db.new_pool(), db.Db = test_db.of_scene() {
-    id = db.execute_one<Int>("""
-      insert into property (policy_id, address, address_key, area)
-      values ({@policy_id}, {address}, {unicode.name_key(address)}, 'N1') returning id
-      """)
-    Home { ..self, property_id: row.required(id) }
-  }
-}
-
 pub fn Home.property_path(self) -> Text { "{@path}/properties/{@property_id}" }
 
 pub fn Home.correct_address(self, address: Str) -> Reply {
@@ -107,6 +100,8 @@ pub fn Home.correct_address(self, address: Str) -> Reply {
 }
 
 pub fn Home.show(self) -> Reply { @adjuster.get(@path) }
+
+// ## Claims
 
 // A scene begins on 1 March 2027, so its storms are in February.
 pub fn february(day: Int) -> Text { "2027-02-{day.zero_pad(2)}" }
@@ -137,6 +132,50 @@ pub fn standing(claim_id: Int) -> Text {
   "{shown.text_at("status")} {shown.json_at("possible_repeat_of")} {shown.json_at("repeat_of")}"
 }
 
+pub fn Home.choose(self, claim_id: Int, event_id: Int) -> Reply {
+  @adjuster.post("/claims/{claim_id}/choice", json.object().put("event_id", event_id).finish())
+}
+
+pub fn Home.call_repeat(self, claim_id: Int, original: Int) -> Reply {
+  @adjuster.post("/claims/{claim_id}/review", json.object().put("repeat_of", original).finish())
+}
+
+pub fn Home.call_separate(self, claim_id: Int, others: [Int]) -> Reply {
+  @adjuster.post("/claims/{claim_id}/review", json.object().put("separate_from", others).finish())
+}
+
+pub fn Home.set_withdrawn(self, claim_id: Int, is_withdrawn: Bool) -> Reply {
+  @adjuster.patch("/claims/{claim_id}", json.object().put("is_withdrawn", is_withdrawn).finish())
+}
+
+pub fn Home.set_amount(self, claim_id: Int, amount_cents: Int) -> Reply {
+  @adjuster.patch("/claims/{claim_id}", json.object().put("amount_cents", amount_cents).finish())
+}
+
+// ## Money
+
+pub fn Home.payable(self) -> Int { @show().int_at("payable_cents") }
+
+data Amount is json.Json { amount_cents: Int }
+data Amounts is json.Json { items: List<Amount> }
+
+pub fn Home.adjustments(self) -> List<Int> {
+  listed = @adjuster.get("/adjustments?policy_id={@policy_id}")
+  json.decode<Amounts>(listed.body).items.map(item => item.amount_cents)
+}
+
+pub fn Home.pay(self, amount_cents: Int, reference: Str) -> Reply {
+  body = json.object().put("amount_cents", amount_cents).put("reference", reference).finish()
+  @adjuster.post("{@path}/payments", body)
+}
+
+pub fn Home.correct_payment(self, id: Int, amount_cents: Int, reason: Str = "A slip") -> Reply {
+  body = json.object().put("amount_cents", amount_cents).put("reason", reason).finish()
+  @adjuster.post("/payments/{id}/corrections", body)
+}
+
+// ## Regroupings
+
 // An event's JSON, for some days of February.
 pub fn event_json(name: Str, areas: [Text], first: Int, last: Int) -> Text {
   json.object()
@@ -150,31 +189,6 @@ pub fn event_json(name: Str, areas: [Text], first: Int, last: Int) -> Text {
 // Returns the event's id.
 pub fn define(name: Str, areas: [Text], first: Int, last: Int) -> Int {
   admin().post("/events", event_json(name, areas, first, last)).int_at("new_events.0.id")
-}
-
-pub fn Home.payable(self) -> Int { @show().int_at("payable_cents") }
-
-data Amount is json.Json { amount_cents: Int }
-data Amounts is json.Json { items: List<Amount> }
-
-pub fn Home.adjustments(self) -> List<Int> {
-  listed = @adjuster.get("/adjustments?policy_id={@policy_id}")
-  json.decode<Amounts>(listed.body).items.map(item => item.amount_cents)
-}
-
-// Sends a statement straight to the scene's database, as another program might, and returns the
-// name of the constraint or the rule that refused it.
-pub fn refusal(statement: sql.Statement) -> Text? {
-  with db.Pool = db.new_pool(), db.Db = test_db.of_scene() {
-    _ = db.execute(statement) catch e {
-      return match e.cause {
-        :constraint(name) | :duplicate(name) => name
-        else => "{e.log_tag()}"
-      }
-    }
-
-    none
-  }
 }
 
 pub fn merge(event_ids: [Int], name: Str = "Merged", by: TestClient = admin()) -> Reply {
@@ -198,6 +212,11 @@ pub fn redefine(event_id: Int, event: Str, by: TestClient = admin()) -> Reply {
 
 pub fn redefine_json(event: Str) -> Text { "\{\"event\":{event}}" }
 
+pub fn with_fields(object: Str, more: Str) -> Text {
+  if more.is_empty() { return object }
+  if object == `{}` { "\{{more}}" } else { "\{{more},{object[1..]}" }
+}
+
 // A body's field `choices`. Each entry is a `choice_json`.
 pub fn choosing(entries: [Text]) -> Text { "\"choices\":[{entries.join(",")}]" }
 
@@ -205,93 +224,14 @@ pub fn choice_json(between: [Text], choose: Str) -> Text {
   json.object().put("between", between).put("choose", choose).finish()
 }
 
-pub fn Home.choose(self, claim_id: Int, event_id: Int) -> Reply {
-  @adjuster.post("/claims/{claim_id}/choice", json.object().put("event_id", event_id).finish())
-}
-
-pub fn Home.call_repeat(self, claim_id: Int, original: Int) -> Reply {
-  @adjuster.post("/claims/{claim_id}/review", json.object().put("repeat_of", original).finish())
-}
-
-pub fn Home.call_separate(self, claim_id: Int, others: [Int]) -> Reply {
-  @adjuster.post("/claims/{claim_id}/review", json.object().put("separate_from", others).finish())
-}
-
-pub fn Home.set_withdrawn(self, claim_id: Int, is_withdrawn: Bool) -> Reply {
-  @adjuster.patch("/claims/{claim_id}", json.object().put("is_withdrawn", is_withdrawn).finish())
-}
-
-pub fn Home.set_amount(self, claim_id: Int, amount_cents: Int) -> Reply {
-  @adjuster.patch("/claims/{claim_id}", json.object().put("amount_cents", amount_cents).finish())
-}
-
-// Gale is event 1, on the 1st and 2nd. Claim 1 is a $5,000 roof on the 1st, and claim 2 is for
-// $8,000 on the 2nd.
-pub fn two_reports(second_damage: Str = "roof") -> Home {
-  (home, _) = (add_home(add_person("ann"), "P", "A"), define("Gale", ["A"], 1, 2))
-  _ = [home.report(1, "roof", 500_000), home.report(2, second_damage, 800_000)]
-  home
-}
-
-pub fn Home.pay(self, amount_cents: Int, reference: Str) -> Reply {
-  body = json.object().put("amount_cents", amount_cents).put("reference", reference).finish()
-  @adjuster.post("{@path}/payments", body)
-}
-
-pub fn Home.correct_payment(self, id: Int, amount_cents: Int, reason: Str = "A slip") -> Reply {
-  body = json.object().put("amount_cents", amount_cents).put("reason", reason).finish()
-  @adjuster.post("/payments/{id}/corrections", body)
-}
-
-// Stores a payment of one cent, with a key as older releases made them.
-pub fn Home.store_old_payment(self, reference: Str) {
-  with db.Pool = db.new_pool(), db.Db = test_db.of_scene() {
-    _ = db.execute("""
-      insert into payment (policy_id, amount_cents, reference, reference_key, recorded_by)
-      values ({@policy_id}, 1, {reference}, {unicode.name_key(reference)}, 1)
-      """)
-  }
-}
-
-// Gale, Hail and Wind have the ids 1 to 3. Hail lies between the others, so a merge of those two
-// covers Q's walls as well. Both homes have been paid in full.
-pub data Book { adjuster: Person, manager: Person, p: Home, q: Home, walls: Int }
-
-pub fn three_storms() -> Book {
-  (adjuster, manager) = (add_person("ann"), add_person("mia", "manager"))
-  _ = [define("Gale", ["A"], 1, 2), define("Hail", ["B"], 3, 4), define("Wind", ["A", "B"], 5, 6)]
-  (p, q) = (add_home_like_p(adjuster, "P"), add_home(adjuster, "Q", "B"))
-  walls = q.report(3, "walls", 400_000)
-  expect q.pay(300_000, "first").status() == 201
-  Book { adjuster, manager, p, q, walls }
-}
-
-pub fn add_home_like_p(adjuster: Person, number: Str) -> Home {
-  home = add_home(adjuster, number, "A")
-  _ = [home.report(1, "roof", 500_000), home.report(5, "windows", 300_000)]
-  expect home.pay(600_000, "first").status() == 201
-  home
-}
-
-// The body that merges Gale and Wind. `more` is any other fields, as JSON.
-pub fn big_json(more: Str = "") -> Text { with_fields(`{"event_ids":[1,3],"name":"Big"}`, more) }
-
-pub fn with_fields(object: Str, more: Str) -> Text {
-  if more.is_empty() { return object }
-  if object == `{}` { "\{{more}}" } else { "\{{more},{object[1..]}" }
-}
-
-pub fn Book.merge(self, more: Str = "") -> Reply {
-  @manager.client.post("/events/merge", big_json(more))
-}
-
-pub fn Book.preview(self, more: Str = "") -> Reply {
-  @manager.client.post("/events/merge/preview", big_json(more))
-}
-
 // What a result and its preview have in common.
 pub fn figures(result: Reply) -> List<Text> {
   ["claims", "changed_policies", "totals"].map(name => Text(result.json_at(name)))
+}
+
+// A result's increase, its decrease and what it newly overpays.
+pub fn totals(result: Reply) -> List<Int> {
+  ["increase", "decrease", "newly_overpaid"].map(name => result.int_at("totals.{name}_cents"))
 }
 
 pub data Previewed { shown: Reply, result: Reply }
@@ -308,19 +248,126 @@ pub fn preview_and_regroup(path: Str, body: Str) -> Previewed {
   Previewed { shown, result }
 }
 
-pub fn Book.correct_walls(self, amount_cents: Int) {
-  body = json.object().put("amount_cents", amount_cents).finish()
-  expect @q.adjuster.patch("/claims/{@walls}", body).status() == 200
-}
-
-// A result's increase, its decrease and what it newly overpays.
-pub fn totals(result: Reply) -> List<Int> {
-  ["increase", "decrease", "newly_overpaid"].map(name => result.int_at("totals.{name}_cents"))
-}
-
 pub fn all_records() -> List<Text> {
   paths = ["/events?with_retired=true", "/regroupings", "/claims", "/adjustments", "/policies/1"]
   paths.map(path => admin().get(path).body)
+}
+
+// ## Writes that go straight to the database
+
+// Sends a statement straight to the scene's database, as another program might, and returns the
+// name of the constraint or the rule that refused it.
+pub fn refusal(statement: sql.Statement) -> Text? {
+  with db.Pool = db.new_pool(), db.Db = test_db.of_scene() {
+    _ = db.execute(statement) catch e {
+      return match e.cause {
+        :constraint(name) | :duplicate(name) => name
+        else => "{e.log_tag()}"
+      }
+    }
+
+    none
+  }
+}
+
+// Like `with_property`, with a key as older releases made them, which keeps the spacing.
+pub fn Home.with_old_property(self, address: Str) -> Home {
+  with db.Pool = db.new_pool(), db.Db = test_db.of_scene() {
+    id = db.execute_one<Int>("""
+      insert into property (policy_id, address, address_key, area)
+      values ({@policy_id}, {address}, {unicode.name_key(address)}, 'N1') returning id
+      """)
+    Home { ..self, property_id: row.required(id) }
+  }
+}
+
+// Stores a payment of one cent, with a key as older releases made them.
+pub fn Home.store_old_payment(self, reference: Str) {
+  with db.Pool = db.new_pool(), db.Db = test_db.of_scene() {
+    _ = db.execute("""
+      insert into payment (policy_id, amount_cents, reference, reference_key, recorded_by)
+      values ({@policy_id}, 1, {reference}, {unicode.name_key(reference)}, 1)
+      """)
+  }
+}
+
+// ## Scenes to start from
+// Each begins with an empty database, so its ids are known. Its adjuster is Ann.
+
+// Gale is event 1, in the area N1 on the 1st and 2nd. Claim 1 is a $5,000 roof, so 400,000 cents
+// are payable.
+pub fn struck_once() -> Home {
+  (home, _) = (add_home(add_person("ann"), "HO-1"), define("Gale", ["N1"], 1, 2))
+  _ = home.report(1, "roof", 500_000)
+  home
+}
+
+// Gale and Hail are events 1 and 2 in the area N1, on the 1st and 2nd, and on the 5th and 6th.
+pub fn two_storms() -> List<Int> { [define("Gale", ["N1"], 1, 2), define("Hail", ["N1"], 5, 6)] }
+
+// A home with a claim in each of `two_storms`, on which 600,000 cents are payable.
+pub fn struck_twice() -> Home {
+  _ = two_storms()
+  add_struck_home(add_person("ann"), "HO-1", "N1")
+}
+
+// The same, and payment 1 is for all of that.
+pub fn paid_in_full() -> Home {
+  _ = two_storms()
+  add_paid_home(add_person("ann"), "HO-1", "N1")
+}
+
+// It has a $5,000 roof on the 1st, and $3,000 windows on the 5th.
+fn add_struck_home(adjuster: Person, number: Str, area: Str) -> Home {
+  home = add_home(adjuster, number, area)
+  _ = [home.report(1, "roof", 500_000), home.report(5, "windows", 300_000)]
+  home
+}
+
+// Adds such a home, and pays it in full. Each of those days needs an event of its own.
+pub fn add_paid_home(adjuster: Person, number: Str, area: Str) -> Home {
+  home = add_struck_home(adjuster, number, area)
+  expect home.pay(600_000, "check 1001").status() == 201
+  home
+}
+
+// Gale is event 1, on the 1st and 2nd. Claim 1 is a $5,000 roof on the 1st, and claim 2 is for
+// $8,000 on the 2nd.
+pub fn two_reports(second_damage: Str = "roof") -> Home {
+  (home, _) = (add_home(add_person("ann"), "P", "A"), define("Gale", ["A"], 1, 2))
+  _ = [home.report(1, "roof", 500_000), home.report(2, second_damage, 800_000)]
+  home
+}
+
+// The same, and claim 2 has been confirmed as a repeat of claim 1.
+pub fn confirmed_repeat(second_damage: Str = "roof") -> Home {
+  home = two_reports(second_damage)
+  expect home.call_repeat(2, 1).text_at("status") == "repeat" and home.payable() == 400_000
+  home
+}
+
+// Gale, Hail and Wind have the ids 1 to 3. Hail lies between the others, so a merge of those two
+// covers Q's walls as well. Both homes have been paid in full.
+pub data Book { adjuster: Person, manager: Person, p: Home, q: Home, walls: Int }
+
+pub fn three_storms() -> Book {
+  (adjuster, manager) = (add_person("ann"), add_person("mia", "manager"))
+  _ = [define("Gale", ["A"], 1, 2), define("Hail", ["B"], 3, 4), define("Wind", ["A", "B"], 5, 6)]
+  (p, q) = (add_paid_home(adjuster, "P", "A"), add_home(adjuster, "Q", "B"))
+  walls = q.report(3, "walls", 400_000)
+  expect q.pay(300_000, "first").status() == 201
+  Book { adjuster, manager, p, q, walls }
+}
+
+// The body that merges Gale and Wind. `more` is any other fields, as JSON.
+pub fn big_json(more: Str = "") -> Text { with_fields(`{"event_ids":[1,3],"name":"Big"}`, more) }
+
+pub fn Book.merge(self, more: Str = "") -> Reply {
+  @manager.client.post("/events/merge", big_json(more))
+}
+
+pub fn Book.preview(self, more: Str = "") -> Reply {
+  @manager.client.post("/events/merge/preview", big_json(more))
 }
 
 // The path and the body of each kind of regrouping of `three_storms`. Each lowers what's payable.
