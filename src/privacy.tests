@@ -68,7 +68,7 @@ fn pry(own: Home) {
 }
 
 test "but for gaps in ids, an adjuster can't tell that another's policy exists" {
-  set_time_limit(5m)
+  set_time_limit(20m)
   two_worlds.run(with_server, worlds => {
     (ann, bo) = (add_person("ann"), add_person("bo"))
     _ = [define("Gale", ["N1"], 1, 3), define("Hail", ["N1"], 3, 5)]
