@@ -4,8 +4,8 @@ import tasks
 import server/scenarios { wait }
 import server/test_db
 import ./scenes {
-  Home, add_home, add_person, admin, define, refusal, show_claim, standing, status_of, two_storms,
-  with_server,
+  Home, add_home, add_person, admin, define, paid_twice, refusal, show_claim, standing, status_of,
+  store_correction, struck_once, two_storms, with_server,
 }
 
 with scenarios
@@ -16,6 +16,44 @@ fn small_losses() -> Home {
   (home, _) = (add_home(add_person("ann"), "HO-1"), two_storms())
   _ = [home.report(1, "roof", 500), home.report(5, "walls", 300), home.report(2, "roof", 40)]
   home
+}
+
+// Sends a statement and has its rules checked, but only commits once `other` has begun.
+fn beside_uncommitted<T: Owned>(statement: sql.Statement, other: concurrent fn() -> T) -> T {
+  (_, result) = tasks.all(
+    () => with db.Pool = db.new_pool(), db.Db = test_db.of_scene() {
+      db.transaction_no_retry(tx => {
+        _ = tx.execute_and_count(statement)
+        _ = tx.execute_and_count("set constraints all immediate")
+        wait(2s)
+      })
+    },
+    () => {
+      wait(1s)
+      other()
+    },
+  )
+  result
+}
+
+// ## Settlements and adjustments
+
+test "the database refuses a second deductible, an inexact one and an unexplained change" {
+  with_server(() => {
+    _ = struck_once()
+    expect refusal("insert into settlement values (1, 1, 100000, 100000, 0)")
+      == "one_deductible_per_event"
+    expect refusal("update settlement set loss_cents = 500001, deductible_cents = 100001")
+      == "deductible_is_exact"
+    expect refusal("update policy set deductible_cents = 99999") == "deductible_is_exact"
+    expect refusal("update settlement set loss_cents = 500001, payable_cents = 400001")
+      == "adjustments_add_up"
+    expect refusal("update adjustment set cause = 'regrouping'") == "adjustment_is_final"
+    expect refusal("with gone as (delete from settlement) delete from adjustment")
+      == "adjustment_is_kept"
+    expect refusal("update claim set candidates = array[1, 2]") == "a_person_chooses"
+    expect refusal("update policy set holder = 'Someone else'") is none
+  })
 }
 
 test "each settlement's loss is the sum of the policy's counted claims in that event" {
@@ -36,6 +74,58 @@ test "each settlement's loss is the sum of the policy's counted claims in that e
     expect refusal("update claim set amount_cents = 41 where id = 3") is none
   })
 }
+
+// ## Payments and corrections
+
+test "the database refuses to change or remove a payment, or to add one that isn't owed" {
+  with_server(() => {
+    home = struck_once()
+    _ = home.pay(300_000, "a")
+    expect refusal("update payment set amount_cents = 1") == "payment_is_final"
+    expect refusal("delete from payment") == "payment_is_kept"
+    expect refusal("insert into payment values (9, 1, 1, 'a', 'a', 1)") == "paid_once"
+    expect refusal("insert into payment values (9, 1, 100001, 'b', 'b', 1)")
+      == "payment_is_still_owed"
+  })
+}
+
+test "the database keeps every correction, and each begins where its payment stood" {
+  with_server(() => {
+    _ = (paid_twice(), add_home(add_person("bo"), "HO-2"))
+    expect store_correction(5, 299_999, 10) == "correction_follows_on"
+    expect store_correction(5, 300_000, 10) is none
+    expect store_correction(6, 300_000, 20) == "correction_follows_on"
+    expect store_correction(4, 300_000, 20) == "correction_follows_on"
+    expect store_correction(6, 10, 10) == "correction_check"
+    expect store_correction(6, 10, -1) == "correction_check"
+    expect refusal("insert into correction values (6, 1, 1, 10, 0, '', 1)")
+      == "correction_reason_check"
+    expect refusal("insert into correction values (6, 2, 1, 10, 0, 'A slip', 1)") == "foreign_key"
+    expect store_correction(6, 10, 0) is none
+    expect refusal("update correction set reason = 'Another'") == "correction_is_final"
+    expect refusal("delete from correction") == "correction_is_kept"
+  })
+}
+
+test "the database lets neither a payment nor a correction add more than is owed" {
+  with_server(() => {
+    home = paid_twice()
+    expect store_correction(1, 300_000, 350_001) == "correction_is_owed"
+    expect store_correction(1, 300_000, 350_000) is none
+    expect refusal("insert into payment values (9, 1, 1, 'c', 'c', 1)") == "payment_is_still_owed"
+    expect store_correction(2, 350_000, 100_000) is none
+    expect refusal("insert into payment values (9, 1, 250001, 'c', 'c', 1)")
+      == "payment_is_still_owed"
+    expect refusal("insert into payment values (9, 1, 250000, 'c', 'c', 1)") is none
+
+    // An overpaid policy's payment can still be lowered.
+    expect home.set_withdrawn(1, true).status() == 200
+    expect store_correction(3, 100_000, 100_001) == "correction_is_owed"
+    expect store_correction(3, 100_000, 99_999) is none
+  })
+}
+
+// ## Filing
 
 // Defines event 9 in the area N1, for the 9th of February, and refiles nothing.
 const define_frost: Sql = """
@@ -64,6 +154,14 @@ test "an event can't be defined or brought back over a claim that isn't refiled"
     _ = home.report(9, "grounds", 1)
     expect refusal("{define_frost}") == "event_is_refiled"
     expect refusal("update event set retired_in = null") == "event_is_refiled"
+  })
+}
+
+test "an area can't be added to an event over a claim that isn't refiled" {
+  with_server(() => {
+    _ = small_losses().with_property("The Cabin", "S9").report(1, "grounds", 1)
+    expect refusal("insert into event_area values (1, 'S9')") == "area_is_refiled"
+    expect refusal("insert into event_area values (2, 'S9')") is none
   })
 }
 
@@ -98,24 +196,6 @@ test "an event's days and areas can't be taken away" {
   })
 }
 
-// Sends a statement and has its rules checked, but only commits once `other` has begun.
-fn beside_uncommitted<T: Owned>(statement: sql.Statement, other: concurrent fn() -> T) -> T {
-  (_, result) = tasks.all(
-    () => with db.Pool = db.new_pool(), db.Db = test_db.of_scene() {
-      db.transaction_no_retry(tx => {
-        _ = tx.execute_and_count(statement)
-        _ = tx.execute_and_count("set constraints all immediate")
-        wait(2s)
-      })
-    },
-    () => {
-      wait(1s)
-      other()
-    },
-  )
-  result
-}
-
 test "writers that take no lock still can't slip a claim and an event past each other" {
   with_server(() => {
     home = small_losses()
@@ -127,14 +207,6 @@ test "writers that take no lock still can't slip a claim and an event past each 
       "insert into claim values (9, 1, 1, '2027-02-12', 'other', 1, '', false, 1)"
     fog = beside_uncommitted(unfiled, () => define("Fog", ["N1"], 12, 12))
     expect show_claim(9).int_at("event_id") == fog
-  })
-}
-
-test "an area can't be added to an event over a claim that isn't refiled" {
-  with_server(() => {
-    _ = small_losses().with_property("The Cabin", "S9").report(1, "grounds", 1)
-    expect refusal("insert into event_area values (1, 'S9')") == "area_is_refiled"
-    expect refusal("insert into event_area values (2, 'S9')") is none
   })
 }
 
@@ -154,6 +226,8 @@ test "a regrouping that misses a policy gets 500, and changes nothing" {
     expect [home.show().body, admin().get("/events").body] == before
   })
 }
+
+// ## Repeats
 
 // Claims 1 and 2 are for the same roof, and are in no event.
 fn reported_twice() -> Home {

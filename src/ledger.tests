@@ -1,8 +1,8 @@
 import json
 import server/scenarios { Reply }
 import ./scenes {
-  Home, add_home, add_person, admin, define, event_json, paid_in_full, refusal, split, struck_once,
-  with_server,
+  Home, add_home, add_person, admin, define, event_json, paid_in_full, paid_twice, split,
+  store_correction, struck_once, with_server,
 }
 
 with scenarios
@@ -36,24 +36,6 @@ test "each change in what's payable is an adjustment, which says what caused it"
     expect admin().get("/adjustments?regrouping_id=2").int_at("items.0.payable_before_cents")
       == 600_000
     expect add_person("bo").client.get("/adjustments").int_at("items.size") == 0
-  })
-}
-
-test "the database refuses a second deductible, an inexact one and an unexplained change" {
-  with_server(() => {
-    _ = struck_once()
-    expect refusal("insert into settlement values (1, 1, 100000, 100000, 0)")
-      == "one_deductible_per_event"
-    expect refusal("update settlement set loss_cents = 500001, deductible_cents = 100001")
-      == "deductible_is_exact"
-    expect refusal("update policy set deductible_cents = 99999") == "deductible_is_exact"
-    expect refusal("update settlement set loss_cents = 500001, payable_cents = 400001")
-      == "adjustments_add_up"
-    expect refusal("update adjustment set cause = 'regrouping'") == "adjustment_is_final"
-    expect refusal("with gone as (delete from settlement) delete from adjustment")
-      == "adjustment_is_kept"
-    expect refusal("update claim set candidates = array[1, 2]") == "a_person_chooses"
-    expect refusal("update policy set holder = 'Someone else'") is none
   })
 }
 
@@ -126,30 +108,6 @@ test "a split leaves a payment as it was, and the overpayment is set against lat
   })
 }
 
-test "the database refuses to change or remove a payment, or to add one that isn't owed" {
-  with_server(() => {
-    home = struck_once()
-    _ = home.pay(300_000, "a")
-    expect refusal("update payment set amount_cents = 1") == "payment_is_final"
-    expect refusal("delete from payment") == "payment_is_kept"
-    expect refusal("insert into payment values (9, 1, 1, 'a', 'a', 1)") == "paid_once"
-    expect refusal("insert into payment values (9, 1, 100001, 'b', 'b', 1)")
-      == "payment_is_still_owed"
-  })
-}
-
-// Policy 1 has 400,000 cents payable, and its payments 1 and 2 leave 50,000 of that owed.
-fn paid_twice() -> Home {
-  home = struck_once()
-  _ = [home.pay(300_000, "a"), home.pay(50_000, "b")]
-  home
-}
-
-// Corrects payment 1 as another program might.
-fn store_correction(id: Int, before_cents: Int, amount_cents: Int) -> Text? {
-  refusal("insert into correction values ({id}, 1, 1, {before_cents}, {amount_cents}, 'A slip', 1)")
-}
-
 test "a payment's net amount is that of its latest correction, and what's paid is their sum" {
   with_server(() => {
     home = paid_twice()
@@ -161,42 +119,6 @@ test "a payment's net amount is that of its latest correction, and what's paid i
       == [300_000, 50_000, 320_000]
     expect [0, 1, 2].map(at => listed.int_at("items.{at}.net_cents")) == [30_000, 50_000, 320_000]
     expect home.show().int_at("paid_cents") == 400_000
-  })
-}
-
-test "the database keeps every correction, and each begins where its payment stood" {
-  with_server(() => {
-    _ = (paid_twice(), add_home(add_person("bo"), "HO-2"))
-    expect store_correction(5, 299_999, 10) == "correction_follows_on"
-    expect store_correction(5, 300_000, 10) is none
-    expect store_correction(6, 300_000, 20) == "correction_follows_on"
-    expect store_correction(4, 300_000, 20) == "correction_follows_on"
-    expect store_correction(6, 10, 10) == "correction_check"
-    expect store_correction(6, 10, -1) == "correction_check"
-    expect refusal("insert into correction values (6, 1, 1, 10, 0, '', 1)")
-      == "correction_reason_check"
-    expect refusal("insert into correction values (6, 2, 1, 10, 0, 'A slip', 1)") == "foreign_key"
-    expect store_correction(6, 10, 0) is none
-    expect refusal("update correction set reason = 'Another'") == "correction_is_final"
-    expect refusal("delete from correction") == "correction_is_kept"
-  })
-}
-
-test "the database lets neither a payment nor a correction add more than is owed" {
-  with_server(() => {
-    home = paid_twice()
-    expect store_correction(1, 300_000, 350_001) == "correction_is_owed"
-    expect store_correction(1, 300_000, 350_000) is none
-    expect refusal("insert into payment values (9, 1, 1, 'c', 'c', 1)") == "payment_is_still_owed"
-    expect store_correction(2, 350_000, 100_000) is none
-    expect refusal("insert into payment values (9, 1, 250001, 'c', 'c', 1)")
-      == "payment_is_still_owed"
-    expect refusal("insert into payment values (9, 1, 250000, 'c', 'c', 1)") is none
-
-    // An overpaid policy's payment can still be lowered.
-    expect home.set_withdrawn(1, true).status() == 200
-    expect store_correction(3, 100_000, 100_001) == "correction_is_owed"
-    expect store_correction(3, 100_000, 99_999) is none
   })
 }
 

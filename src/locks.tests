@@ -3,12 +3,15 @@ import sql
 import tasks
 import server/scenarios { Reply, TestClient, wait }
 import server/test_db
+import ./requests { other_requests, regrouping_requests }
 import ./scenes {
   Home, add_home, add_person, admin, define, event_json, february, merge, paid_in_full, post_policy,
   split, struck_twice, with_server, with_server_after,
 }
 
 with scenarios
+
+// ## While a regrouping runs
 
 test "during a regrouping, reads go on and a write is told to try again" {
   with_server(() => {
@@ -75,101 +78,17 @@ test "an adjuster's token can be revoked while a regrouping is changing their po
   })
 }
 
-data Request { method: Text, path: Text, body: Text, status: Int }
-
-fn request(route: Str, status: Int, body: Str = `{}`) -> Request {
-  (method, path) = route.cut(' ')
-  Request { method, path: path else panic("a route has a path"), body, status }
-}
-
-// Every route that doesn't change events, with what it answers during a merge. Accounts 2 and 3 are
-// the policy's adjuster and the manager who's merging.
-fn other_requests() -> List<Request> {
-  terms = `{"number":"NEW","holder":"Pat","deductible_cents":1,"adjuster_id":2}`
-  loss = `{"property_id":1,"loss_date":"2027-02-01","damage":"other","amount_cents":1}`
-  (early, late) = (event_json("Early", ["N1"], 1, 1), event_json("Late", ["N1"], 2, 2))
-  [
-    request("POST /accounts", 201, `{"name":"Cy","role":"manager"}`),
-    request("POST /accounts/2/token", 201),
-    request("POST /accounts/3/token", 201),
-    request("DELETE /accounts/2/token", 204),
-    request("DELETE /accounts/3/token", 204),
-    request("POST /policies", 503, terms),
-    request("PATCH /policies/1", 503),
-    request("POST /policies/1/properties", 503, `{"address":"The Cabin","area":"N1"}`),
-    request("PATCH /policies/1/properties/1", 503),
-    request("POST /policies/1/claims", 503, loss),
-    request("PATCH /claims/1", 503),
-    request("POST /claims/1/choice", 503, `{"event_id":1}`),
-    request("POST /claims/2/review", 503, `{"repeat_of":1}`),
-    request("POST /policies/1/payments", 503, `{"amount_cents":1,"reference":"a"}`),
-    request("POST /payments/1/corrections", 503, `{"amount_cents":50000,"reason":"A slip"}`),
-    request("POST /events/preview", 200, early),
-    request("POST /events/merge/preview", 200, scenes.merge_json([1, 2], "Week")),
-    request("POST /events/1/split/preview", 200, scenes.split_json([early, late])),
-    request("POST /events/1/redefine/preview", 200, scenes.redefine_json(early)),
-    request("POST /events/1/withdraw/preview", 200),
-    request("GET /accounts", 200),
-    request("GET /policies", 200),
-    request("GET /policies/1", 200),
-    request("GET /claims", 200),
-    request("GET /claims/1", 200),
-    request("GET /payments", 200),
-    request("GET /payments/1/corrections", 200),
-    request("GET /adjustments", 200),
-    request("GET /events", 200),
-    request("GET /events/1", 200),
-    request("GET /regroupings", 200),
-    request("GET /regroupings/1", 200),
-    request("GET /regroupings/1/claims", 200),
-  ]
-}
-
-fn Request.send(self) -> Reply {
-  admin().call(@method, @path, if @method == "GET" { "" } else { @body })
-}
-
-fn Request.expect_prompt_answer(self) {
-  began = Clock.monotonic()
-  expect @send().status() == @status
-  expect Clock.monotonic() - began < 1s
-}
-
 test "no other route waits for a regrouping" {
   with_server_after([pause_regroupings], () => {
     _ = paid_in_full()
     during_merge(add_person("mia", "manager").client, () => {
-      for other in other_requests() { other.expect_prompt_answer() }
+      for other in other_requests() {
+        began = Clock.monotonic()
+        expect other.send().status() == other.status
+        expect Clock.monotonic() - began < 1s
+      }
     })
   })
-}
-
-test "each route but a GET refuses any query string and changes nothing, and a GET ignores it" {
-  with_server(() => {
-    _ = paid_in_full()
-    regroupings =
-      scenes.regrouping_bodies().map(((path, body)) => request("POST {path}", 201, body))
-    before = stored_rows()
-    for plain in other_requests() + regroupings {
-      for query in ["preview=true", "dry_run", "limit=1", "x=", "=", "&", "?", "%20"] {
-        reply = Request { ..plain, path: "{plain.path}?{query}" }.send()
-        if plain.method == "GET" {
-          expect reply.status() == 200
-        } else {
-          expect reply.status() == 400 and reply.text_at("code") == "unexpected_query"
-        }
-      }
-    }
-
-    expect stored_rows() == before
-  })
-}
-
-fn stored_rows() -> List<List<Text?>> {
-  test_db.rows("""
-    select query_to_xml('table ' || quote_ident(tablename), true, false, '')::text from pg_tables
-    where schemaname = 'public' order by tablename
-    """)
 }
 
 // A server has 16 connections to the database.
@@ -235,18 +154,6 @@ test "a valid split is told to retry just if every place in the line is taken" {
   })
 }
 
-// Each is valid until the merge retires event 1, apart from the definition, which stays valid.
-fn regrouping_requests() -> List<Request> {
-  (early, late) = (event_json("Early", ["N1"], 1, 1), event_json("Late", ["N1"], 2, 2))
-  [
-    request("POST /events", 201, early),
-    request("POST /events/merge", 409, `{"event_ids":[1,2],"name":"Week"}`),
-    request("POST /events/1/split", 409, "\{\"parts\":[{early},{late}]}"),
-    request("POST /events/1/redefine", 409, "\{\"event\":{early}}"),
-    request("POST /events/1/withdraw", 409),
-  ]
-}
-
 test "during a regrouping, no route lets a crowd keep others from reading" {
   wanted = each(regrouping_requests() + other_requests())
   with_server_after([pause_regroupings], () => {
@@ -282,6 +189,8 @@ test "reads go on while many policies are added during a large regrouping" {
     expect read_beside_crowd(struck_twice(), import_policies) == List.filled(crowd, 503)
   })
 }
+
+// ## While previews run
 
 fn preview_merge() -> Reply {
   admin().post("/events/merge/preview", scenes.merge_json([1, 2], "Merged"))
@@ -352,6 +261,8 @@ test "reads go on while the line of regroupings is full and a crowd asks for pre
     expect [200, 201].map(status => statuses.count(sent => sent == status)) == [4, 4]
   })
 }
+
+// ## Races and retries
 
 test "a preview that races its regrouping sees none of it or all of it, and never stops it" {
   with_server(() => {

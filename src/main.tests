@@ -635,14 +635,6 @@ test "whatever is withdrawn, reinstated or reviewed, no claim stays a repeat of 
   })
 }
 
-test "with no query string, a request is refused for its path, then its method, then its caller" {
-  with_server(() => {
-    paths = ["/claims/../events", "/nowhere", "/claims", "/events"]
-    expect paths.map(path => scenarios.anonymous().post(path, `{}`).status())
-      == [400, 404, 405, 401]
-  })
-}
-
 test "the server agrees with the model as originals go out and come back in every way" {
   set_time_limit(5m)
   seed = each(1..=8)

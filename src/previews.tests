@@ -121,19 +121,3 @@ test "a preview may give a new event the name of one that it retires" {
     expect shown.json_at("overlaps.0.between") == `["Hail","GALE"]`
   })
 }
-
-test "a query string doesn't make a write into a preview, so it's refused" {
-  with_server(() => {
-    home = scenes.two_reports()
-    payment = `{"amount_cents":100,"reference":"check 1"}`
-    expect admin().post("/events/1/withdraw?preview=true", `{}`).status() == 400
-    expect admin().post("/policies/1/payments?dry_run", payment).status() == 400
-    expect admin().patch("/claims/1?x=1", `{"amount_cents":1}`).status() == 400
-    expect admin().get("/events/1").json_at("retired_in") == "null"
-    expect home.payable() == 400_000 and home.show().int_at("paid_cents") == 0
-
-    expect admin().post("/events/1/withdraw/preview", `{}`).status() == 200
-    expect admin().get("/payments?policy=1").status() == 200
-    expect admin().post("/policies/1/payments?", payment).status() == 201
-  })
-}

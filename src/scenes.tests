@@ -291,6 +291,11 @@ pub fn Home.store_old_payment(self, reference: Str) {
   }
 }
 
+// Corrects payment 1 of policy 1, and returns any `refusal`.
+pub fn store_correction(id: Int, before_cents: Int, amount_cents: Int) -> Text? {
+  refusal("insert into correction values ({id}, 1, 1, {before_cents}, {amount_cents}, 'A slip', 1)")
+}
+
 // ## Scenes to start from
 // Each begins with an empty database, so its ids are known. Its adjuster is Ann.
 
@@ -299,6 +304,13 @@ pub fn Home.store_old_payment(self, reference: Str) {
 pub fn struck_once() -> Home {
   (home, _) = (add_home(add_person("ann"), "HO-1"), define("Gale", ["N1"], 1, 2))
   _ = home.report(1, "roof", 500_000)
+  home
+}
+
+// The same, and payments 1 and 2 leave 50,000 of that owed.
+pub fn paid_twice() -> Home {
+  home = struck_once()
+  _ = [home.pay(300_000, "a"), home.pay(50_000, "b")]
   home
 }
 
