@@ -1,10 +1,12 @@
 import server/scenarios
 import ./scenes {
-  Home, add_home, add_person, admin, confirmed_repeat, define, event_json, merge, split, standing,
-  status_of, two_reports, with_server,
+  Adjustment, Home, add_home, add_person, admin, ann_id, confirmed_repeat, define, event_json,
+  merge, show_claim, split, standing, status_of, two_reports, with_server,
 }
 
 with scenarios
+
+// ## Choosing an event
 
 test "a waiting claim counts once its adjuster chooses one of its events" {
   with_server(() => {
@@ -46,6 +48,36 @@ test "one day's damage can't be paid twice by choosing a different event for eac
   })
 }
 
+test "a report stays flagged while an earlier one waits, and may yet join its event" {
+  way_out = each(0..3)
+  with_server(() => {
+    home = two_reports()
+    hail = scenes.preview_and_regroup("/events", event_json("Hail", ["A"], 1, 1)).result
+    expect [1, 2].map(standing) == ["waiting [] null", "flagged [1] null"] and home.payable() == 0
+    expect hail.json_at("claims") == `{"refiled":1,"waiting":1,"flagged":0}`
+    expect scenes.totals(hail) == [0, 400_000, 0]
+
+    (reply, status, payable) = match way_out {
+      0 => (home.choose(1, 1), "flagged", 400_000)
+      1 => (home.choose(1, 2), "counted", 1_100_000)
+      else => (home.call_separate(2, [1]), "counted", 700_000)
+    }
+
+    expect reply.status() == 200 and status_of(2) == status and home.payable() == payable
+  })
+}
+
+test "a report is flagged if it's recorded while an earlier one waits" {
+  with_server(() => {
+    home = add_home(add_person("ann"), "P", "A")
+    _ = [define("Gale", ["A"], 1, 2), define("Hail", ["A"], 1, 1)]
+    _ = [home.report(1, "roof", 500_000), home.report(2, "roof", 800_000)]
+    expect [1, 2].map(standing) == ["waiting [] null", "flagged [1] null"] and home.payable() == 0
+  })
+}
+
+// ## Verdicts
+
 test "a verdict on a flagged claim lasts through regroupings, and can be changed" {
   with_server(() => {
     (home, week) = (add_home(add_person("ann"), "HO-1"), define("Week", ["N1"], 1, 7))
@@ -75,6 +107,8 @@ test "a verdict is about earlier claims for the same property" {
     }
   })
 }
+
+// ## Repeats whose originals are out
 
 // Claim 2 is a confirmed repeat of claim 1, which has since been withdrawn.
 fn repeat_of_withdrawn() -> Home {
@@ -152,34 +186,6 @@ test "its other flags are listed in order, and only a verdict on the original se
   })
 }
 
-test "a report stays flagged while an earlier one waits, and may yet join its event" {
-  way_out = each(0..3)
-  with_server(() => {
-    home = two_reports()
-    hail = scenes.preview_and_regroup("/events", event_json("Hail", ["A"], 1, 1)).result
-    expect [1, 2].map(standing) == ["waiting [] null", "flagged [1] null"] and home.payable() == 0
-    expect hail.json_at("claims") == `{"refiled":1,"waiting":1,"flagged":0}`
-    expect scenes.totals(hail) == [0, 400_000, 0]
-
-    (reply, status, payable) = match way_out {
-      0 => (home.choose(1, 1), "flagged", 400_000)
-      1 => (home.choose(1, 2), "counted", 1_100_000)
-      else => (home.call_separate(2, [1]), "counted", 700_000)
-    }
-
-    expect reply.status() == 200 and status_of(2) == status and home.payable() == payable
-  })
-}
-
-test "a report is flagged if it's recorded while an earlier one waits" {
-  with_server(() => {
-    home = add_home(add_person("ann"), "P", "A")
-    _ = [define("Gale", ["A"], 1, 2), define("Hail", ["A"], 1, 1)]
-    _ = [home.report(1, "roof", 500_000), home.report(2, "roof", 800_000)]
-    expect [1, 2].map(standing) == ["waiting [] null", "flagged [1] null"] and home.payable() == 0
-  })
-}
-
 fn redefine_gale(id: Int, first: Int, last: Int, more: Str = "") -> scenarios.Reply {
   body = scenes.redefine_json(event_json("Gale", ["A"], first, last))
   admin().post("/events/{id}/redefine", scenes.with_fields(body, more))
@@ -216,6 +222,8 @@ test "a repeat is flagged while its original is out for being 0, whatever the ve
     expect standing(2) == "repeat [1] 1"
   })
 }
+
+// ## Claims that take an original's place
 
 test "a claim that's paid in its original's place is flagged each time that's back, until a verdict" {
   damage = each("roof", "interior")
@@ -273,6 +281,37 @@ test "a claim that was never a confirmed repeat takes nobody's place, so its ver
     home = two_reports()
     _ = [home.set_withdrawn(1, is_withdrawn_first), home.call_separate(2, [1])]
     _ = [home.set_withdrawn(1, true), home.set_withdrawn(1, false)]
+    expect [1, 2].map(status_of) == ["counted", "counted"] and home.payable() == 1_200_000
+  })
+}
+
+test "each adjustment names its claim and its maker, as an original's date takes it out and back" {
+  with_server(() => {
+    (home, mia) = (confirmed_repeat(), add_person("mia", "manager"))
+    _ = home.set_day(1, 9)
+    expect status_of(2) == "flagged" and show_claim(2).int_at("reviewed_by") == ann_id
+
+    freed = Home { ..home, adjuster: mia.client }.call_separate(2, [1])
+    expect freed.text_at("status") == "counted" and freed.int_at("reviewed_by") == mia.id
+    expect home.pay(700_000, "check 1").status() == 201
+    _ = home.set_day(1, 1)
+    expect status_of(2) == "flagged" and home.show().int_at("balance_cents") == -300_000
+
+    expect home.adjustments_in_full() == [
+      Adjustment { cause: "claim_recorded", amount_cents: 400_000, made_by: ann_id, claim_id: 1 },
+      Adjustment { cause: "claim_corrected", amount_cents: -400_000, made_by: ann_id, claim_id: 1 },
+      Adjustment { cause: "repeat_reviewed", amount_cents: 700_000, made_by: mia.id, claim_id: 2 },
+      Adjustment { cause: "claim_corrected", amount_cents: -300_000, made_by: ann_id, claim_id: 1 },
+    ]
+  })
+}
+
+test "a repeat that's called separate while no event covers either claim stays separate" {
+  with_server(() => {
+    home = confirmed_repeat()
+    expect admin().post("/events/1/withdraw", `{}`).status() == 201
+    expect home.call_separate(2, [1]).text_at("status") == "unmatched"
+    _ = define("Gale", ["A"], 1, 2)
     expect [1, 2].map(status_of) == ["counted", "counted"] and home.payable() == 1_200_000
   })
 }

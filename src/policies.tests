@@ -1,5 +1,8 @@
 import server/scenarios
-import ./scenes { add_home, add_person, admin, define, post_policy, with_server }
+import ./scenes {
+  Adjustment, add_home, add_person, admin, ann_id, define, post_policy, status_of, two_reports,
+  with_server,
+}
 
 with scenarios
 
@@ -98,5 +101,24 @@ test "correcting a property's area refiles its claims" {
     expect ann.client.patch("{home.path}/properties/{other.property_id}", `{}`).status() == 404
     expect ann.client.patch(path, `{"area":"N1"}`).status() == 200
       and home.adjustments() == [400_000]
+  })
+}
+
+test "correcting a deductible or an area makes adjustments that name no claim" {
+  with_server(() => {
+    (home, mia) = (two_reports(), add_person("mia", "manager"))
+    expect mia.client.patch(home.path, `{"deductible_cents":600000}`).status() == 200
+    expect home.show().json_at("settlements")
+      == `[{"event_id":1,"loss_cents":500000,"deductible_cents":500000,"payable_cents":0}]`
+
+    expect mia.client.patch(home.path, `{"deductible_cents":0}`).status() == 200
+    expect home.adjuster.patch(home.property_path(), `{"area":"B"}`).status() == 200
+    expect [1, 2].map(status_of) == ["unmatched", "unmatched"]
+    expect home.show().json_at("settlements") == "[]"
+    expect home.adjustments_in_full()[1..] == [
+      Adjustment { cause: "policy_corrected", amount_cents: -400_000, made_by: mia.id },
+      Adjustment { cause: "policy_corrected", amount_cents: 500_000, made_by: mia.id },
+      Adjustment { cause: "property_corrected", amount_cents: -500_000, made_by: ann_id },
+    ]
   })
 }

@@ -1,7 +1,8 @@
 import server/scenarios
 import ./scenes {
-  add_home, admin, all_records, big_json, choice_json, choosing, event_json, figures, merge_json,
-  redefine_json, regrouping_bodies, split_json, three_storms, totals, with_fields, with_server,
+  Adjustment, add_home, admin, all_records, ann_id, big_json, choice_json, choosing,
+  confirmed_repeat, event_json, figures, merge_json, preview_and_regroup, redefine_json,
+  regrouping_bodies, split_json, status_of, three_storms, totals, with_fields, with_server,
 }
 
 with scenarios
@@ -107,7 +108,7 @@ test "a preview gets the same refusal as its regrouping, and neither changes any
     expect admin().post("/events/{fog}/withdraw", `{}`).status() == 201
     before = all_records()
     for (path, body, status) in refused_requests() {
-      expect scenes.preview_and_regroup(path, body).result.status() == status
+      expect preview_and_regroup(path, body).result.status() == status
     }
 
     expect all_records() == before
@@ -119,5 +120,21 @@ test "a preview may give a new event the name of one that it retires" {
     _ = three_storms()
     shown = admin().post("/events/merge/preview", merge_json([1, 3], "GALE"))
     expect shown.json_at("overlaps.0.between") == `["Hail","GALE"]`
+  })
+}
+
+test "a confirmed repeat is refiled with its original, but doesn't wait or add to an overlap" {
+  with_server(() => {
+    home = confirmed_repeat()
+    sent = preview_and_regroup("/events", event_json("Hail", ["A"], 1, 2))
+    expect sent.result.json_at("claims") == `{"refiled":2,"waiting":1,"flagged":0}`
+    expect sent.shown.json_at("overlaps")
+      == `[{"between":["Gale","Hail"],"claims":1,"amount_cents":500000}]`
+    expect [1, 2].map(status_of) == ["waiting", "repeat"]
+
+    expect home.choose(1, sent.result.int_at("new_events.0.id")).status() == 200
+    expect home.adjustments_in_full().last()
+      == Adjustment { cause: "event_chosen", amount_cents: 400_000, made_by: ann_id, claim_id: 1 }
+    expect status_of(2) == "repeat"
   })
 }

@@ -49,6 +49,26 @@ test "each route but a GET refuses any query string and changes nothing, and a G
   })
 }
 
+test "a write with a query string neither takes its Idempotency-Key nor gets that key's reply" {
+  with_server(() => {
+    home = two_reports()
+    retrying = home.adjuster.with_header("idempotency-key", "k")
+    replies = ["?dry_run", "", "?dry_run", ""].map(query => {
+      retrying.post("{home.path}/payments{query}", `{"amount_cents":100,"reference":"check 1"}`)
+    })
+
+    expect replies.map(reply => reply.status()) == [400, 201, 400, 201]
+    expect replies[1].body == replies[3].body and home.show().int_at("paid_cents") == 100
+  })
+}
+
+test "a query string is refused before an unknown path or a missing token" {
+  with_server(() => {
+    refused = anonymous().post("/nowhere?x=1", `{}`)
+    expect refused.status() == 400 and refused.text_at("code") == "unexpected_query"
+  })
+}
+
 test "with no query string, a request is refused for its path, then its method, then its caller" {
   with_server(() => {
     paths = ["/claims/../events", "/nowhere", "/claims", "/events"]

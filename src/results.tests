@@ -1,5 +1,5 @@
 import server/scenarios
-import ./scenes { admin, three_storms, totals, with_server }
+import ./scenes { add_person, admin, ann_id, three_storms, totals, two_reports, with_server }
 
 with scenarios
 
@@ -35,5 +35,24 @@ test "a result's totals stay as they were, whatever is paid or chosen later" {
     expect book.q.choose(book.walls, 2).status() == 200
     expect admin().get("/regroupings/{result.int_at("id")}").body == result.body
     expect totals(admin().get("/regroupings/1")) == [0, 0, 0]
+  })
+}
+
+test "a result shows a policy's present number, and the adjuster that it had then" {
+  with_server(() => {
+    (home, bo) = (two_reports(), add_person("bo"))
+    id = admin().post("/events/1/withdraw", `{}`).int_at("id")
+    handover = json.object().put("number", "P-2").put("adjuster_id", bo.id).finish()
+    expect admin().patch(home.path, handover).status() == 200
+
+    result = admin().get("/regroupings/{id}")
+    changed = json.decode<ChangedPolicy>(result.json_at("changed_policies.0"))
+    expect changed.policy_number == "P-2" and changed.adjustment_cents == -400_000
+    expect changed.adjuster_id == ann_id and changed.adjuster_name == "ann"
+
+    // The adjustment itself goes with the policy.
+    path = "/adjustments?regrouping_id={id}"
+    expect bo.client.get(path).int_at("items.size") == 1
+    expect home.adjuster.get(path).int_at("items.size") == 0
   })
 }

@@ -152,17 +152,23 @@ pub fn Home.set_amount(self, claim_id: Int, amount_cents: Int) -> Reply {
   @adjuster.patch("/claims/{claim_id}", json.object().put("amount_cents", amount_cents).finish())
 }
 
+pub fn Home.set_day(self, claim_id: Int, day: Int) -> Reply {
+  @adjuster.patch("/claims/{claim_id}", json.object().put("loss_date", february(day)).finish())
+}
+
 // ## Money
 
 pub fn Home.payable(self) -> Int { @show().int_at("payable_cents") }
 
-data Amount is json.Json { amount_cents: Int }
-data Amounts is json.Json { items: List<Amount> }
+pub data Adjustment { cause: Text, amount_cents: Int, made_by: Int, claim_id: Int? = none }
+Adjustment is json.Json
 
-pub fn Home.adjustments(self) -> List<Int> {
+pub fn Home.adjustments_in_full(self) -> List<Adjustment> {
   listed = @adjuster.get("/adjustments?policy_id={@policy_id}")
-  json.decode<Amounts>(listed.body).items.map(item => item.amount_cents)
+  json.decode<List<Adjustment>>(listed.json_at("items"))
 }
+
+pub fn Home.adjustments(self) -> List<Int> { @adjustments_in_full().map(item => item.amount_cents) }
 
 pub fn Home.pay(self, amount_cents: Int, reference: Str) -> Reply {
   body = json.object().put("amount_cents", amount_cents).put("reference", reference).finish()
@@ -298,6 +304,8 @@ pub fn store_correction(id: Int, before_cents: Int, amount_cents: Int) -> Text? 
 
 // ## Scenes to start from
 // Each begins with an empty database, so its ids are known. Its adjuster is Ann.
+
+pub const ann_id = 2
 
 // Gale is event 1, in the area N1 on the 1st and 2nd. Claim 1 is a $5,000 roof, so 400,000 cents
 // are payable.
