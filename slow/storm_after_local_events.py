@@ -26,15 +26,6 @@ def add_struck_home(server, adjuster_id, n):
     server.post(f"/policies/{policy_id}/claims", roof)
 
 
-def regroup(server, path, body):
-    began = time.monotonic()
-    result = server.post(path, body)
-    seconds = time.monotonic() - began
-    print(f"{path} took {seconds:.1f} s for {POLICIES} policies", flush=True)
-    assert seconds < MOST_SECONDS
-    return result
-
-
 with running() as server, ThreadPoolExecutor(4) as pool:
     adjuster_id = server.post("/accounts", {"name": "Ann", "role": "adjuster"})["id"]
     for n in range(EARLIER_EVENTS):
@@ -43,7 +34,8 @@ with running() as server, ThreadPoolExecutor(4) as pool:
     list(pool.map(lambda n: add_struck_home(server, adjuster_id, n), range(POLICIES)))
     time.sleep(65)  # Autovacuum comes round once a minute.
 
-    gale = regroup(server, "/events", event("Gale", AREAS, 1, 2))
+    gale = server.timed_post("/events", event("Gale", AREAS, 1, 2), POLICIES, MOST_SECONDS)
     assert len(gale["changed_policies"]) == POLICIES and gale["totals"]["increase_cents"] == POLICIES * 400_000
-    longer = regroup(server, f"/events/{gale['new_events'][0]['id']}/redefine", {"event": event("Gale", AREAS, 1, 3)})
+    path = f"/events/{gale['new_events'][0]['id']}/redefine"
+    longer = server.timed_post(path, {"event": event("Gale", AREAS, 1, 3)}, POLICIES, MOST_SECONDS)
     assert longer["changed_policies"] == []

@@ -1,7 +1,6 @@
 #!/usr/bin/env python3
 """Previews a large merge while an adjuster works, and previews a withdrawal while that merge runs."""
 import os
-import time
 from concurrent.futures import ThreadPoolExecutor
 
 from service import event, march, running, skip_without_psql, sql
@@ -44,13 +43,6 @@ def wait_for_lock(key, request):
         assert not request.done(), request.result()
 
 
-def timed_post(server, path, body):
-    began = time.monotonic()
-    reply = server.post(path, body)
-    print(f"{path} took {time.monotonic() - began:.1f} s for {POLICIES} policies", flush=True)
-    return reply
-
-
 with running() as server, ThreadPoolExecutor(1) as pool:
     adjuster_id = server.post("/accounts", {"name": "Ann", "role": "adjuster"})["id"]
     for storm in [event("Gale", ["A"], 1, 2), event("Hail", ["B"], 3, 4), event("Wind", ["A", "B"], 5, 6)]:
@@ -60,7 +52,7 @@ with running() as server, ThreadPoolExecutor(1) as pool:
     walls = {"property_id": property_id, "loss_date": march(3), "damage": "walls", "amount_cents": 400_000}
     server.post(f"/policies/{q}/claims", walls)
 
-    preview = pool.submit(timed_post, server, "/events/merge/preview", MERGE)
+    preview = pool.submit(server.timed_post, "/events/merge/preview", MERGE, POLICIES)
     wait_for_lock(EVENTS_LOCK + 5, preview)
     assert server.call("POST", f"/policies/{q}/claims", {**walls, "damage": "roof"})[0] == 201
 
@@ -69,7 +61,7 @@ with running() as server, ThreadPoolExecutor(1) as pool:
 
     shown = server.post("/events/merge/preview", MERGE)
     assert shown["totals"] == {"increase_cents": POLICIES * 100_000, "decrease_cents": 700_000, "newly_overpaid_cents": 0}
-    merge = pool.submit(timed_post, server, "/events/merge", {**MERGE, "at_most": shown["totals"]})
+    merge = pool.submit(server.timed_post, "/events/merge", {**MERGE, "at_most": shown["totals"]}, POLICIES)
     wait_for_lock(EVENTS_LOCK, merge)
     status, withdrawal = server.call("POST", "/events/2/withdraw/preview", {})
     assert status == 200 and not merge.done() and withdrawal["totals"]["decrease_cents"] == 700_000

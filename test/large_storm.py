@@ -1,7 +1,6 @@
 #!/usr/bin/env python3
 """Merges and splits a storm that struck many policies, which takes several batches."""
 import os
-import time
 
 from service import event, load_claims, running, skip_without_psql
 
@@ -12,9 +11,7 @@ skip_without_psql()
 
 
 def regroup(server, path, body, adjustment_cents):
-    began = time.monotonic()
-    result = server.post(path, body)
-    print(f"{path} took {time.monotonic() - began:.1f} s for {POLICIES} policies", flush=True)
+    result = server.timed_post(path, body, POLICIES)
     changes = [(row["policy_id"], row["adjustment_cents"]) for row in result["changed_policies"]]
     assert changes == [(id, adjustment_cents) for id in range(1, POLICIES + 1)]
     return [new["id"] for new in result["new_events"]]

@@ -1,6 +1,7 @@
 """Starts the built program and calls it, for the scripts beside this file."""
 import contextlib
 import json
+import math
 import os
 import shutil
 import subprocess
@@ -36,6 +37,15 @@ class Server:
     def post(self, path, body):
         status, reply = self.call("POST", path, body)
         assert status in (200, 201), (path, status, reply)
+        return reply
+
+    def timed_post(self, path, body, policies, most_seconds=math.inf):
+        """Sends a regrouping or a preview, and prints how long it took for that many policies."""
+        began = time.monotonic()
+        reply = self.post(path, body)
+        seconds = time.monotonic() - began
+        print(f"{path} took {seconds:.1f} s for {policies} policies", flush=True)
+        assert seconds < most_seconds
         return reply
 
     def add_home(self, number, adjuster_id, area):
