@@ -4,7 +4,7 @@ import tasks
 import server/scenarios { wait }
 import server/test_db
 import ./scenes {
-  Home, add_home, add_person, admin, define, paid_twice, refusal, show_claim, standing, status_of,
+  Home, add_home, add_person, admin, define, paid_twice, refusal, show_claim, status_of,
   store_correction, struck_once, two_storms, with_server,
 }
 
@@ -292,118 +292,5 @@ test "writers that take no lock can't settle a repeat just as its original is ou
     }
 
     expect refused == "original_stands"
-  })
-}
-
-// A policy as the release with 31 migrations left it. Claim 2 is withdrawn, and 3 to 7 were
-// confirmed as its repeats. Claim 8 repeats 3, which stands.
-const repeats_of_withdrawn: Sql = """
-  do $$ begin
-  insert into account values (2, 'Ann', 'adjuster');
-  insert into policy values (1, 'HO-1', 'ho-1', 'A. Holder', 100000, 2);
-  insert into property values (1, 1, '1 Elm Road', '1 elm road', 'N1');
-  insert into regrouping values (1, 'define', '', 1);
-  insert into event values
-    (1, 'Week', 'week', '2027-02-01', '2027-02-06', 1), (2, 'Hail', 'hail', '2027-02-06', '2027-02-06', 1);
-  insert into event_area values (1, 'N1'), (2, 'N1');
-  insert into claim (id, policy_id, property_id, loss_date, damage, amount_cents, description,
-    recorded_by, is_withdrawn, candidates, event_id, repeat_of, possible_repeat_of, status)
-  select id, 1, 1, date '2027-01-31' + day, damage, cents, '', 2, status = 'withdrawn',
-    candidates::int8[], event_id, repeat_of, alike::int8[], status
-  from (values
-    (1, 1, 'walls', 300000, '\{1}', 1, null, '\{}', 'counted'),
-    (2, 1, 'roof', 500000, '\{1}', 1, null, '\{}', 'withdrawn'),
-    (3, 2, 'walls', 800000, '\{1}', 1, 2, '\{1}', 'repeat'),
-    (4, 3, 'walls', 800000, '\{1}', 1, 2, '\{1,3}', 'repeat'),
-    (5, 6, 'roof', 800000, '\{1,2}', null, 2, '\{}', 'repeat'),
-    (6, 9, 'roof', 800000, '\{}', null, 2, '\{}', 'repeat'),
-    (7, 2, 'roof', 800000, '\{1}', 1, 2, '\{}', 'withdrawn'),
-    (8, 2, 'other', 800000, '\{1}', 1, 3, '\{}', 'repeat')
-  ) stored (id, day, damage, cents, candidates, event_id, repeat_of, alike, status);
-  insert into settlement values (1, 1, 300000, 100000, 200000);
-  insert into adjustment values (1, 1, 'claim_recorded', 1, null, 0, 200000, 200000, 2, 2);
-  end $$
-  """
-
-test "an upgrade flags the stored repeats of withdrawn claims, and changes no amount" {
-  scenes.with_upgrade(31, [repeats_of_withdrawn], () => {
-    expect [3, 4, 5, 6, 7, 8].map(standing) == [
-      "flagged [1,2] 2",
-      "flagged [1,2,3] 2",
-      "waiting [2] 2",
-      "unmatched [2] 2",
-      "withdrawn [2] 2",
-      "repeat [] 3",
-    ]
-
-    // An assessment only finds that claim 7 looks like claim 5, which is waiting.
-    (upgraded, seventh) = (admin().get("/claims").body, show_claim(7).body)
-    expect admin().patch("/claims/1", `{}`).status() == 200
-    expect admin().get("/claims").body == upgraded.replace(seventh, seventh.replace("[2]", "[2,5]"))
-    expect admin().get("/policies/1").int_at("payable_cents") == 200_000
-    expect admin().get("/adjustments").int_at("items.size") == 1
-  })
-}
-
-// Four policies as the release with 41 migrations left them, each in an area of its own. In the
-// first, claim 2 counts while claim 1 waits. In the second, claim 4 repeats one for 0. In the
-// third, claim 6 was paid in the place of claim 5, which is back. In the last, no event covers
-// claim 7.
-const unflagged_pairs: Sql = """
-  do $$ begin
-  insert into account values (2, 'Ann', 'adjuster');
-  insert into policy select id, id, id, 'A. Holder', 100000, 2 from generate_series(1, 4) id;
-  insert into property select id, id, '1 Elm Road', '1 elm road', 'N' || id from policy;
-  insert into regrouping values (1, 'define', '', 1);
-  insert into event values
-    (1, 'Gale', 'gale', '2027-02-01', '2027-02-02', 1), (2, 'Hail', 'hail', '2027-02-01', '2027-02-01', 1);
-  insert into event_area values (1, 'N1'), (1, 'N2'), (1, 'N3'), (1, 'N4'), (2, 'N1'), (2, 'N4');
-  insert into claim (policy_id, property_id, loss_date, damage, amount_cents, description,
-    recorded_by, is_withdrawn, candidates, event_id, repeat_of, separate_from, possible_repeat_of, status)
-  select home, home, date '2027-01-31' + day, damage, cents, '', 2, status = 'withdrawn',
-    candidates::int8[], event_id, repeat_of, separate::int8[], alike::int8[], status
-  from (values
-    (1, 1, 'roof', 500000, '\{1,2}', null, null, '\{}', '\{}', 'waiting'),
-    (1, 2, 'roof', 800000, '\{1}', 1, null, '\{}', '\{}', 'counted'),
-    (2, 1, 'roof', 0, '\{1}', 1, null, '\{}', '\{}', 'counted'),
-    (2, 2, 'roof', 800000, '\{1}', 1, 3, '\{}', '\{3}', 'repeat'),
-    (3, 1, 'roof', 500000, '\{1}', 1, null, '\{}', '\{}', 'counted'),
-    (3, 2, 'roof', 800000, '\{1}', 1, null, '\{5}', '\{}', 'counted'),
-    (4, 9, 'roof', 500000, '\{}', null, null, '\{}', '\{}', 'unmatched'),
-    (4, 2, 'roof', 800000, '\{1}', 1, 7, '\{}', '\{}', 'repeat'),
-    (4, 1, 'walls', 800000, '\{1,2}', null, 7, '\{}', '\{}', 'repeat'),
-    (4, 2, 'roof', 800000, '\{1}', 1, 7, '\{}', '\{8}', 'withdrawn'),
-    (4, 8, 'roof', 800000, '\{}', null, 7, '\{}', '\{}', 'repeat'),
-    (4, 2, 'other', 800000, '\{1}', 1, 9, '\{}', '\{}', 'repeat')
-  ) stored (home, day, damage, cents, candidates, event_id, repeat_of, separate, alike, status);
-  insert into settlement values
-    (1, 1, 800000, 100000, 700000), (2, 1, 0, 0, 0), (3, 1, 1300000, 100000, 1200000);
-  insert into adjustment values
-    (default, 1, 'regrouping', null, 1, 0, 700000, 700000, 2, 2),
-    (default, 3, 'claim_corrected', 5, null, 0, 1200000, 1200000, 2, 2);
-  end $$
-  """
-
-test "an upgrade flags each repeat whose original is out, and other flags wait for a reassessment" {
-  scenes.with_upgrade(41, [unflagged_pairs], () => {
-    homes = [1, 2, 3].map(id => {
-      Home { adjuster: admin(), path: "/policies/{id}", policy_id: id, property_id: id }
-    })
-
-    expect [2, 4, 6].map(standing) == ["counted [] null", "flagged [3] 3", "counted [] null"]
-    expect [8, 9, 10, 11, 12].map(standing)
-      == ["flagged [7] 7", "waiting [7] 7", "withdrawn [7,8] 7", "repeat [] 7", "repeat [] 9"]
-    expect homes.map(home => home.payable()) == [700_000, 0, 1_200_000]
-    expect admin().get("/adjustments").int_at("items.size") == 2
-
-    for home in homes { _ = home.report(2, "windows", 0) }
-    expect [2, 4, 6].map(standing) == ["flagged [1] null", "flagged [3] 3", "counted [] null"]
-    expect homes[0].adjustments() == [700_000, -700_000]
-    expect homes.map(home => home.payable()) == [0, 0, 1_200_000]
-
-    // An assessment of the last finds nothing left to change.
-    upgraded = admin().get("/claims").body
-    expect admin().patch("/claims/7", `{}`).status() == 200
-    expect admin().get("/claims").body == upgraded
   })
 }

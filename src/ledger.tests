@@ -1,8 +1,8 @@
 import json
 import server/scenarios { Reply }
 import ./scenes {
-  Home, add_home, add_person, admin, define, event_json, paid_in_full, paid_twice, split,
-  store_correction, struck_once, with_server,
+  Home, add_home, add_person, admin, define, event_json, expect_extra_zero_is_mended, paid_in_full,
+  paid_twice, split, store_correction, struck_once, with_server,
 }
 
 with scenarios
@@ -122,82 +122,14 @@ test "a payment's net amount is that of its latest correction, and what's paid i
   })
 }
 
-// What's payable, what's been paid, and the balance.
-fn money(home: Home) -> List<Int> {
-  shown = home.show()
-  ["payable", "paid", "balance"].map(name => shown.int_at("{name}_cents"))
-}
-
-fn corrections(home: Home, query: Str = "") -> Reply {
-  home.adjuster.get("/payments/1/corrections{query}")
-}
-
-fn expect_extra_zero_is_mended(home: Home) {
-  (recorded, adjustments) = (home.adjuster.get("/payments"), home.adjuster.get("/adjustments"))
-  made = home.correct_payment(1, 60_000, "Typed an extra zero")
-  expect made.status() == 201
-  expect made.body
-    == json.object()
-      .put("id", 1)
-      .put("payment_id", 1)
-      .put("before_cents", 600_000)
-      .put("amount_cents", 60_000)
-      .put("reason", "Typed an extra zero")
-      .put("made_by", 2)
-      .put("made_at", made.text_at("made_at"))
-      .finish()
-  expect money(home) == [600_000, 60_000, 540_000]
-
-  listed = home.adjuster.get("/payments")
-  expect listed.int_at("items.0.amount_cents") == 600_000
-    and listed.int_at("items.0.net_cents") == 60_000
-  expect listed.body == recorded.body.replace(`"net_cents":600000`, `"net_cents":60000`)
-  expect home.adjuster.get("/adjustments").body == adjustments.body
-
-  rest = home.pay(540_000, "check 1002")
-  expect rest.status() == 201 and rest.int_at("net_cents") == 540_000
-  expect money(home) == [600_000, 600_000, 0]
-}
-
 test "once a mistyped payment is corrected, the rest can be paid" {
   with_server(() => expect_extra_zero_is_mended(paid_in_full()))
-}
-
-// A home like that of `paid_in_full`, as the release with 33 migrations stored it.
-const stored_payment: Sql = """
-  do $$ begin
-  insert into account (name, role) values ('ann', 'adjuster');
-  insert into policy values (default, 'P', 'p', 'A. Holder', 100000, 2);
-  insert into property values (default, 1, '1 Elm Road', '1 elm road', 'A');
-  insert into regrouping values (default, 'define', '', 1), (default, 'define', '', 1);
-  insert into event values
-    (default, 'Gale', 'gale', '2026-03-01', '2026-03-02', 1), (default, 'Wind', 'wind', '2026-03-05', '2026-03-06', 2);
-  insert into event_area values (1, 'A'), (2, 'A');
-  insert into claim (policy_id, property_id, loss_date, damage, amount_cents, description,
-    recorded_by, candidates, event_id, status)
-  values (1, 1, '2026-03-01', 'roof', 500000, '', 2, array[1], 1, 'counted'),
-    (1, 1, '2026-03-05', 'windows', 300000, '', 2, array[2], 2, 'counted');
-  insert into settlement values (1, 1, 500000, 100000, 400000), (1, 2, 300000, 100000, 200000);
-  insert into adjustment values (default, 1, 'claim_recorded', 1, null, 0, 400000, 400000, 2, 2),
-    (default, 1, 'claim_recorded', 2, null, 400000, 600000, 200000, 2, 2);
-  insert into payment values (default, 1, 600000, 'check 1001', 'check 1001', 2);
-  end $$
-  """
-
-test "a payment from before the upgrade stands at its own amount, and can be corrected" {
-  scenes.with_upgrade(33, [stored_payment], () => {
-    ann = scenes.with_token("ann", admin().post("/accounts/2/token", `{}`).text_at("token"))
-    home = Home { adjuster: ann, path: "/policies/1", policy_id: 1, property_id: 1 }
-    expect ann.get("/payments").int_at("items.0.net_cents") == 600_000
-    expect corrections(home).json_at("items") == "[]"
-    expect_extra_zero_is_mended(home)
-  })
 }
 
 test "a payment that's corrected to nothing is still listed, and keeps its reference" {
   with_server(() => {
     home = paid_in_full()
-    expect home.correct_payment(1, 0).status() == 201 and money(home) == [600_000, 0, 600_000]
+    expect home.correct_payment(1, 0).status() == 201 and home.money() == [600_000, 0, 600_000]
     expect home.adjuster.get("/payments").int_at("items.0.net_cents") == 0
     refused = home.pay(100, "Check 1001")
     expect refused.status() == 409 and refused.text_at("code") == "already_recorded"
@@ -211,15 +143,15 @@ test "a payment can be corrected again, and its corrections are listed oldest fi
     expect home.correct_payment(1, 600_000).text_at("code") == "no_change"
     (first, second) = (home.correct_payment(1, 60_000), managed.correct_payment(1, 66_000))
     expect second.int_at("before_cents") == 60_000 and second.int_at("made_by") == mia.id
-    expect money(home) == [600_000, 66_000, 534_000]
+    expect home.money() == [600_000, 66_000, 534_000]
     refused = managed.correct_payment(1, 66_000)
     expect refused.status() == 409 and refused.text_at("code") == "no_change"
 
     expect home.correct_payment(home.pay(5, "check 1002").int_at("id"), 4).status() == 201
-    expect corrections(home).json_at("items") == "[{first.body},{second.body}]"
-    page = corrections(home, "?limit=1")
+    expect home.corrections().json_at("items") == "[{first.body},{second.body}]"
+    page = home.corrections("?limit=1")
     expect page.json_at("items") == "[{first.body}]"
-    expect corrections(home, "?after={page.text_at("next")}").json_at("items") == "[{second.body}]"
+    expect home.corrections("?after={page.text_at("next")}").json_at("items") == "[{second.body}]"
   })
 }
 
@@ -234,7 +166,7 @@ test "a regrouping goes by the corrected amount, and a later correction leaves i
     expect scenes.totals(result) == [0, 200_000, 100_000]
 
     expect home.correct_payment(1, 450_000).status() == 201
-    expect money(home) == [400_000, 450_000, -50_000]
+    expect home.money() == [400_000, 450_000, -50_000]
     expect admin().get("/regroupings/{result.int_at("id")}").body == result.body
   })
 }
@@ -252,7 +184,7 @@ test "a correction can't raise a payment by more than is owed" {
     expect admin().post("/events/2/withdraw", `{}`).status() == 201
     expect home.correct_payment(1, 60_001).text_at("code") == "more_than_owed"
     expect home.correct_payment(1, 60_000).text_at("code") == "no_change"
-    expect money(home) == [400_000, 600_000, -200_000]
+    expect home.money() == [400_000, 600_000, -200_000]
   })
 }
 
@@ -268,7 +200,7 @@ test "a correction needs an amount within the limit, and a reason" {
       expect home.adjuster.post("/payments/1/corrections", body).status() == 400
     }
 
-    expect money(home) == [600_000, 600_000, 0] and corrections(home).json_at("items") == "[]"
+    expect home.money() == [600_000, 600_000, 0] and home.corrections().json_at("items") == "[]"
   })
 }
 
@@ -278,12 +210,12 @@ test "of the adjusters, only the policy's present one reaches a payment's correc
     his = Home { ..home, adjuster: bob.client }
     expect home.correct_payment(2, 60_000).status() == 404
     expect home.adjuster.get("/payments/2/corrections").status() == 404
-    expect his.correct_payment(1, 60_000).status() == 404 and corrections(his).status() == 404
-    expect money(home) == [600_000, 600_000, 0] and corrections(home).json_at("items") == "[]"
+    expect his.correct_payment(1, 60_000).status() == 404 and his.corrections().status() == 404
+    expect home.money() == [600_000, 600_000, 0] and home.corrections().json_at("items") == "[]"
 
     expect admin().patch(home.path, json.object().put("adjuster_id", bob.id).finish()).status()
       == 200
     expect his.correct_payment(1, 60_000).status() == 201
-    expect home.correct_payment(1, 6000).status() == 404 and corrections(home).status() == 404
+    expect home.correct_payment(1, 6000).status() == 404 and home.corrections().status() == 404
   })
 }

@@ -16,14 +16,14 @@ const admin_token: Str = "the admin's token for tests"
 pub fn with_server(scene: fn()) { with_server_after([], scene) }
 
 pub fn with_server_after(statements: [Sql], scene: fn()) {
-  with_upgrade(database.Migrations.steps.size, statements, scene)
+  with_upgrade(database.Migrations.steps, statements, scene)
 }
 
-// The statements run after the first `steps` migrations, and the server runs the rest as it starts.
-pub fn with_upgrade(steps: Int, statements: [Sql], scene: fn()) {
+// The statements run after these migrations, and the server runs the rest as it starts.
+pub fn with_upgrade(steps: [db.Step], statements: [Sql], scene: fn()) {
   test_db.run(
     main.main,
-    database.Migrations.steps[..steps],
+    steps,
     settings: ["ADMIN_TOKEN={admin_token}"],
     inserts: statements,
     scene,
@@ -178,6 +178,45 @@ pub fn Home.pay(self, amount_cents: Int, reference: Str) -> Reply {
 pub fn Home.correct_payment(self, id: Int, amount_cents: Int, reason: Str = "A slip") -> Reply {
   body = json.object().put("amount_cents", amount_cents).put("reason", reason).finish()
   @adjuster.post("/payments/{id}/corrections", body)
+}
+
+// What's payable, what's been paid, and the balance.
+pub fn Home.money(self) -> List<Int> {
+  shown = @show()
+  ["payable", "paid", "balance"].map(name => shown.int_at("{name}_cents"))
+}
+
+// Lists the corrections of payment 1.
+pub fn Home.corrections(self, query: Str = "") -> Reply {
+  @adjuster.get("/payments/1/corrections{query}")
+}
+
+// Corrects the payment of a home like `paid_in_full`'s to a tenth, and then pays the rest.
+pub fn expect_extra_zero_is_mended(home: Home) {
+  (recorded, adjustments) = (home.adjuster.get("/payments"), home.adjuster.get("/adjustments"))
+  made = home.correct_payment(1, 60_000, "Typed an extra zero")
+  expect made.status() == 201
+  expect made.body
+    == json.object()
+      .put("id", 1)
+      .put("payment_id", 1)
+      .put("before_cents", 600_000)
+      .put("amount_cents", 60_000)
+      .put("reason", "Typed an extra zero")
+      .put("made_by", 2)
+      .put("made_at", made.text_at("made_at"))
+      .finish()
+  expect home.money() == [600_000, 60_000, 540_000]
+
+  listed = home.adjuster.get("/payments")
+  expect listed.int_at("items.0.amount_cents") == 600_000
+    and listed.int_at("items.0.net_cents") == 60_000
+  expect listed.body == recorded.body.replace(`"net_cents":600000`, `"net_cents":60000`)
+  expect home.adjuster.get("/adjustments").body == adjustments.body
+
+  rest = home.pay(540_000, "check 1002")
+  expect rest.status() == 201 and rest.int_at("net_cents") == 540_000
+  expect home.money() == [600_000, 600_000, 0]
 }
 
 // ## Regroupings
