@@ -1,4 +1,42 @@
 // The tables, and the rules that the database keeps whichever route or program writes to it.
+//
+// The steps below are a history, and some replace parts of others. This is what's in force today,
+// with the step that has its present text. If you replace something, change it here, and add a
+// comment that begins "Replaced" to its old step.
+//
+// Tables and their constraints
+//   account                  create_account, token_is_not_a_key, admin_token_is_a_setting
+//   policy, property         create_policy
+//   claim                    create_claim, add_claim_reviewed_by, add_claim_in_place_of
+//   regrouping, event,       create_event, which also has a claim's key to its event, and
+//     event_area               index_event_by_days
+//   refiling                 create_refiling
+//   settlement, adjustment   create_settlement_and_adjustment, and create_payment for paid_cents
+//   payment                  create_payment, index_payment_by_policy
+//   correction               create_correction
+//
+// Rules that are each one step, of the same name
+//   settlements              deductible_is_exact, losses_add_up
+//   adjustments              adjustments_add_up, adjustment_is_final, adjustment_is_kept
+//   payments                 payment_is_still_owed, payment_is_final, payment_is_kept
+//   corrections              correction_follows_on, correction_is_owed, correction_is_final,
+//                              correction_is_kept
+//   events                   event_days_are_final, event_area_is_final, event_area_is_kept
+//
+// No claim is misfiled
+//   triggers                 claim_is_filed, property_is_refiled, event_is_refiled,
+//                              check_added_area_as_an_event for area_is_refiled
+//   check_filing()           look_up_one_table_at_a_time. Those four triggers call it.
+//   misfiled_claim and       look_up_one_table_at_a_time. These views state the rule.
+//     misfiled_area
+//   lock_moved_property()    property_moves_alone, with its trigger
+//
+// No claim is a settled repeat of one that's out
+//   check_original() and     original_is_not_out, with the trigger original_stands
+//     is_out()
+//
+// The search for a regrouping's policies
+//   policies_struck()        look_up_one_table_at_a_time
 import server/db
 import server/db_rules
 import server/idempotency_sql
@@ -16,6 +54,7 @@ pub const first_steps: List<db.Step> = [
   // Another app has another id, so neither starts on the other's database.
   db.app_id("1e8002525e9062ec"),
   idempotency_sql.create_table,
+  // Replaced in part: `token_is_not_a_key` has the unique index on tokens.
   db.step(
     "create_account",
     """
@@ -175,7 +214,7 @@ pub const first_steps: List<db.Step> = [
   ),
   db_rules.on_update("payment_is_final", "payment", "false"),
   db_rules.on_delete("payment_is_kept", "payment", "false"),
-  // This only holds when a payment is made. A later regrouping may leave a policy overpaid.
+  // Replaced by `payment_is_still_owed`, and dropped.
   db_rules.on_insert(
     "payment_is_owed",
     "payment",
@@ -215,12 +254,7 @@ pub const first_steps: List<db.Step> = [
           group by event_id having bool_or(status = 'counted') order by event_id)
       """,
   ),
-  // The triggers below keep this view empty at each commit, so a regrouping can't miss a policy.
-  // With `event_is_a_candidate` and `losses_add_up`, no settlement names a retired event either.
-  //
-  // As a step of db_rules, this made all writers of claims take turns, and a regrouping two or
-  // three times as slow. These triggers take the lock on events from locks.stet in its place.
-  // They fail with db_rules's error code, which is a 500, where a check's would be a 400.
+  // Replaced by `look_up_one_table_at_a_time`, which defines both the view and the function again.
   db.step(
     "create_misfiled_claim",
     """
@@ -322,7 +356,8 @@ pub const first_steps: List<db.Step> = [
       alter table account add constraint admin_token_is_a_setting check (id <> 1 or token_hash is null)
       """,
   ),
-  // An area may be added to an event without a write to the event's own row.
+  // Replaced by `check_added_area_as_an_event`, which drops the function and makes the trigger
+  // again.
   db.step(
     "area_is_refiled",
     """
@@ -365,6 +400,8 @@ pub const first_steps: List<db.Step> = [
   // A trigger keeps its plans, and a table that was tiny when those were made may grow within one
   // regrouping. JIT is off too, since a scan that can't be avoided would now look costly enough
   // for it.
+  //
+  // Replaced along with both functions, though the present checks keep these settings.
   db.step(
     "checks_use_indexes",
     """
@@ -375,8 +412,7 @@ pub const first_steps: List<db.Step> = [
 ]
 
 pub const withdrawn_original_steps: List<db.Step> = [
-  // No claim is a settled repeat of a withdrawn one. The lock makes a verdict and a withdrawal
-  // take turns. The status isn't tested in `where`, for the same reason as in `losses_add_up`.
+  // Replaced by `original_is_not_out`, which defines both the function and the trigger again.
   db.step(
     "original_stands",
     """
@@ -467,7 +503,8 @@ pub const correction_steps: List<db.Step> = [
           <= (select coalesce(sum(payable_cents), 0) from settlement where policy_id = new.policy_id)
       """,
   ),
-  // This takes over from `payment_is_owed`, which went by the amounts as first recorded.
+  // This takes over from `payment_is_owed`, which went by the amounts as first recorded. It only
+  // holds when a payment is made, since a later regrouping may leave a policy overpaid.
   db_rules.on_insert(
     "payment_is_still_owed",
     "payment",
@@ -489,6 +526,14 @@ pub const lookup_and_original_steps: List<db.Step> = [
       where retired_in is null
       """,
   ),
+  // The triggers that call `check_filing` keep both views empty at each commit, so a regrouping
+  // can't miss a policy. With `event_is_a_candidate` and `losses_add_up`, no settlement names a
+  // retired event either.
+  //
+  // As a step of db_rules, this made all writers of claims take turns, and a regrouping two or
+  // three times as slow. The triggers take the lock on events from locks.stet in its place.
+  // They fail with db_rules's error code, which is a 500, where a check's would be a 400.
+  //
   // Postgres plans by its last statistics, and a storm may be unlike anything in those. If it may
   // choose how to join areas, properties and claims, it can read all of one for each of another.
   // So each lookup here reads one table, in an order that only the right index has, with sorting
@@ -566,6 +611,7 @@ pub const lookup_and_original_steps: List<db.Step> = [
       end $$
       """,
   ),
+  // An area may be added to an event without a write to the event's own row.
   db.step(
     "check_added_area_as_an_event",
     """
@@ -575,7 +621,9 @@ pub const lookup_and_original_steps: List<db.Step> = [
         initially deferred for each row execute function check_filing()
       """,
   ),
-  // This widens `original_stands` to each way of being out, as in `duplicates.is_out`.
+  // No claim is a settled repeat of one that's out, as duplicates.stet defines that. The lock makes
+  // a verdict and a change to its original take turns. The status isn't tested in `where`, for the
+  // same reason as in `losses_add_up`.
   db.step(
     "original_is_not_out",
     """
