@@ -150,5 +150,5 @@ fn refile(report: Claim, events: [Event], choices: Choices) -> Claim {
   claim is_refiled(report, result, events, choices)
 
   candidates = filing.events_covering(events, report.loss.area, report.loss.loss_date)
-  Claim { ..report, filing: report.filing.regrouped(candidates, choices) }
+  Claim { ..report, filing: report.filing.refiled(candidates, choices) }
 }

@@ -54,7 +54,7 @@ pub fn net_payments(user: User) -> sql.Rows<Payment> {
     """
 }
 
-pub data Policy is Row {
+pub data PolicyTotals is Row {
   id: Int,
   deductible_cents: Cents,
   adjuster_id: Int,
@@ -63,9 +63,9 @@ pub data Policy is Row {
 }
 
 // What's still owed to the household. It's negative if the household has been overpaid.
-pub fn Policy.balance_cents(self) -> Int { @payable_cents - @paid_cents }
+pub fn PolicyTotals.balance_cents(self) -> Int { @payable_cents - @paid_cents }
 
-pub fn with_totals(user: User) -> sql.Rows<Policy> {
+pub fn with_totals(user: User) -> sql.Rows<PolicyTotals> {
   """
     select policy.id, policy.deductible_cents, policy.adjuster_id,
       (select coalesce(sum(settlement.payable_cents), 0)::bigint from {access.settlements(user)}
@@ -247,7 +247,7 @@ fn Entries.add_claim(edit self, stored: StoredClaim, assessed: Claim) {
   @standings.get_or_insert(after, []).push(assessed.id)
 }
 
-fn Entries.add_settlements(edit self, policy: Policy, settlements: [Settlement]) {
+fn Entries.add_settlements(edit self, policy: PolicyTotals, settlements: [Settlement]) {
   spec payable = settlements.sum(settlement => settlement.payable_cents)
   spec earlier = (old @adjustments).size
 
@@ -284,11 +284,12 @@ fn Entries.add_settlements(edit self, policy: Policy, settlements: [Settlement])
 }
 
 // Some policies and all of their claims, as they're stored.
-data Batch { policies: List<Policy>, claims: List<StoredClaim> }
+data Batch { policies: List<PolicyTotals>, claims: List<StoredClaim> }
 
 fn load_batch(edit tx: Tx, user: User, ids: [Int]) -> Batch {
-  policies =
-    tx.all<Policy>("select * from {with_totals(user)} totaled where id = any({ids}) order by id")
+  policies = tx.all<PolicyTotals>(
+    "select * from {with_totals(user)} totaled where id = any({ids}) order by id"
+  )
   claims = tx.all<StoredClaim>("""
     select claim.*, property.area
     from {access.claims(user)} join {access.properties(user)} on property.id = claim.property_id

@@ -118,7 +118,7 @@ test "every kind of regrouping refuses a malformed choice or an unknown name" {
   })
 }
 
-test "a retired name is refused after today's refusals, and before a limit" {
+test "a choice of a retired event is refused after a taken name, and before a limit" {
   with_server(() => {
     book = three_storms()
     more = choosing([choice_json(["Gale", "Hail"], "Gale")]) + `,"at_most":{"waiting":0}`

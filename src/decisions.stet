@@ -18,10 +18,10 @@ pub fn add_routes(edit router: http.Router<Text>) {
   router.change("POST /claims/:id/review", review_repeat)
 }
 
-data Choice is Json { event_id: Int }
+data ChosenEvent is Json { event_id: Int }
 data Filed is Row { id: Int, filing: Filing }
 
-fn choose_event(user: User, edit tx: Tx, id: Int, choice: Choice) -> ClaimView {
+fn choose_event(user: User, edit tx: Tx, id: Int, choice: ChosenEvent) -> ClaimView {
   policy = locks.lock_policy_of_claim(edit tx, user, id)
   before = error.found(tx.find<Filed>(access.claims(user), id))
   filing = before.filing.with_choice(choice.event_id, chosen_by: user.id) else fail error.conflict(

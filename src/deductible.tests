@@ -24,7 +24,7 @@ test "a household bears no more than it lost" {
 test "a claim that's waiting, flagged, a repeat or withdrawn adds nothing" {
   var report = filed(roof(2, 1, 5000), 8)
   match each(0..4) {
-    0 => report.filing = report.filing.refiled([8, 9])
+    0 => report.filing = report.filing.with_candidates([8, 9])
     1 => report.possible_repeat_of = [1]
     2 => report.review.repeat_of = 1
     else => report.loss.is_withdrawn = true

@@ -122,7 +122,7 @@ pub fn draft(edit tx: Tx, steady: SteadyEvents, change: Replacement) -> Draft {
   var names = current_names(edit tx, user).filter(event => not change.retired.has(event.id))
   var added = List<Event>()
   for at, new in change.added {
-    check_storable(edit tx, new.name)
+    fields.check_storable(edit tx, new.name)
     named = Named { id: last_id + 1 + at, name: new.name, name_key: unicode.name_key(new.name) }
     if names.any(other => other.name_key == named.name_key) { fail name_taken() }
     added.push(Event { id: named.id, footprint: new.footprint })
@@ -131,9 +131,6 @@ pub fn draft(edit tx: Tx, steady: SteadyEvents, change: Replacement) -> Draft {
 
   Draft { retired: change.retired, added, names }
 }
-
-// Fails as an insert would if the database can't hold the text, as when that has a NUL.
-pub fn check_storable(edit tx: Tx, text: Str) { _ = tx.one<Text>("select {text}::text") }
 
 // What `current_in` would return.
 pub fn Draft.current_in(self, edit tx: Tx, user: User, areas: Set<Text>) -> List<Event> {

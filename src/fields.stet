@@ -1,5 +1,6 @@
-// Inputs that several routes read.
+// Inputs that several routes read, and the checks on them.
 import unicode
+import server/db { Tx }
 import server/owned
 
 pub type Name = Text
@@ -42,3 +43,6 @@ pub type Remark = Text where it.char_count() <= 2000, "must have at most 2000 ch
 
 // Reads a list's `after` and `limit` from the query string.
 pub type Paging = owned.Wanted<200>
+
+// Fails as an insert would if the database can't hold the text, as when that has a NUL.
+pub fn check_storable(edit tx: Tx, text: Str) { _ = tx.one<Text>("select {text}::text") }

@@ -40,7 +40,7 @@ pub fn events_covering(events: [Event], area: Str, loss_date: Date) -> List<Int>
 }
 
 // Returns the filing for a claim that these events now cover.
-pub fn Filing.refiled(self, candidates: [Int]) -> Filing {
+pub fn Filing.with_candidates(self, candidates: [Int]) -> Filing {
   claim result.candidates == candidates
   claim if candidates.size == 1 { result.event_id == candidates[0] }
   claim if result.event_id is some(id) { candidates.has(id) }
@@ -71,10 +71,10 @@ pub fn Filing.refiled(self, candidates: [Int]) -> Filing {
   }
 }
 
-// Like `refiled`, but a manager's choice settles a claim that's left with other candidates than it
-// had, and with no event.
-pub fn Filing.regrouped(self, candidates: [Int], choices: Choices) -> Filing {
-  filing = @refiled(candidates)
+// Every reassessment refiles a claim this way. Only a regrouping has any `choices`, and those
+// settle a claim that's left with other candidates than it had, and with no event.
+pub fn Filing.refiled(self, candidates: [Int], choices: Choices) -> Filing {
+  filing = @with_candidates(candidates)
   if filing.event_id is not none or candidates == @candidates { return filing }
   choice = choices.get(candidates) else return filing
   filing.with_choice(choice.event_id, choice.chosen_by)

@@ -14,21 +14,22 @@ test "an event has to cover both the area and the date" {
 }
 
 test "a claim is filed under its only event, and waits if it has two" {
-  filed = Filing {}.refiled([1])
+  filed = Filing {}.with_candidates([1])
   expect filed == Filing { candidates: [1], event_id: 1 }
-  expect filed.refiled([1, 2]) == Filing { candidates: [1, 2] }
-  expect filed.refiled([]) == Filing {}
+  expect filed.with_candidates([1, 2]) == Filing { candidates: [1, 2] }
+  expect filed.with_candidates([]) == Filing {}
 }
 
 test "a choice stands while the events that lost it go away" {
-  expect chosen.refiled([1, 2]) == Filing { candidates: [1, 2], event_id: 2, chosen_by: ann }
-  expect chosen.refiled([2]) == Filing { candidates: [2], event_id: 2 }
+  expect chosen.with_candidates([1, 2])
+    == Filing { candidates: [1, 2], event_id: 2, chosen_by: ann }
+  expect chosen.with_candidates([2]) == Filing { candidates: [2], event_id: 2 }
 }
 
 test "a choice lapses when its event goes, or a new one covers the claim" {
-  expect chosen.refiled([1, 3]) == Filing { candidates: [1, 3] }
-  expect chosen.refiled([2, 4]) == Filing { candidates: [2, 4] }
-  expect chosen.refiled([]) == Filing {}
+  expect chosen.with_candidates([1, 3]) == Filing { candidates: [1, 3] }
+  expect chosen.with_candidates([2, 4]) == Filing { candidates: [2, 4] }
+  expect chosen.with_candidates([]) == Filing {}
 }
 
 test "a person can only choose among several events that cover the claim" {
@@ -40,9 +41,9 @@ test "a person can only choose among several events that cover the claim" {
 test "a manager's choice settles only a claim that's left with new candidates and no event" {
   choices: Choices = Map.of_pairs([([1, 2], Choice { event_id: 1, chosen_by: 9 })])
   settled = Filing { candidates: [1, 2], event_id: 1, chosen_by: 9 }
-  expect Filing { candidates: [1, 2, 3] }.regrouped([1, 2], choices) == settled
-  expect Filing { candidates: [2], event_id: 2 }.regrouped([1, 2], choices) == settled
-  expect chosen.regrouped([1, 2], choices) == Filing { ..chosen, candidates: [1, 2] }
-  expect Filing { candidates: [1, 2] }.regrouped([1, 2], choices).event_id is none
-  expect Filing {}.regrouped([1, 2, 3], choices).event_id is none
+  expect Filing { candidates: [1, 2, 3] }.refiled([1, 2], choices) == settled
+  expect Filing { candidates: [2], event_id: 2 }.refiled([1, 2], choices) == settled
+  expect chosen.refiled([1, 2], choices) == Filing { ..chosen, candidates: [1, 2] }
+  expect Filing { candidates: [1, 2] }.refiled([1, 2], choices).event_id is none
+  expect Filing {}.refiled([1, 2, 3], choices).event_id is none
 }

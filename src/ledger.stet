@@ -45,7 +45,8 @@ fn record_payment(user: User, edit tx: Tx, id: Int, new: NewPayment) -> Created<
 }
 
 fn balance_of(edit tx: Tx, policy: LockedPolicy) -> Int {
-  row.required(tx.find<books.Policy>(books.with_totals(policy.user), policy.id)).balance_cents()
+  row.required(tx.find<books.PolicyTotals>(books.with_totals(policy.user), policy.id))
+    .balance_cents()
 }
 
 fn more_than_owed(owed: Int) -> error.Error {

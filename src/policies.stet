@@ -104,7 +104,7 @@ fn show_policy(user: User, edit tx: Tx, id: Int) -> PolicyInFull {
   settlements = tx.all<Settlement>(
     "select * from {access.settlements(user)} where policy_id = {id} order by event_id"
   )
-  totals = row.required(tx.find<books.Policy>(books.with_totals(user), id))
+  totals = row.required(tx.find<books.PolicyTotals>(books.with_totals(user), id))
   PolicyInFull {
     policy: format.Flat(policy),
     properties,

@@ -10,6 +10,7 @@ import ./access { Manager, User }
 import ./books { NewAdjustment, Refiled }
 import ./choices
 import ./events { Named }
+import ./fields
 import ./locks { SteadyEvents }
 import ./regroupings { Addition, Merge, Plan, Redefinition, Split, Withdrawal }
 import ./results { ChangedPolicy, ClaimCounts, Figures }
@@ -57,10 +58,10 @@ data Overlap is Json { between: List<Text>, claims: Int, amount_cents: Int }
 data Preview is Json { figures: format.Flat<Figures>, overlaps: List<Overlap> }
 
 fn preview(edit tx: Tx, steady: SteadyEvents, plan: Plan) -> Preview {
-  events.check_storable(edit tx, plan.reason)
+  fields.check_storable(edit tx, plan.reason)
   user = steady.manager.user
   draft = events.draft(edit tx, steady, plan.change)
-  chosen = choices.resolve(plan.terms.choices, draft.names, user.id)
+  chosen = choices.resolve(plan.instructions.choices, draft.names, user.id)
   var tally = Tally {}, changes = List<ChangedPolicy>()
   for ids in books.in_batches(books.affected_by(edit tx, user, plan.change)) {
     forecast = books.forecast(edit tx, user, ids, draft, chosen)

@@ -40,10 +40,10 @@ fn reply(manager: Manager, edit tx: Tx, id: Int) -> Created<results.Result>? {
 }
 
 // What the body of any regrouping may add.
-pub data Terms is Json { choices: NamedChoices = [], at_most: Caps = Caps {} }
+pub data Instructions is Json { choices: NamedChoices = [], at_most: Caps = Caps {} }
 
 // A body's `plan` checks it against the events that it names, and stores nothing.
-pub data Plan { kind: Kind, reason: Text = "", change: Replacement, terms: Terms }
+pub data Plan { kind: Kind, reason: Text = "", change: Replacement, instructions: Instructions }
 
 spec fn is_added(new: Definition, regrouping_id: Int) -> Bool {
   any events.add(_, _, added, added_in) returned _ {
@@ -74,15 +74,16 @@ fn regroup(edit tx: Tx, locked: LockedEvents, plan: Plan) -> Done {
   claim before books.reassess_regrouped(_, _, _, _, made) {
     any choices.resolve(named, _, chosen_by) returned resolved {
       identical(made, resolved)
-        and named == plan.terms.choices
+        and named == plan.instructions.choices
         and chosen_by == locked.manager.user.id
     }
   }
 
   // It only succeeds, and so is only saved, if its result is within any limits that were set.
-  claim if succeeds and plan.terms.at_most != (Caps {}) {
+  claim if succeeds and plan.instructions.at_most != (Caps {}) {
     any results.stored_figures(_, _, asked) returned figures {
-      asked == result.reply and caps.are_within(figures.claims, figures.totals, plan.terms.at_most)
+      asked == result.reply
+        and caps.are_within(figures.claims, figures.totals, plan.instructions.at_most)
     }
   }
 
@@ -99,11 +100,11 @@ fn regroup(edit tx: Tx, locked: LockedEvents, plan: Plan) -> Done {
   for event_id in plan.change.retired { events.retire(edit tx, locked, event_id, id) }
   for new in plan.change.added { events.add(edit tx, locked, new, id) }
   user = locked.manager.user
-  chosen = choices.resolve(plan.terms.choices, events.current_names(edit tx, user), user.id)
+  chosen = choices.resolve(plan.instructions.choices, events.current_names(edit tx, user), user.id)
   books.reassess_regrouped(edit tx, locked, id, plan.change, chosen)
-  if plan.terms.at_most != (Caps {}) {
+  if plan.instructions.at_most != (Caps {}) {
     figures = results.stored_figures(edit tx, locked.manager, id)
-    plan.terms.at_most.enforce(figures.claims, figures.totals)
+    plan.instructions.at_most.enforce(figures.claims, figures.totals)
   }
 
   http.Noted { note: (), reply: id }
@@ -130,7 +131,7 @@ fn NewEvent.definition(self) -> Definition {
   }
 }
 
-pub data Addition is Json { event: format.Flat<NewEvent>, terms: format.Flat<Terms> }
+pub data Addition is Json { event: format.Flat<NewEvent>, instructions: format.Flat<Instructions> }
 
 fn define(manager: Manager, edit tx: Tx, wanted: Addition) -> Done {
   locked = locks.lock_events(edit tx, manager)
@@ -141,7 +142,7 @@ pub fn Addition.plan(self) -> Plan {
   Plan {
     kind: :define,
     change: Replacement { added: [@event.value.definition()] },
-    terms: @terms.value,
+    instructions: @instructions.value,
   }
 }
 
@@ -152,7 +153,7 @@ pub data Merge is Json {
   event_ids: EventIds,
   name: Name,
   reason: Remark = "",
-  terms: format.Flat<Terms>,
+  instructions: format.Flat<Instructions>,
 }
 
 // Of the events that have been read, it has every area and no other, the first day and the last.
@@ -210,11 +211,16 @@ pub fn Merge.plan(self, edit tx: Tx, steady: SteadyEvents) -> Plan {
     added: [Definition { name: @name, footprint: merged }],
   }
 
-  Plan { kind: :merge, reason: @reason, change, terms: @terms.value }
+  Plan { kind: :merge, reason: @reason, change, instructions: @instructions.value }
 }
 
 pub type Parts = List<NewEvent> where 2 <= it.size <= 100
-pub data Split is Json { parts: Parts, reason: Remark = "", terms: format.Flat<Terms> }
+
+pub data Split is Json {
+  parts: Parts,
+  reason: Remark = "",
+  instructions: format.Flat<Instructions>,
+}
 
 data Struck is Row { claim_id: Int, area: Text, loss_date: Date }
 
@@ -289,7 +295,7 @@ pub fn Split.plan(self, edit tx: Tx, steady: SteadyEvents, id: Int) -> Plan {
   }
 
   change = Replacement { retired: [id], added: parts }
-  Plan { kind: :split, reason: @reason, change, terms: @terms.value }
+  Plan { kind: :split, reason: @reason, change, instructions: @instructions.value }
 }
 
 // A claim that's waiting, or is filed elsewhere, needs no part, since another event covers it.
@@ -303,7 +309,11 @@ fn losses_filed_under(edit tx: Tx, steady: SteadyEvents, event_id: Int) -> List<
     """)
 }
 
-pub data Redefinition is Json { event: NewEvent, reason: Remark = "", terms: format.Flat<Terms> }
+pub data Redefinition is Json {
+  event: NewEvent,
+  reason: Remark = "",
+  instructions: format.Flat<Instructions>,
+}
 
 // For a storm that turns out to have been larger or smaller than was thought.
 fn redefine(manager: Manager, edit tx: Tx, id: Int, wanted: Redefinition) -> Done {
@@ -315,10 +325,10 @@ fn redefine(manager: Manager, edit tx: Tx, id: Int, wanted: Redefinition) -> Don
 pub fn Redefinition.plan(self, edit tx: Tx, steady: SteadyEvents, id: Int) -> Plan {
   _ = events.current_footprint(edit tx, steady, id)
   change = Replacement { retired: [id], added: [@event.definition()] }
-  Plan { kind: :redefine, reason: @reason, change, terms: @terms.value }
+  Plan { kind: :redefine, reason: @reason, change, instructions: @instructions.value }
 }
 
-pub data Withdrawal is Json { reason: Remark = "", terms: format.Flat<Terms> }
+pub data Withdrawal is Json { reason: Remark = "", instructions: format.Flat<Instructions> }
 
 // For an event that was defined by mistake.
 fn withdraw(manager: Manager, edit tx: Tx, id: Int, wanted: Withdrawal) -> Done {
@@ -333,6 +343,6 @@ pub fn Withdrawal.plan(self, edit tx: Tx, steady: SteadyEvents, id: Int) -> Plan
     kind: :withdraw,
     reason: @reason,
     change: Replacement { retired: [id] },
-    terms: @terms.value,
+    instructions: @instructions.value,
   }
 }
