@@ -1,4 +1,5 @@
 // Inputs that several routes read, and the checks on them.
+import sql { Row }
 import unicode
 import server/db { Tx }
 import server/owned
@@ -24,10 +25,20 @@ fn is_ignored(char: Char) -> Bool {
   Int(char) is 0xAD | 0x200B..=0x200F | 0x202A..=0x202E | 0x2060 | 0xFEFF
 }
 
-// Older releases stored a label's `unicode.name_key`, and those rows stay as they are. Where that
-// isn't its `label_key`, a unique index misses a match, so compare the labels themselves. This
-// regular expression finds such keys, by the characters that no `label_key` has.
-pub const outdated_key: Text = "  |[{chars_in_no_key()}]"
+pub data StoredLabel is Row { label: Text, stored_key: Text }
+
+// Whether `label` is the same as one of `stored` that its table's unique index wouldn't match.
+//
+// Older releases took a label's `unicode.name_key` as its key, and those rows stay as they are.
+// Where that isn't its `label_key`, this compares the labels themselves.
+pub fn matches_older_label(edit tx: Tx, label: Label, stored: sql.Rows<StoredLabel>) -> Bool {
+  older = tx.all<Text>("select label from {stored} stored where stored_key ~ {outdated_key}")
+  key = label_key(label)
+  older.any(other => label_key(other) == key)
+}
+
+// This regular expression finds an older key by the characters that no `label_key` has.
+const outdated_key: Text = "  |[{chars_in_no_key()}]"
 
 fn chars_in_no_key() -> Text {
   var found = Text()

@@ -10,7 +10,7 @@ import server/verbs { Verbs }
 import ./access { Corrections, User }
 import ./books { Cause, Payment }
 import ./claim_file { Cents }
-import ./fields { Label, Paging, Remark, label_key, outdated_key }
+import ./fields { Label, Paging, Remark, StoredLabel, label_key, matches_older_label }
 import ./locks { LockedPolicy }
 
 pub fn add_routes(edit router: http.Router<Text>) {
@@ -29,12 +29,13 @@ data NewPayment is Json { amount_cents: Amount, reference: Label }
 fn record_payment(user: User, edit tx: Tx, id: Int, new: NewPayment) -> Created<Payment> {
   policy = locks.lock_policy(edit tx, user, id)
   owed = balance_of(edit tx, policy)
-  (payments, key) = (access.payments(user).under_parent(policy.id), label_key(new.reference))
-  older = tx.all<Text>("select reference from {payments} where reference_key ~ {outdated_key}")
-  if older.any(reference => label_key(reference) == key) { fail already_recorded() }
+  payments = access.payments(user).under_parent(policy.id)
+  references: sql.Rows<StoredLabel> =
+    "select reference as label, reference_key as stored_key from {payments}"
+  if matches_older_label(edit tx, new.reference, references) { fail already_recorded() }
   payment = tx.execute_one<Payment>("""
     insert into {payments} (amount_cents, reference, reference_key, recorded_by)
-    values ({new.amount_cents}, {new.reference}, {key}, {user.id})
+    values ({new.amount_cents}, {new.reference}, {label_key(new.reference)}, {user.id})
     on conflict (policy_id, reference_key) do nothing returning *, amount_cents as net_cents
     """)
     else fail already_recorded()

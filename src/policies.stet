@@ -13,7 +13,7 @@ import ./access { Manager, Policies, Properties, Role, User }
 import ./books
 import ./claim_file { Cents }
 import ./deductible { Settlement }
-import ./fields { Label, Name, Paging, label_key, outdated_key }
+import ./fields { Label, Name, Paging, StoredLabel, label_key, matches_older_label }
 import ./footprint { Area }
 import ./locks { LockedPolicy }
 
@@ -131,7 +131,7 @@ fn add_property(user: User, edit tx: Tx, id: Int, new: NewPlace) -> Created<Prop
     )
   }
 
-  check_older_addresses(edit tx, policy, new.address)
+  if matches_older_label(edit tx, new.address, addresses_of(policy)) { fail address_taken() }
   added = tx.execute_one<Property>("""
     insert into {properties.under_parent(policy.id)} (address, address_key, area)
     values ({new.address}, {label_key(new.address)}, {new.area})
@@ -157,7 +157,8 @@ fn correct_property(
   var changes: sql.Assign<Properties> = "area = {place.area}"
   if place.address != current.address {
     address = error.check_field("address", Label.of(place.address), "must not be blank")
-    check_older_addresses(edit tx, policy, address, other_than: property_id)
+    others = addresses_of(policy, other_than: property_id)
+    if matches_older_label(edit tx, address, others) { fail address_taken() }
     changes.add("address = {address}, address_key = {label_key(address)}")
   }
 
@@ -171,19 +172,12 @@ fn correct_property(
   row.required(corrected)
 }
 
-// The table's unique index compares an address with the rest.
-fn check_older_addresses(
-  edit tx: Tx,
-  policy: LockedPolicy,
-  address: Label,
-  other_than: Int? = none,
-) {
-  older = tx.all<Text>("""
-    select address from {access.properties(policy.user).under_parent(policy.id)}
-    where address_key ~ {outdated_key} and id is distinct from {other_than}
-    """)
-  key = label_key(address)
-  if older.any(stored => label_key(stored) == key) { fail address_taken() }
+fn addresses_of(policy: LockedPolicy, other_than: Int? = none) -> sql.Rows<StoredLabel> {
+  """
+    select address as label, address_key as stored_key
+    from {access.properties(policy.user).under_parent(policy.id)}
+    where id is distinct from {other_than}
+    """
 }
 
 fn address_taken() -> error.Error {
