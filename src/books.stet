@@ -2,11 +2,11 @@
 // that changes what's payable. Nothing else writes settlements or adjustments.
 import json { Json }
 import sql { Row }
-import time { Date }
 import server/db { Tx }
-import server/row_ids { Id }
-import ./access { Payments, User }
+import ./access { User }
 import ./assessment
+import ./balances { PolicyTotals }
+import ./batches { affected_by, in_batches }
 import ./claim_file { Cents, Claim, Status }
 import ./deductible { Settlement }
 import ./events { Draft, Replacement }
@@ -25,57 +25,6 @@ pub type Cause =
 pub Cause is Json
 pub Cause is Row
 
-pub data Payment is Json, Row {
-  id: Id<Payments>,
-  policy_id: Int,
-  amount_cents: Int,
-  net_cents: Int,
-  reference: Text,
-  recorded_by: Int,
-  recorded_at: Moment,
-}
-
-// A payment stands at the amount of its latest correction, or at its own if it has none.
-//
-// Only `correction_by_payment` has this order. With `=` in place of `between`, the primary key
-// would too, and if one payment had most of the corrections, Postgres would read them all for each
-// other.
-pub fn net_payments(user: User) -> sql.Rows<Payment> {
-  """
-    select payment.id, payment.policy_id, payment.amount_cents, payment.reference,
-      payment.recorded_by, payment.recorded_at,
-      coalesce(
-        (select correction.amount_cents from {access.corrections(user)}
-          where correction.policy_id = payment.policy_id
-            and correction.payment_id between payment.id and payment.id
-          order by correction.payment_id desc, correction.id desc limit 1),
-        payment.amount_cents) as net_cents
-    from {access.payments(user)}
-    """
-}
-
-pub data PolicyTotals is Row {
-  id: Int,
-  deductible_cents: Cents,
-  adjuster_id: Int,
-  payable_cents: Int,
-  paid_cents: Int,
-}
-
-// What's still owed to the household. It's negative if the household has been overpaid.
-pub fn PolicyTotals.balance_cents(self) -> Int { @payable_cents - @paid_cents }
-
-pub fn with_totals(user: User) -> sql.Rows<PolicyTotals> {
-  """
-    select policy.id, policy.deductible_cents, policy.adjuster_id,
-      (select coalesce(sum(settlement.payable_cents), 0)::bigint from {access.settlements(user)}
-        where settlement.policy_id = policy.id) as payable_cents,
-      (select coalesce(sum(payment.net_cents), 0)::bigint from {net_payments(user)} payment
-        where payment.policy_id = policy.id) as paid_cents
-    from {access.policies(user)}
-    """
-}
-
 pub data Origin is Row { cause: Cause, claim_id: Int? = none, regrouping_id: Int? = none }
 
 // Call this after any change to a policy's claims, properties or deductible.
@@ -87,11 +36,6 @@ pub fn reassess(edit tx: Tx, policy: LockedPolicy, cause: Cause, claim_id: Int? 
 
   reassess_batch(edit tx, policy.user, [policy.id], Origin { cause, claim_id }, Choices())
 }
-
-pub data Workload is Row { policy_id: Int, claims: Int }
-
-// A large storm is assessed a few thousand claims at a time, to keep memory small.
-const batch_claims = 2000
 
 // Reassesses each policy that has a claim within an event that the regrouping retired or added.
 pub fn reassess_regrouped(
@@ -124,51 +68,6 @@ spec fn is_reassessed(policy_id: Int, regrouping_id: Int) -> Bool {
   any reassess_batch(_, _, ids, origin, _) returned _ {
     ids.has(policy_id) and origin.regrouping_id == regrouping_id
   }
-}
-
-// Returns the policies' ids, in the order given.
-pub fn in_batches(affected: [Workload]) -> List<List<Int>> {
-  claim every workload in affected {
-    any ids in result { ids.has(workload.policy_id) }
-  }
-
-  var batches = List<List<Int>>(), batch = List<Int>(), claims = 0
-  for workload in affected {
-    batch.push(workload.policy_id)
-    claims += workload.claims
-    if claims >= batch_claims {
-      batches.push(replace(edit batch, []))
-      claims = 0
-    }
-  }
-
-  if not batch.is_empty() { batches.push(batch) }
-  batches
-}
-
-// The answer is the same before the change is stored as after.
-pub fn affected_by(edit tx: Tx, user: User, change: Replacement) -> List<Workload> {
-  var areas = List<Text>(), first_days = List<Date>(), last_days = List<Date>()
-  for new in change.added {
-    for area in new.footprint.areas {
-      areas.push(area)
-      first_days.push(new.footprint.first_day)
-      last_days.push(new.footprint.last_day)
-    }
-  }
-
-  tx.all<Workload>("""
-    select policy_id, count(*) as claims from {access.claims(user)}
-    where policy_id in (
-      select policies_struck(area, range_agg(daterange(first_day, last_day, '[]'))) from (
-          select event_area.area, event.first_day, event.last_day from {access.events(user)}
-            join {access.event_areas(user)} on event_area.event_id = event.id
-          where event.id = any({change.retired})
-          union all
-          select * from unnest({areas}::text[], {first_days}::date[], {last_days}::date[])) struck
-      group by area)
-    group by policy_id order by policy_id
-    """)
 }
 
 data StoredClaim is Row { policy_id: Int, report: Claim, status: Status }
@@ -288,7 +187,7 @@ data Batch { policies: List<PolicyTotals>, claims: List<StoredClaim> }
 
 fn load_batch(edit tx: Tx, user: User, ids: [Int]) -> Batch {
   policies = tx.all<PolicyTotals>(
-    "select * from {with_totals(user)} totaled where id = any({ids}) order by id"
+    "select * from {balances.with_totals(user)} totaled where id = any({ids}) order by id"
   )
   claims = tx.all<StoredClaim>("""
     select claim.*, property.area

@@ -8,7 +8,8 @@ import server/row
 import server/row_ids { Id }
 import server/verbs { Verbs }
 import ./access { Corrections, User }
-import ./books { Cause, Payment }
+import ./balances { Payment }
+import ./books { Cause }
 import ./claim_file { Cents }
 import ./fields { Label, Paging, Remark, StoredLabel, label_key, matches_older_label }
 import ./locks { LockedPolicy }
@@ -46,8 +47,7 @@ fn record_payment(user: User, edit tx: Tx, id: Int, new: NewPayment) -> Created<
 }
 
 fn balance_of(edit tx: Tx, policy: LockedPolicy) -> Int {
-  row.required(tx.find<books.PolicyTotals>(books.with_totals(policy.user), policy.id))
-    .balance_cents()
+  balances.of_policy(edit tx, policy.user, policy.id).balance_cents()
 }
 
 fn more_than_owed(owed: Int) -> error.Error {
@@ -61,7 +61,7 @@ fn already_recorded() -> error.Error {
 data PaymentFilter is http.Query { policy_id: Int? }
 
 fn list_payments(user: User, edit tx: Tx, filter: PaymentFilter, paging: Paging) -> Page<Payment> {
-  var rows = books.net_payments(user)
+  var rows = balances.net_payments(user)
   if filter.policy_id is some(id) { rows = rows.where("policy_id = {id}") }
   tx.page<Payment>(rows, "id", paging.page())
 }
@@ -83,7 +83,7 @@ data Correction is Json, Row {
 
 fn correct_payment(user: User, edit tx: Tx, id: Int, new: NewCorrection) -> Created<Correction> {
   policy = locks.lock_policy_of_payment(edit tx, user, id)
-  before_cents = row.required(tx.find<Payment>(books.net_payments(user), id)).net_cents
+  before_cents = row.required(tx.find<Payment>(balances.net_payments(user), id)).net_cents
   check_correction(before_cents, new.amount_cents, balance_of(edit tx, policy))
   Created(row.required(tx.execute_one<Correction>("""
     insert into {access.corrections(user).under_parent(policy.id)}

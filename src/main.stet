@@ -17,7 +17,7 @@
 //   database.stet refuse those, and one that doesn't begin where its payment stood.
 //   `ledger.check_correction` is proved to refuse the first too.
 // - What a policy has been paid isn't the sum of its payments' net amounts. No total is stored, and
-//   `books.with_totals` adds up the same rows that payments are listed from.
+//   `balances.with_totals` adds up the same rows that payments are listed from.
 // - A regrouping is half done, or misses a claim that's recorded meanwhile. It's one transaction,
 //   and books.stet can only be called with a lock from locks.stet.
 // - A regrouping is saved though it exceeds its limits. `regroupings.regroup` is proved to fail

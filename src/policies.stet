@@ -10,6 +10,7 @@ import server/row
 import server/row_ids { Id }
 import server/verbs { Verbs }
 import ./access { Manager, Policies, Properties, Role, User }
+import ./balances
 import ./books
 import ./claim_file { Cents }
 import ./deductible { Settlement }
@@ -104,7 +105,7 @@ fn show_policy(user: User, edit tx: Tx, id: Int) -> PolicyInFull {
   settlements = tx.all<Settlement>(
     "select * from {access.settlements(user)} where policy_id = {id} order by event_id"
   )
-  totals = row.required(tx.find<books.PolicyTotals>(books.with_totals(user), id))
+  totals = balances.of_policy(edit tx, user, id)
   PolicyInFull {
     policy: format.Flat(policy),
     properties,

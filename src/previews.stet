@@ -7,6 +7,7 @@ import server/db { Tx }
 import server/http
 import server/verbs { Verbs }
 import ./access { Manager, User }
+import ./batches { affected_by, in_batches }
 import ./books { NewAdjustment, Refiled }
 import ./choices
 import ./events { Named }
@@ -63,7 +64,7 @@ fn preview(edit tx: Tx, steady: SteadyEvents, plan: Plan) -> Preview {
   draft = events.draft(edit tx, steady, plan.change)
   chosen = choices.resolve(plan.instructions.choices, draft.names, user.id)
   var tally = Tally {}, changes = List<ChangedPolicy>()
-  for ids in books.in_batches(books.affected_by(edit tx, user, plan.change)) {
+  for ids in in_batches(affected_by(edit tx, user, plan.change)) {
     forecast = books.forecast(edit tx, user, ids, draft, chosen)
     for refiled in forecast.refiled { tally.add(refiled) }
     changes.append(as_changes(edit tx, user, forecast.adjustments))

@@ -21,13 +21,7 @@ pub fn with_server_after(statements: [Sql], scene: fn()) {
 
 // The statements run after these migrations, and the server runs the rest as it starts.
 pub fn with_upgrade(steps: [db.Step], statements: [Sql], scene: fn()) {
-  test_db.run(
-    main.main,
-    steps,
-    settings: ["ADMIN_TOKEN={admin_token}"],
-    inserts: statements,
-    scene,
-  )
+  test_db.run(main.main, steps, settings: ["ADMIN_TOKEN={admin_token}"], inserts: statements, scene)
 }
 
 pub fn with_token(name: Str, token: Str) -> TestClient {

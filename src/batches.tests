@@ -1,4 +1,5 @@
 // Regroupings that take several batches, compared with the model one household at a time.
+import json { Json }
 import random { Rng }
 import server/scenarios
 import server/test_db
