@@ -63,7 +63,7 @@ spec fn is_refiled(before: Claim, after: Claim, events: [Event], choices: Choice
 
 // The original asks for something, and an event covers it if one covers the repeat.
 spec fn stands_for(original: Claim, repeat: Claim, events: [Event]) -> Bool {
-  original.status() is not :withdrawn
+  not original.loss.is_withdrawn
     and original.loss.amount_cents > 0
     and (if (any event in events { fits(repeat, event) }) {
       any event in events { fits(original, event) }
@@ -81,14 +81,23 @@ pub fn assess(
   claim every i in 0..claims.size { is_refiled(claims[i], result.claims[i], events, choices) }
   claim is_settled(result.settlements, policy_deductible, result.claims)
 
+  // A claim counts just if it's filed, and isn't withdrawn, a confirmed repeat or flagged.
+  claim every report in result.claims {
+    (report.status is :counted)
+      == (report.filing.event_id is not none
+        and not report.loss.is_withdrawn
+        and report.review.repeat_of is none
+        and report.possible_repeat_of.is_empty())
+  }
+
   // The same damage isn't counted twice.
   claim every later in result.claims, earlier in result.claims {
-    if later.status() is :counted { not may_repeat(later, earlier) }
+    if later.status is :counted { not may_repeat(later, earlier) }
   }
 
   // Nor does a report count while an earlier one of that damage may yet be filed under its event.
   claim every later in result.claims, earlier in result.claims {
-    if later.status() is :counted
+    if later.status is :counted
         and earlier.id < later.id
         and earlier.loss.property_id == later.loss.property_id
         and earlier.loss.damage == later.loss.damage
@@ -103,20 +112,20 @@ pub fn assess(
   claim every later in result.claims, original in result.claims {
     if later.review.repeat_of == original.id and not stands_for(original, later, events) {
       later.possible_repeat_of.has(original.id)
-        and later.status() is :flagged | :waiting | :unmatched | :withdrawn
+        and later.status is :flagged | :waiting | :unmatched | :withdrawn
     }
   }
 
   // A report that was paid in its original's place doesn't count beside it.
   claim every later in result.claims, original in result.claims {
     if later.review.in_place_of.has(original.id) and stands_for(original, later, events) {
-      later.status() is not :counted and later.possible_repeat_of.has(original.id)
+      later.status is not :counted and later.possible_repeat_of.has(original.id)
     }
   }
 
   // No claim is held as a possible repeat without a reason.
   claim every later in result.claims {
-    if later.status() is :flagged {
+    if later.status is :flagged {
       any earlier in result.claims { needs_verdict(later, earlier) }
     }
   }
@@ -124,8 +133,8 @@ pub fn assess(
   // A confirmed repeat never counts, and it's settled for as long as its original stands.
   claim every later in result.claims {
     if later.review.repeat_of is not none {
-      later.status() is not :counted
-        and (later.status() is :repeat
+      later.status is not :counted
+        and (later.status is :repeat
           or later.loss.is_withdrawn
           or any earlier in result.claims { has_outlived(later, earlier) })
     }
@@ -133,7 +142,7 @@ pub fn assess(
 
   // Nor is a filed claim left out for any other reason than a person's.
   claim every later in result.claims {
-    later.status() is :counted
+    later.status is :counted
       or later.filing.event_id is none
       or later.loss.is_withdrawn
       or later.review.repeat_of is not none

@@ -14,7 +14,7 @@ test "one storm in place of two saves a deductible, and flags the second report 
   expect apart.payable_cents() == 4000 + 5000
 
   merged = assess(1000, apart.claims, [event(3, 1, 6)])
-  expect merged.claims.map(report => report.status()) == [:counted, :flagged, :counted]
+  expect merged.claims.map(report => report.status) == [:counted, :flagged, :counted]
   expect merged.payable_cents() == 6000
 
   // Dividing it again lifts the flag.
@@ -23,7 +23,7 @@ test "one storm in place of two saves a deductible, and flags the second report 
 
 test "a claim on a day that two storms share waits, and one outside both is unmatched" {
   assessed = assess(0, [roof(1, 3), roof(2, 9)], [event(1, 1, 3), event(2, 3, 5)])
-  expect assessed.claims.map(report => report.status()) == [:waiting, :unmatched]
+  expect assessed.claims.map(report => report.status) == [:waiting, :unmatched]
   expect assessed.settlements.is_empty()
 }
 

@@ -70,14 +70,15 @@ spec fn is_reassessed(policy_id: Int, regrouping_id: Int) -> Bool {
   }
 }
 
-data StoredClaim is Row { policy_id: Int, report: Claim, status: Status }
+data StoredClaim is Row { policy_id: Int, report: Claim }
 data StoredSettlement is Row { policy_id: Int, settlement: Settlement }
 
 // The columns of a claim that an assessment sets.
 data Standing { filing: Filing, possible_repeat_of: List<Int>, status: Status }
 
-fn standing(report: Claim, status: Status) -> Standing {
-  Standing { filing: report.filing, possible_repeat_of: report.possible_repeat_of, status }
+fn standing(report: Claim) -> Standing {
+  Claim { filing, possible_repeat_of, status, .. } = report
+  Standing { filing, possible_repeat_of, status }
 }
 
 // Most of a storm's claims end up with the same standing, so one statement stores many of them.
@@ -128,7 +129,7 @@ data Entries {
 }
 
 fn Entries.add_claim(edit self, stored: StoredClaim, assessed: Claim) {
-  (before, after) = (standing(stored.report, stored.status), standing(assessed, assessed.status()))
+  (before, after) = (standing(stored.report), standing(assessed))
   if after == before { return }
   if @origin.regrouping_id is some(regrouping_id) {
     @refilings.push(Refiling {

@@ -31,31 +31,33 @@ pub data Review {
 
 pub Review is Row
 
+// Only a claim that's `counted` adds to what's payable. The other cases say why it doesn't.
+pub type Status = withdrawn | repeat | unmatched | waiting | flagged | counted
+pub Status is Json
+pub Status is Row
+
+// Its flags and its status are those of its last assessment, which are stored with it.
 pub data Claim {
   id: Int,  // A later report has a higher id.
   loss: Loss,
   filing: Filing = Filing {},
   review: Review = Review {},
   possible_repeat_of: List<Int> = [],
-  is_original_out: Bool = false,  // Each assessment works this out, and it isn't stored.
+  status: Status = :unmatched,
 }
 
-pub Claim is Row { skip is_original_out }
+pub Claim is Row
 
-pub type Status = withdrawn | repeat | unmatched | waiting | flagged | counted
-pub Status is Json
-pub Status is Row
-
-// Only a claim that's `counted` adds to what's payable. The other cases say why it doesn't.
-pub fn Claim.status(self) -> Status {
+// The status that an assessment gives the claim, once that has filed and flagged it.
+pub fn Claim.new_status(self, is_original_out: Bool) -> Status {
   claim (result is :counted)
     == (@filing.event_id is not none
       and not @loss.is_withdrawn
-      and (@review.repeat_of is none or @is_original_out)
+      and (@review.repeat_of is none or is_original_out)
       and @possible_repeat_of.is_empty())
 
   if @loss.is_withdrawn { return :withdrawn }
-  if @review.repeat_of is not none and not @is_original_out { return :repeat }
+  if @review.repeat_of is not none and not is_original_out { return :repeat }
   if @filing.event_id is none {
     return if @filing.candidates.is_empty() { :unmatched } else { :waiting }
   }

@@ -25,7 +25,7 @@ pub proof fn merging_two_losses(first: Size, second: Size, deductible: Cents) {
 
 pub spec fn loss_in(claims: [Claim], event_id: Int) -> Int {
   claims.sum(report => {
-    if report.status() is :counted and report.filing.event_id is some(id) and id == event_id {
+    if report.status is :counted and report.filing.event_id is some(id) and id == event_id {
       report.loss.amount_cents
     } else {
       0
@@ -44,7 +44,7 @@ pub spec fn is_settled(settlements: [Settlement], deductible: Int, claims: [Clai
       settlements[i].event_id != settlements[j].event_id
     })
     and (every report in claims {
-      if report.status() is :counted {
+      if report.status is :counted {
         any row in settlements { report.filing.event_id == row.event_id }
       }
     })
@@ -52,6 +52,10 @@ pub spec fn is_settled(settlements: [Settlement], deductible: Int, claims: [Clai
 
 // `claims` are all of one policy's claims, for all of its properties.
 pub fn settle(deductible: Cents, claims: [Claim]) -> List<Settlement> {
+  proved require every report in claims {
+    if report.status is :counted { report.filing.event_id is not none }
+  }
+
   claim is_settled(result, deductible, claims)
 
   // The household is never charged for claiming, or paid more than it lost.
@@ -66,10 +70,10 @@ pub fn settle(deductible: Cents, claims: [Claim]) -> List<Settlement> {
   for at, report in claims {
     invariant every id: Int { (losses.get(id) else 0) == loss_in(claims[..at], id) }
     invariant every done in claims[..at] {
-      if done.status() is :counted { done.filing.event_id is some(id) and losses.has(id) }
+      if done.status is :counted { done.filing.event_id is some(id) and losses.has(id) }
     }
 
-    if report.status() is :counted and report.filing.event_id is some(event_id) {
+    if report.status is :counted and report.filing.event_id is some(event_id) {
       losses.get_or_insert(event_id, 0) += report.loss.amount_cents
     }
   }

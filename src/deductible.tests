@@ -30,5 +30,6 @@ test "a claim that's waiting, flagged, a repeat or withdrawn adds nothing" {
     else => report.loss.is_withdrawn = true
   }
 
+  report.status = report.new_status(is_original_out: false)
   expect settle(1000, [report]).is_empty()
 }

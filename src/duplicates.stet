@@ -39,13 +39,11 @@ pub spec fn needs_verdict(later: Claim, earlier: Claim) -> Bool {
   may_repeat(later, earlier) or has_outlived(later, earlier) or is_displaced(later, earlier)
 }
 
-// Returns `later` with the flags that its policy's claims give it.
+// Returns `later` with the flags that its policy's claims give it, and the status that follows.
 pub fn flagged(later: Claim, claims: [Claim]) -> Claim {
-  Claim {
-    ..later,
-    possible_repeat_of: possible_originals(later, claims),
-    is_original_out: claims.any(other => is_out_original(later, other)),
-  }
+  var report = Claim { ..later, possible_repeat_of: possible_originals(later, claims) }
+  report.status = report.new_status(claims.any(other => is_out_original(later, other)))
+  report
 }
 
 // Returns the ids of the claims that `later` is flagged against, in the order that they're given.

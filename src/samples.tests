@@ -17,5 +17,5 @@ pub fn roof(id: Int, day: Int, amount_cents: Cents = 100) -> Claim {
 }
 
 pub fn filed(take report: Claim, event_id: Int) -> Claim {
-  Claim { ..report, filing: Filing { candidates: [event_id], event_id } }
+  Claim { ..report, filing: Filing { candidates: [event_id], event_id }, status: :counted }
 }
