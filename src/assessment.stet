@@ -2,7 +2,7 @@
 // Every change to a policy goes through `assess`, so its claims are the service's main promises.
 import ./claim_file { Cents, Claim }
 import ./deductible { Settlement, is_settled }
-import ./duplicates { has_outlived, may_repeat, needs_verdict }
+import ./duplicates { is_out_by_rule, may_repeat, needs_verdict }
 import ./filing { Choices, Event, Filing }
 
 pub data Assessment { claims: List<Claim>, settlements: List<Settlement> }
@@ -61,13 +61,12 @@ spec fn is_refiled(before: Claim, after: Claim, events: [Event], choices: Choice
         })
 }
 
-// The original asks for something, and an event covers it if one covers the repeat.
-spec fn stands_for(original: Claim, repeat: Claim, events: [Event]) -> Bool {
-  not original.loss.is_withdrawn
-    and original.loss.amount_cents > 0
-    and (if (any event in events { fits(repeat, event) }) {
-      any event in events { fits(original, event) }
-    })
+// This is kept apart from the other ways of saying "out", which the top of duplicates.stet lists.
+spec fn is_out_by_events(original: Claim, repeat: Claim, events: [Event]) -> Bool {
+  original.loss.is_withdrawn
+    or original.loss.amount_cents == 0
+    or ((any event in events { fits(repeat, event) })
+      and every event in events { not fits(original, event) })
 }
 
 // `events` has to have every current event that covers one of the claims, in order of id.
@@ -92,7 +91,7 @@ pub fn assess(
 
   // The same damage isn't counted twice.
   claim every later in result.claims, earlier in result.claims {
-    if later.status is :counted { not may_repeat(later, earlier) }
+    if later.status is :counted { not may_repeat(earlier, later) }
   }
 
   // Nor does a report count while an earlier one of that damage may yet be filed under its event.
@@ -110,7 +109,7 @@ pub fn assess(
 
   // A household isn't left unpaid, with nobody told, on account of a report that's out.
   claim every later in result.claims, original in result.claims {
-    if later.review.repeat_of == original.id and not stands_for(original, later, events) {
+    if later.review.repeat_of == original.id and is_out_by_events(original, later, events) {
       later.possible_repeat_of.has(original.id)
         and later.status is :flagged | :waiting | :unmatched | :withdrawn
     }
@@ -118,7 +117,7 @@ pub fn assess(
 
   // A report that was paid in its original's place doesn't count beside it.
   claim every later in result.claims, original in result.claims {
-    if later.review.in_place_of.has(original.id) and stands_for(original, later, events) {
+    if later.review.in_place_of.has(original.id) and not is_out_by_events(original, later, events) {
       later.status is not :counted and later.possible_repeat_of.has(original.id)
     }
   }
@@ -126,17 +125,17 @@ pub fn assess(
   // No claim is held as a possible repeat without a reason.
   claim every later in result.claims {
     if later.status is :flagged {
-      any earlier in result.claims { needs_verdict(later, earlier) }
+      any earlier in result.claims { needs_verdict(earlier, later) }
     }
   }
 
-  // A confirmed repeat never counts, and it's settled for as long as its original stands.
+  // A confirmed repeat never counts, and it's settled unless its original is out.
   claim every later in result.claims {
     if later.review.repeat_of is not none {
       later.status is not :counted
-        and (later.status is :repeat
-          or later.loss.is_withdrawn
-          or any earlier in result.claims { has_outlived(later, earlier) })
+        and (later.status is :repeat or later.loss.is_withdrawn or any earlier in result.claims {
+          later.review.repeat_of == earlier.id and is_out_by_rule(earlier, later)
+        })
     }
   }
 
@@ -146,7 +145,7 @@ pub fn assess(
       or later.filing.event_id is none
       or later.loss.is_withdrawn
       or later.review.repeat_of is not none
-      or any earlier in result.claims { needs_verdict(later, earlier) }
+      or any earlier in result.claims { needs_verdict(earlier, later) }
   }
 
   filed = claims.map(report => refile(report, events, choices))

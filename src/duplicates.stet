@@ -1,11 +1,22 @@
-// Repeated reports of the same damage.
+// Repeated reports of the same damage. A function that compares two claims takes the earlier first.
+//
+// An original is "out" while it's withdrawn, or its amount is 0, or no event covers it though one
+// covers its repeat. That's written several times on purpose, so that one slip can't change both
+// the code and what checks it. Don't have any of these call another:
+// - `is_out` is the code.
+// - `is_out_by_rule` is what the code is proved against.
+// - `is_out_by_events` in assessment.stet goes by the events themselves, and not by the candidates
+//   that the code found.
+// - database.stet and model.tests each have an `is_out` of their own.
 import ./claim_file { Claim, Review }
+
+// ## The rules, which only proofs use
 
 // Whether `later` may report the same damage as `earlier`, and nobody has said that it doesn't.
 // The date counts as well as the event, or two reports of one day's damage could be filed under
 // different events and both be paid. So does each event that a waiting claim may yet be filed
 // under.
-pub spec fn may_repeat(later: Claim, earlier: Claim) -> Bool {
+pub spec fn may_repeat(earlier: Claim, later: Claim) -> Bool {
   earlier.id < later.id
     and not earlier.loss.is_withdrawn
     and earlier.loss.property_id == later.loss.property_id
@@ -17,65 +28,60 @@ pub spec fn may_repeat(later: Claim, earlier: Claim) -> Bool {
     and not later.review.separate_from.has(earlier.id)
 }
 
-// Whether `original` no longer stands for the damage that `repeat` reports too.
-spec fn is_out(original: Claim, repeat: Claim) -> Bool {
+pub spec fn is_out_by_rule(original: Claim, repeat: Claim) -> Bool {
   original.loss.is_withdrawn
     or original.loss.amount_cents == 0
     or (original.filing.candidates.is_empty() and not repeat.filing.candidates.is_empty())
 }
 
-// Whether a person said that `later` repeats `earlier`, which is now out.
-pub spec fn has_outlived(later: Claim, earlier: Claim) -> Bool {
-  later.review.repeat_of == earlier.id and is_out(earlier, later)
+// Each reason to flag `later` against `earlier`: they look alike, it's a confirmed repeat of one
+// that's out, or it took the place of one that's back.
+pub spec fn needs_verdict(earlier: Claim, later: Claim) -> Bool {
+  may_repeat(earlier, later)
+    or (later.review.repeat_of == earlier.id and is_out_by_rule(earlier, later))
+    or (later.review.in_place_of.has(earlier.id) and not is_out_by_rule(earlier, later))
 }
 
-// Whether `later` was freed to be paid in place of `earlier`, which is now back.
-spec fn is_displaced(later: Claim, earlier: Claim) -> Bool {
-  later.review.in_place_of.has(earlier.id) and not is_out(earlier, later)
+spec fn is_among(claims: [Claim], id: Int) -> Bool {
+  any other in claims { other.id == id }
 }
 
-// Each reason to flag `later` against `earlier`.
-pub spec fn needs_verdict(later: Claim, earlier: Claim) -> Bool {
-  may_repeat(later, earlier) or has_outlived(later, earlier) or is_displaced(later, earlier)
-}
+// ## Flags
 
 // Returns `later` with the flags that its policy's claims give it, and the status that follows.
 pub fn flagged(later: Claim, claims: [Claim]) -> Claim {
   var report = Claim { ..later, possible_repeat_of: possible_originals(later, claims) }
-  report.status = report.new_status(claims.any(other => is_out_original(later, other)))
+  is_original_out = claims.any(other => later.review.repeat_of == other.id and is_out(other, later))
+  report.status = report.new_status(is_original_out)
   report
 }
 
 // Returns the ids of the claims that `later` is flagged against, in the order that they're given.
 fn possible_originals(later: Claim, claims: [Claim]) -> List<Int> {
   claim every earlier in claims {
-    if needs_verdict(later, earlier) { result.has(earlier.id) }
+    if needs_verdict(earlier, later) { result.has(earlier.id) }
   }
 
   claim every id in result {
-    any earlier in claims { earlier.id == id and needs_verdict(later, earlier) }
+    any earlier in claims { earlier.id == id and needs_verdict(earlier, later) }
   }
 
   cleared = Set.of(later.review.separate_from)
   claims
     .filter(other => {
-      is_out_original(later, other)
-        or (later.review.in_place_of.has(other.id) and still_stands(other, later))
-        or (other.id < later.id and looks_alike(later, other) and not cleared.has(other.id))
+      (later.review.repeat_of == other.id and is_out(other, later))
+        or (later.review.in_place_of.has(other.id) and not is_out(other, later))
+        or (other.id < later.id and looks_alike(other, later) and not cleared.has(other.id))
     })
     .map(earlier => earlier.id)
 }
 
-fn is_out_original(later: Claim, other: Claim) -> Bool {
-  later.review.repeat_of == other.id and not still_stands(other, later)
+fn is_out(original: Claim, repeat: Claim) -> Bool {
+  if original.loss.is_withdrawn or original.loss.amount_cents == 0 { return true }
+  original.filing.candidates.is_empty() and not repeat.filing.candidates.is_empty()
 }
 
-fn still_stands(original: Claim, repeat: Claim) -> Bool {
-  if original.loss.is_withdrawn or original.loss.amount_cents == 0 { return false }
-  not original.filing.candidates.is_empty() or repeat.filing.candidates.is_empty()
-}
-
-fn looks_alike(later: Claim, earlier: Claim) -> Bool {
+fn looks_alike(earlier: Claim, later: Claim) -> Bool {
   if earlier.loss.is_withdrawn { return false }
   if earlier.loss.property_id != later.loss.property_id { return false }
   if earlier.loss.damage != later.loss.damage { return false }
@@ -87,7 +93,9 @@ fn looks_alike(later: Claim, earlier: Claim) -> Bool {
   }
 }
 
-// Each verdict replaces whatever was said of that pair of claims before.
+// ## Verdicts
+// Each replaces whatever was said of that pair of claims before.
+
 pub fn as_repeat(review: Review, original: Int) -> Review {
   claim result.repeat_of == original
   claim every id: Int {
@@ -124,7 +132,7 @@ pub fn as_separate(later: Claim, others: [Claim]) -> Review {
     result.in_place_of.has(id)
       == if is_among(others, id) {
         (review.repeat_of == id or review.in_place_of.has(id))
-          and any other in others { other.id == id and is_out(other, later) }
+          and any other in others { other.id == id and is_out_by_rule(other, later) }
       } else {
         review.in_place_of.has(id)
       }
@@ -138,13 +146,9 @@ pub fn as_separate(later: Claim, others: [Claim]) -> Review {
   }
 
   changed.in_place_of.retain(id => {
-    not ids.has(id) or others.any(other => other.id == id and not still_stands(other, later))
+    not ids.has(id) or others.any(other => other.id == id and is_out(other, later))
   })
 
   for id in ids { changed.separate_from.push_unique(id) }
   changed
-}
-
-spec fn is_among(claims: [Claim], id: Int) -> Bool {
-  any other in claims { other.id == id }
 }
