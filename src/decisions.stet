@@ -11,7 +11,7 @@ import ./claim_file { Claim, Review }
 import ./claims { ClaimView }
 import ./duplicates
 import ./filing { Filing }
-import ./locks
+import ./locks { LockedPolicy }
 
 pub fn add_routes(edit router: http.Router<Text>) {
   router.change("POST /claims/:id/choice", choose_event)
@@ -42,20 +42,13 @@ fn Verdict.others(self) -> List<Int> {
   if @repeat_of is some(original) { [original] } else { @separate_from }
 }
 
-data Reviewed is Row { id: Int, property_id: Int, review: Review, reviewed_by: Int? }
-
 fn review_repeat(user: User, edit tx: Tx, id: Int, verdict: Verdict) -> ClaimView {
   policy = locks.lock_policy_of_claim(edit tx, user, id)
-  rows = access.claims(user)
-  before = error.found(tx.find<Reviewed>(rows, id))
-  named = tx.all<Claim>("""
-    select claim.*, property.area
-    from {rows} join {access.properties(user)} on property.id = claim.property_id
-    where claim.property_id = {before.property_id} and claim.id = any({verdict.others() + [id]})
-    """)
-  by_id = Map.of(named, report => (report.id, report))
-  later = by_id.get(id) else panic("the claim was just found")
-  others = verdict.others().filter_map(other => if other < id { by_id.get(other) } else { none })
+  named = load_claims(edit tx, policy, verdict.others() + [id])
+  later = named.get(id) else fail error.not_found()
+  others = verdict.others()
+    .filter_map(other => named.get(other))
+    .filter(other => other.id < id and other.loss.property_id == later.loss.property_id)
   if others.size != verdict.others().size {
     fail error.bad_request(
       "That isn't an earlier claim for the same property.",
@@ -67,12 +60,29 @@ fn review_repeat(user: User, edit tx: Tx, id: Int, verdict: Verdict) -> ClaimVie
     fail error.conflict("Claim {original} is withdrawn.", code: "original_withdrawn")
   }
 
-  review = match verdict.repeat_of {
-    some(original) => duplicates.as_repeat(before.review, original)
+  // A new field won't compile until it's listed here.
+  Review { repeat_of, separate_from, in_place_of } = match verdict.repeat_of {
+    some(original) => duplicates.as_repeat(later.review, original)
     none => duplicates.as_separate(later, others)
   }
 
-  tx.save(rows, before, Reviewed { ..before, review, reviewed_by: user.id })
+  tx.must_change("""
+    update {access.claims(user)}
+    set repeat_of = {repeat_of}, separate_from = {separate_from}::int8[],
+      in_place_of = {in_place_of}::int8[], reviewed_by = {user.id}
+    where id = {id}
+    """)
   books.reassess(edit tx, policy, :repeat_reviewed, id)
   claims.show_claim(user, edit tx, id)
+}
+
+// Returns those of the claims that are on the policy, by id.
+fn load_claims(edit tx: Tx, policy: LockedPolicy, ids: [Int]) -> Map<Int, Claim> {
+  user = policy.user
+  found = tx.all<Claim>("""
+    select claim.*, property.area
+    from {access.claims(user)} join {access.properties(user)} on property.id = claim.property_id
+    where claim.policy_id = {policy.id} and claim.id = any({ids})
+    """)
+  Map.of(found, report => (report.id, report))
 }
