@@ -8,11 +8,11 @@ import server/http
 import server/verbs { Verbs }
 import ./access { Manager, User }
 import ./batches { affected_by, in_batches }
-import ./books { NewAdjustment, Refiled }
 import ./choices
 import ./events { Named }
 import ./fields
 import ./locks { SteadyEvents }
+import ./reassessment { ClaimChange, PayableChange }
 import ./regroupings { Addition, Merge, Plan, Redefinition, Split, Withdrawal }
 import ./results { ChangedPolicy, ClaimCounts, Figures }
 
@@ -63,15 +63,16 @@ fn preview(edit tx: Tx, steady: SteadyEvents, plan: Plan) -> Preview {
   user = steady.manager.user
   draft = events.draft(edit tx, steady, plan.change)
   chosen = choices.resolve(plan.instructions.choices, draft.names, user.id)
-  var tally = Tally {}, changes = List<ChangedPolicy>()
+  var tally = Tally {}, policies = List<ChangedPolicy>()
   for ids in in_batches(affected_by(edit tx, user, plan.change)) {
-    forecast = books.forecast(edit tx, user, ids, draft, chosen)
-    for refiled in forecast.refiled { tally.add(refiled) }
-    changes.append(as_changes(edit tx, user, forecast.adjustments))
+    batch = reassessment.load_batch(edit tx, user, ids)
+    found = batch.assess(draft.current_in(edit tx, user, batch.areas()), chosen)
+    for change in found.claim_changes { tally.add(change) }
+    policies.append(changed_policies(edit tx, user, found.payable_changes))
   }
 
   Preview {
-    figures: format.Flat(Figures(tally.counts, changes)),
+    figures: format.Flat(Figures(tally.counts, policies)),
     overlaps: tally.overlaps(draft.names),
   }
 }
@@ -83,16 +84,18 @@ data Tally {
   by_candidates: Map<List<Int>, Waiting> = Map(),
 }
 
-fn Tally.add(edit self, refiled: Refiled) {
+fn Tally.add(edit self, change: ClaimChange) {
+  ClaimChange { claim_id, amount_cents, after, .. } = change
   @counts.refiled += 1
-  if refiled.status is :flagged { @counts.flagged += 1 }
-  if refiled.status is not :waiting { return }
+  if after.status is :flagged { @counts.flagged += 1 }
+  if after.status is not :waiting { return }
 
   @counts.waiting += 1
-  edit group = @by_candidates.get_or_insert(refiled.candidates, Waiting { lowest_id: refiled.id })
-  group.lowest_id = min(group.lowest_id, refiled.id)
+  edit group =
+    @by_candidates.get_or_insert(after.filing.candidates, Waiting { lowest_id: claim_id })
+  group.lowest_id = min(group.lowest_id, claim_id)
   group.claims += 1
-  group.amount_cents += refiled.amount_cents
+  group.amount_cents += amount_cents
 }
 
 fn Tally.overlaps(self, current: [Named]) -> List<Overlap> {
@@ -106,25 +109,25 @@ fn Tally.overlaps(self, current: [Named]) -> List<Overlap> {
 
 data Heading is Row { id: Int, number: Text, adjuster_name: Text }
 
-fn as_changes(edit tx: Tx, user: User, adjustments: [NewAdjustment]) -> List<ChangedPolicy> {
+fn changed_policies(edit tx: Tx, user: User, changes: [PayableChange]) -> List<ChangedPolicy> {
   found = tx.all<Heading>("""
     select policy.id, policy.number, account.name as adjuster_name
     from {access.policies(user)} join {access.accounts(user)} on account.id = policy.adjuster_id
-    where policy.id = any({adjustments.map(new => new.policy_id)})
+    where policy.id = any({changes.map(change => change.policy_id)})
     """)
   headings = Map.of(found, heading => (heading.id, heading))
-  adjustments.map(new => {
-    heading = headings.get(new.policy_id) else panic("the policy was read from this snapshot")
+  changes.map(change => {
+    heading = headings.get(change.policy_id) else panic("the policy was read from this snapshot")
     ChangedPolicy {
-      policy_id: new.policy_id,
+      policy_id: change.policy_id,
       policy_number: heading.number,
-      adjuster_id: new.adjuster_id,
+      adjuster_id: change.adjuster_id,
       adjuster_name: heading.adjuster_name,
-      payable_before_cents: new.payable_before_cents,
-      payable_after_cents: new.payable_after_cents,
-      adjustment_cents: new.amount_cents,
-      paid_cents: new.paid_cents,
-      balance_cents: new.payable_after_cents - new.paid_cents,
+      payable_before_cents: change.payable_before_cents,
+      payable_after_cents: change.payable_after_cents,
+      adjustment_cents: change.amount_cents,
+      paid_cents: change.paid_cents,
+      balance_cents: change.payable_after_cents - change.paid_cents,
     }
   })
 }
