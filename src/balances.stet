@@ -1,4 +1,4 @@
-// What's payable on each policy, and what it has been paid. Neither total is stored.
+// What's payable on each policy, and what it has been paid. Both are added up when they're read.
 import json { Json }
 import sql { Row }
 import server/db { Tx }

@@ -2,14 +2,21 @@
 // reapplies each household's deductible. Any number of copies can share the database.
 //
 // What must never happen, and what stops it. NOTES.md has the same rules in a user's words.
-// - A household bears two deductibles in one event, a claim is filed under an event that doesn't
-//   fit or that nobody chose, or the same damage counts twice. `assessment.assess` is proved not to
-//   do those, and books.stet stores its answer after every change. The database refuses a commit
-//   that leaves a claim's events or a settlement's loss out of step, as a missed policy would.
-// - A claim stays a settled repeat of one that's out, so that neither is paid and nobody is
-//   told. `assessment.assess` is proved to flag it, and the database refuses such a commit.
+//
+// Filing and deductibles
+// - A household bears two deductibles in one event, or a claim is filed under an event that doesn't
+//   fit or that nobody chose. `assessment.assess` is proved not to do those, and books.stet stores
+//   its answer after every change. The database refuses a commit that leaves a claim's events or a
+//   settlement's loss out of step, as a missed policy would.
+//
+// Repeated reports
+// - The same damage counts twice. `assessment.assess` is proved to hold the later report.
+// - A claim stays a settled repeat of one that's out, so that neither is paid and nobody is told.
+//   `assessment.assess` is proved to flag it, and the database refuses such a commit.
 // - A claim that was paid in its original's place counts beside it, with no new verdict. A verdict
 //   is proved to note that in `in_place_of`, and `assessment.assess` to flag the claim.
+//
+// Money
 // - A payment is rewritten, recorded twice or larger than what's owed, or a payable amount changes
 //   with no adjustment. The constraints and rules in database.stet refuse those. References are
 //   compared by `fields.label_key`, and fields.tests tries the ways to type one.
@@ -18,6 +25,8 @@
 //   `ledger.check_correction` is proved to refuse the first too.
 // - What a policy has been paid isn't the sum of its payments' net amounts. No total is stored, and
 //   `balances.with_totals` adds up the same rows that payments are listed from.
+//
+// Regroupings and their previews
 // - A regrouping is half done, or misses a claim that's recorded meanwhile. It's one transaction,
 //   and books.stet can only be called with a lock from locks.stet.
 // - A regrouping is saved though it exceeds its limits. `regroupings.regroup` is proved to fail
@@ -26,18 +35,22 @@
 //   that, for the claims that its query finds.
 // - A valid split is turned away. Before its event is read, that's proved to happen only if the
 //   line of regroupings in locks.stet is full, or the database fails.
+// - A preview differs from its regrouping. They share a plan, batches.stet and reassessment.stet,
+//   and the model's tests preview every regrouping first.
+// - A preview saves something. It's a `query`, which can't write.
+//
+// Holding people up
 // - A regrouping keeps people from reading, or a token from being revoked. locks.stet lets only a
 //   few requests wait for one, and locks.tests tries each route during a merge.
 // - A regrouping holds up writes for minutes because of a bad plan. The lookups in database.stet
 //   leave Postgres no choice of joins, and test/histories.py counts what it reads.
-// - A preview differs from its regrouping. They share a plan and the code that assesses a batch,
-//   and the model's tests preview every regrouping first.
-// - A preview saves something, or holds someone up. It's a `query`, which can't write, and
-//   locks.stet lets only a few run, in places of their own.
-// - A write is made though its query string asked for something else, such as a preview.
-//   `QueryFirst` refuses it before any route runs.
+// - A preview holds someone up. locks.stet lets only a few run, in places of their own.
+//
+// Requests
 // - An adjuster reaches another's policy. A statement can only name a table through access.stet,
 //   and the claims below say which rows that gives. privacy.tests looks for other leaks.
+// - A write is made though its query string asked for something else, such as a preview.
+//   `QueryFirst` refuses it before any route runs, and query_strings.tests tries each route.
 
 import cores
 import error
@@ -51,6 +64,7 @@ import server/http
 import server/tables
 import ./access { Role }
 import ./accounts
+import ./books
 import ./claims
 import ./database
 import ./decisions
@@ -60,7 +74,6 @@ import ./policies
 import ./previews
 import ./regroupings
 import ./results
-import ./books
 
 // Policies are only looked up for a caller who has signed in, with that caller's own id and role.
 claim before access.policies(user) {
