@@ -10,7 +10,7 @@ README.md explains the words that these use, such as an original that's "out" or
 2. A claim is only filed under an event that covers its area and loss date. If several do, it waits for a person to choose, even in a regrouping.
 3. The same damage isn't counted twice unless a person has said that the reports are separate. Without that verdict, a report doesn't count while an earlier one of the same damage may yet be filed under its event. One that an older release counted is flagged at its policy's next reassessment.
 4. No claim is shown as a settled repeat of an original that's out.
-5. A report that was paid in its original's place never counts once that's back, without a new verdict.
+5. A report that was paid in its original's place never counts once that's back, without a new verdict. That leaves out one that an older release freed, as README.md says.
 6. Every change in what's payable is a separate adjustment, and those add up to what's payable.
 7. A recorded payment is never changed or removed. Each correction is a separate record, which stays too, with who made it and why.
 8. No payment is recorded twice, or for more than the household is still owed. Nor does a correction raise one by more than that.
